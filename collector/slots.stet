@@ -23,6 +23,9 @@ pub type Slots {
 
 pub fn Slots.new() -> Slots { Slots { generations: [], vacant: [], occupied: [] } }
 
+// How many slots there are, whether or not they're in use.
+pub fn Slots.count(self) -> Size { @generations.size }
+
 pub fn Slots.has(self, handle: Handle) -> Bool {
   @generations.get(handle.slot) == handle.generation
 }

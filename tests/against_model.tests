@@ -1,0 +1,103 @@
+// Takes the same steps in the real heap and in the model, and compares all that can be seen.
+import ephemeral { Handle }
+import random
+import ./model { Model, Object }
+import ./nodes { Node, Nodes, node }
+
+type Action = allocate | root | unroot | link | unlink
+
+// The numbers pick the objects that the action is about.
+data Change { action: Action, first: u8, second: u8 }
+
+// Each round ends with a collection.
+data Round { changes: List<Change> }
+
+// `handles` has the handle for each of the model's ids.
+type Mirror { model: Model = Model {}, handles: List<Handle> = [] }
+
+test "the heap agrees with the model" (rounds: List<Round>) { play(rounds) }
+
+// Generated lists are short, so they seldom build a tangled heap.
+test "the heap agrees with the model over long histories" (seed: u32) {
+  var rng = random.new(seed)
+  play(List.filled_by(12, _ => Round { changes: random_changes(edit rng, 60) }))
+}
+
+fn random_changes(edit rng: random.Rng, limit: Size) -> List<Change> {
+  count = rng.below(limit)
+  List.filled_by(count, _ => {
+    picks = rng.bytes(2)
+    Change { action: Action.all[rng.below(Action.all.size)], first: picks[0], second: picks[1] }
+  })
+}
+
+fn play(rounds: [Round]) {
+  var heap = Nodes.new(), mirror = Mirror {}
+  for round in rounds {
+    for change in round.changes { mirror.apply(edit heap, change) }
+    mirror.collect(edit heap)
+    mirror.compare(heap)
+  }
+}
+
+fn pick(ids: [Int], number: u8) -> Int? {
+  if ids.is_empty() { none } else { ids[Int(number) % ids.size] }
+}
+
+fn Mirror.apply(edit self, edit heap: Nodes, change: Change) {
+  present = @model.ids_where(_ => true)
+  match change.action {
+    :allocate => {
+      @handles.push(heap.allocate(Node { id: @handles.size }))
+      @model.objects.push(Object {})
+    }
+    :root => {
+      id = pick(present, change.first) else return
+      heap.root(@handles[id])
+      @model.objects[id].root_count += 1
+    }
+    :unroot => {
+      id = pick(@model.roots(), change.first) else return
+      heap.unroot(@handles[id])
+      @model.objects[id].root_count -= 1
+    }
+    :link => {
+      from = pick(present, change.first) else return
+      to = pick(@targets(), change.second) else return
+      node(edit heap, @handles[from]).strong.push(@handles[to])
+      @model.objects[from].strong.push(to)
+    }
+    :unlink => {
+      from = pick(present, change.first) else return
+      _ = node(edit heap, @handles[from]).strong.pop()
+      _ = @model.objects[from].strong.pop()
+    }
+  }
+}
+
+// A value may hold any handle, so these are the objects that are present and one that's gone.
+fn Mirror.targets(self) -> List<Int> {
+  var ids = @model.ids_where(_ => true)
+  if @model.objects.find_last_where(object => not object.is_present) is some(id) { ids.push(id) }
+  ids
+}
+
+fn Mirror.collect(edit self, edit heap: Nodes) {
+  size_before = heap.size()
+  collection = heap.collect()
+  @model.reclaim()
+  expect collection.reclaimed == size_before - heap.size()
+}
+
+fn Mirror.compare(self, heap: Nodes) {
+  expect heap.size() == @model.objects.count(object => object.is_present)
+  for id, object in @model.objects {
+    handle = @handles[id]
+    expect heap.has(handle) == object.is_present
+    if object.is_present {
+      expect heap.get(handle) == Node { id, strong: object.strong.map(target => @handles[target]) }
+    } else {
+      expect heap.get(handle) is none
+    }
+  }
+}

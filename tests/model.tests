@@ -1,0 +1,36 @@
+// A slow and obvious heap, written from the spec. It shares no code with the real one, and never
+// reuses an object's id.
+
+pub data Object { is_present: Bool = true, root_count: Int = 0, strong: List<Int> = [] }
+
+pub data Model { objects: List<Object> = [] }
+
+pub fn Model.ids_where(self, matches: fn(Object) -> Bool) -> List<Int> {
+  var ids = List<Int>()
+  for id, object in @objects {
+    if object.is_present and matches(object) { ids.push(id) }
+  }
+
+  ids
+}
+
+pub fn Model.roots(self) -> List<Int> { @ids_where(object => object.root_count > 0) }
+
+// Says which objects the starts keep alive, by rescanning until nothing changes.
+pub fn Model.rescan(self, starts: [Int]) -> List<Bool> {
+  var is_found = List.filled_by(@objects.size, id => starts.has(id))
+  loop {
+    before = copy is_found
+    for id, object in @objects {
+      if not before[id] { continue }
+      for target in object.strong { is_found[target] = @objects[target].is_present }
+    }
+
+    if is_found == before { return is_found }
+  }
+}
+
+pub fn Model.reclaim(edit self) {
+  survives = @rescan(@roots())
+  for id in 0..@objects.size { @objects[id].is_present = survives[id] }
+}
