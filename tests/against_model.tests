@@ -2,12 +2,12 @@
 import ephemeral { Handle }
 import random
 import ./model { Model, Object }
-import ./nodes { Node, Nodes, node }
+import ./nodes { Node, Nodes, add_ephemeron, node }
 
-type Action = allocate | root | unroot | link | unlink
+type Action = allocate | root | unroot | link | unlink | add_ephemeron
 
 // The numbers pick the objects that the action is about.
-data Change { action: Action, first: u8, second: u8 }
+data Change { action: Action, first: u8, second: u8, third: u8 }
 
 // Each round ends with a collection.
 data Round { changes: List<Change> }
@@ -26,8 +26,9 @@ test "the heap agrees with the model over long histories" (seed: u32) {
 fn random_changes(edit rng: random.Rng, limit: Size) -> List<Change> {
   count = rng.below(limit)
   List.filled_by(count, _ => {
-    picks = rng.bytes(2)
-    Change { action: Action.all[rng.below(Action.all.size)], first: picks[0], second: picks[1] }
+    picks = rng.bytes(3)
+    action = Action.all[rng.below(Action.all.size)]
+    Change { action, first: picks[0], second: picks[1], third: picks[2] }
   })
 }
 
@@ -72,6 +73,13 @@ fn Mirror.apply(edit self, edit heap: Nodes, change: Change) {
       _ = node(edit heap, @handles[from]).strong.pop()
       _ = @model.objects[from].strong.pop()
     }
+    :add_ephemeron => {
+      holder = pick(present, change.first) else return
+      key = pick(@targets(), change.second) else return
+      value = pick(@targets(), change.third) else return
+      add_ephemeron(edit heap, @handles[holder], @handles[key], @handles[value])
+      @model.objects[holder].ephemerons.push((key, value))
+    }
   }
 }
 
@@ -95,7 +103,11 @@ fn Mirror.compare(self, heap: Nodes) {
     handle = @handles[id]
     expect heap.has(handle) == object.is_present
     if object.is_present {
-      expect heap.get(handle) == Node { id, strong: object.strong.map(target => @handles[target]) }
+      expect heap.get(handle) == Node {
+        id,
+        strong: object.strong.map(target => @handles[target]),
+        ephemerons: object.ephemerons.map(((key, value)) => (@handles[key], @handles[value])),
+      }
     } else {
       expect heap.get(handle) is none
     }

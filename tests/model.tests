@@ -1,7 +1,12 @@
 // A slow and obvious heap, written from the spec. It shares no code with the real one, and never
 // reuses an object's id.
 
-pub data Object { is_present: Bool = true, root_count: Int = 0, strong: List<Int> = [] }
+pub data Object {
+  is_present: Bool = true,
+  root_count: Int = 0,
+  strong: List<Int> = [],
+  ephemerons: List<(Int, Int)> = [],
+}
 
 pub data Model { objects: List<Object> = [] }
 
@@ -24,6 +29,9 @@ pub fn Model.rescan(self, starts: [Int]) -> List<Bool> {
     for id, object in @objects {
       if not before[id] { continue }
       for target in object.strong { is_found[target] = @objects[target].is_present }
+      for (key, value) in object.ephemerons {
+        if before[key] { is_found[value] = @objects[value].is_present }
+      }
     }
 
     if is_found == before { return is_found }
