@@ -13,6 +13,12 @@ pub type Handle = slots.Handle
 pub type Tracer = tracing.Tracer
 pub trait Traced = tracing.Traced
 
+// A side table, in which each entry is an ephemeron from an owner to its attachment. The table is
+// itself an object in the heap, so root its handle or refer to it.
+pub type Table { pub readonly handle: Handle }
+
+Table is Equal
+
 // A call that fails with one of these has changed nothing.
 pub type Problem = full | reclaimed | not_rooted
 
@@ -29,18 +35,23 @@ Problem is Shown {
 // How many objects a collection dealt with.
 pub data Collection { reclaimed: Size }
 
-type Contents<T: Traced> = vacant | object(T)
+// Each owner's attachment.
+type Entries = Map<Handle, Handle>
+
+// A table is boxed so that it doesn't make every slot as large as a Map.
+type Contents<T: Traced> = vacant | object(T) | table(Box<Entries>)
 
 pub unique type TracedHeap<T: Traced> {
   slots: Slots = Slots.new(),
   contents: List<Contents<T>> = [],  // By slot.
   roots: Map<Handle, Int> = Map(),   // How many times each was rooted.
-  marker: Marker = Marker.new(),     // It's kept between collections only to reuse its memory.
+  tables: List<Table> = [],
+  marker: Marker = Marker.new(),  // It's kept between collections only to reuse its memory.
 }
 
 pub fn TracedHeap.new() -> TracedHeap<T> { TracedHeap {} }
 
-// The number of objects that haven't been reclaimed.
+// The number of objects that haven't been reclaimed, including tables.
 pub fn TracedHeap.size(self) -> Size { @slots.occupied.size }
 
 // Adds an object. It isn't a root, so root it or refer to it before the next collection.
@@ -66,7 +77,7 @@ fn TracedHeap.check_present(self, handle: Handle) {
   if not @has(handle) { fail Problem.reclaimed }
 }
 
-// The object's value, or none if it has been reclaimed. This isn't a copy, so
+// The object's value, or none if it has been reclaimed or is a table. This isn't a copy, so
 // `edit widget = heap.get(handle) else …` changes it in place.
 pub fn TracedHeap.get(self, handle: Handle) -> edit T? {
   if not @has(handle) { return none }
@@ -86,6 +97,47 @@ pub fn TracedHeap.unroot(edit self, handle: Handle) fails Problem {
   if count == 0 { _ = @roots.swap_remove(handle) }
 }
 
+// Adds an empty side table. Like any new object, it isn't a root.
+pub fn TracedHeap.allocate_table(edit self) -> Table fails Problem {
+  table = Table { handle: @store(:table(Box.of(Entries()))) }
+  @tables.push(table)
+  table
+}
+
+// Gives the owner an attachment, in place of any that it had in this table. The entry keeps the
+// attachment alive while the table and the owner are reachable, and goes when the owner is
+// reclaimed.
+pub fn TracedHeap.attach(edit self, table: Table, owner: Handle, attachment: Handle) fails Problem {
+  for handle in [table.handle, owner, attachment] { @check_present(handle) }
+  @entries(table)[owner] = attachment
+}
+
+// The owner's attachment, if it has one. It fails if the table has been reclaimed, so that a table
+// that nobody rooted doesn't pass for an empty one.
+pub fn TracedHeap.attachment(self, table: Table, owner: Handle) -> Handle? fails Problem {
+  @check_present(table.handle)
+  @entries(table).get(owner)
+}
+
+// Removes the owner's entry, and returns the attachment that it had.
+pub fn TracedHeap.detach(edit self, table: Table, owner: Handle) -> Handle? fails Problem {
+  @check_present(table.handle)
+  @entries(table).swap_remove(owner)
+}
+
+// Each (owner, attachment) in the table, in no particular order.
+pub fn TracedHeap.attachments(self, table: Table) -> List<(Handle, Handle)> fails Problem {
+  @check_present(table.handle)
+  @entries(table).map((owner, attachment) => (owner, attachment))
+}
+
+fn TracedHeap.entries(self, table: Table) -> edit Entries { @contents[table.handle.slot].entries() }
+
+fn Contents.entries(self) -> edit Entries {
+  :table(entries) = edit self else panic("the table is from another heap")
+  entries.value
+}
+
 // Reclaims every object that the roots don't lead to.
 pub fn TracedHeap.collect(edit self) -> Collection {
   @mark_from_roots()
@@ -101,11 +153,14 @@ fn TracedHeap.mark_from_roots(edit self) {
 fn Contents.trace(self, edit tracer: Tracer) {
   match self {
     :object(value) => value.trace(edit tracer)
+    :table(entries) => for owner, attachment in entries.value {
+      tracer.ephemeron(owner, attachment)
+    }
     :vacant => panic("only occupied slots are marked")
   }
 }
 
-// Reclaims the unmarked objects, and returns how many there were.
+// Reclaims the unmarked objects and their entries in tables, and returns how many objects that was.
 fn TracedHeap.sweep(edit self) -> Size {
   size_before = @size()
   @slots.retain(slot => {
@@ -113,6 +168,11 @@ fn TracedHeap.sweep(edit self) -> Size {
     if not survives { @contents[slot] = :vacant }
     survives
   })
+
+  @tables.retain(table => @marker.is_marked(table.handle.slot))
+  for table in @tables {
+    @contents[table.handle.slot].entries().retain((owner, _) => @marker.is_marked(owner.slot))
+  }
 
   size_before - @size()
 }

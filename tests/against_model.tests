@@ -1,10 +1,19 @@
 // Takes the same steps in the real heap and in the model, and compares all that can be seen.
-import ephemeral { Handle }
+import ephemeral { Handle, Table }
 import random
 import ./model { Model, Object }
 import ./nodes { Node, Nodes, add_ephemeron, node }
 
-type Action = allocate | root | unroot | link | unlink | add_ephemeron
+type Action =
+  | allocate
+  | root
+  | unroot
+  | link
+  | unlink
+  | add_ephemeron
+  | allocate_table
+  | attach
+  | detach
 
 // The numbers pick the objects that the action is about.
 data Change { action: Action, first: u8, second: u8, third: u8 }
@@ -12,8 +21,8 @@ data Change { action: Action, first: u8, second: u8, third: u8 }
 // Each round ends with a collection.
 data Round { changes: List<Change> }
 
-// `handles` has the handle for each of the model's ids.
-type Mirror { model: Model = Model {}, handles: List<Handle> = [] }
+// The model, and what stands for each of its ids in the real heap.
+type Mirror { model: Model = Model {}, handles: List<Handle> = [], tables: Map<Int, Table> = Map() }
 
 test "the heap agrees with the model" (rounds: List<Round>) { play(rounds) }
 
@@ -47,6 +56,8 @@ fn pick(ids: [Int], number: u8) -> Int? {
 
 fn Mirror.apply(edit self, edit heap: Nodes, change: Change) {
   present = @model.ids_where(_ => true)
+  nodes = @model.ids_where(object => not object.is_table)
+  tables = @model.ids_where(object => object.is_table)
   match change.action {
     :allocate => {
       @handles.push(heap.allocate(Node { id: @handles.size }))
@@ -63,25 +74,48 @@ fn Mirror.apply(edit self, edit heap: Nodes, change: Change) {
       @model.objects[id].root_count -= 1
     }
     :link => {
-      from = pick(present, change.first) else return
+      from = pick(nodes, change.first) else return
       to = pick(@targets(), change.second) else return
       node(edit heap, @handles[from]).strong.push(@handles[to])
       @model.objects[from].strong.push(to)
     }
     :unlink => {
-      from = pick(present, change.first) else return
+      from = pick(nodes, change.first) else return
       _ = node(edit heap, @handles[from]).strong.pop()
       _ = @model.objects[from].strong.pop()
     }
     :add_ephemeron => {
-      holder = pick(present, change.first) else return
+      holder = pick(nodes, change.first) else return
       key = pick(@targets(), change.second) else return
       value = pick(@targets(), change.third) else return
       add_ephemeron(edit heap, @handles[holder], @handles[key], @handles[value])
       @model.objects[holder].ephemerons.push((key, value))
     }
+    :allocate_table => {
+      table = heap.allocate_table()
+      @tables[@handles.size] = table
+      @handles.push(table.handle)
+      @model.objects.push(Object { is_table: true })
+    }
+    :attach => {
+      table = pick(tables, change.first) else return
+      owner = pick(present, change.second) else return
+      attachment = pick(present, change.third) else return
+      heap.attach(@table(table), @handles[owner], @handles[attachment])
+      @model.objects[table].detach(owner)
+      @model.objects[table].ephemerons.push((owner, attachment))
+    }
+    :detach => {
+      table = pick(tables, change.first) else return
+      owner = pick(@targets(), change.second) else return
+      expected = @model.objects[table].attachment(owner).map(id => @handles[id])
+      expect heap.detach(@table(table), @handles[owner]) == expected
+      @model.objects[table].detach(owner)
+    }
   }
 }
+
+fn Mirror.table(self, id: Int) -> Table { @tables.get(id) else panic("it isn't a table") }
 
 // A value may hold any handle, so these are the objects that are present and one that's gone.
 fn Mirror.targets(self) -> List<Int> {
@@ -101,15 +135,18 @@ fn Mirror.compare(self, heap: Nodes) {
   expect heap.size() == @model.objects.count(object => object.is_present)
   for id, object in @model.objects {
     handle = @handles[id]
+    strong = object.strong.map(target => @handles[target])
+    ephemerons = object.ephemerons.map(((key, value)) => (@handles[key], @handles[value]))
     expect heap.has(handle) == object.is_present
-    if object.is_present {
-      expect heap.get(handle) == Node {
-        id,
-        strong: object.strong.map(target => @handles[target]),
-        ephemerons: object.ephemerons.map(((key, value)) => (@handles[key], @handles[value])),
+    if not object.is_present {
+      expect heap.get(handle) is none
+    } else if @tables.get(id) is some(table) {
+      expect Set.of(heap.attachments(table)) == Set.of(ephemerons)
+      for (owner, attachment) in ephemerons {
+        expect heap.attachment(table, owner) == attachment and heap.has(attachment)
       }
     } else {
-      expect heap.get(handle) is none
+      expect heap.get(handle) == Node { id, strong, ephemerons }
     }
   }
 }

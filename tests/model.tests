@@ -3,6 +3,7 @@
 
 pub data Object {
   is_present: Bool = true,
+  is_table: Bool = false,
   root_count: Int = 0,
   strong: List<Int> = [],
   ephemerons: List<(Int, Int)> = [],
@@ -40,5 +41,14 @@ pub fn Model.rescan(self, starts: [Int]) -> List<Bool> {
 
 pub fn Model.reclaim(edit self) {
   survives = @rescan(@roots())
-  for id in 0..@objects.size { @objects[id].is_present = survives[id] }
+  for id, edit object in @objects {
+    object.is_present = survives[id]
+    if object.is_table { object.ephemerons.retain(((key, _)) => survives[key]) }
+  }
 }
+
+pub fn Object.attachment(self, owner: Int) -> Int? {
+  @ephemerons.first_where(((key, _)) => key == owner)?.1
+}
+
+pub fn Object.detach(edit self, owner: Int) { @ephemerons.retain(((key, _)) => key != owner) }
