@@ -5,6 +5,7 @@
 
 pub module
 
+import ./collector/finalisers { Finalisers }
 import ./collector/marking { Marker }
 import ./collector/slots { Slots }
 import ./collector/tracing
@@ -20,7 +21,7 @@ pub type Table { pub readonly handle: Handle }
 Table is Equal
 
 // A call that fails with one of these has changed nothing.
-pub type Problem = full | reclaimed | not_rooted
+pub type Problem = full | reclaimed | not_rooted | already_registered
 
 Problem is Shown {
   fn text(self) -> Text {
@@ -28,12 +29,20 @@ Problem is Shown {
       :full => "the heap has no slots left"
       :reclaimed => "the object has been reclaimed"
       :not_rooted => "the object isn't a root"
+      :already_registered => "the object has a finaliser, or has had one"
     }
   }
 }
 
 // How many objects a collection dealt with.
-pub data Collection { reclaimed: Size }
+pub data Collection {
+  reclaimed: Size,
+  finalised: Size = 0,
+
+  // The finalisers that fell due while others ran. Their objects, and all that those reach, are
+  // kept for the next collection.
+  postponed: Size = 0,
+}
 
 // Each owner's attachment.
 type Entries = Map<Handle, Handle>
@@ -41,11 +50,14 @@ type Entries = Map<Handle, Handle>
 // A table is boxed so that it doesn't make every slot as large as a Map.
 type Contents<T: Traced> = vacant | object(T) | table(Box<Entries>)
 
+// A heap can't be copied, since the copy would run the same finalisers again.
 pub unique type TracedHeap<T: Traced> {
   slots: Slots = Slots.new(),
   contents: List<Contents<T>> = [],  // By slot.
   roots: Map<Handle, Int> = Map(),   // How many times each was rooted.
   tables: List<Table> = [],
+  finalisers: Finalisers = Finalisers.new(),
+  pub readonly is_finalising: Bool = false,
   marker: Marker = Marker.new(),  // It's kept between collections only to reuse its memory.
 }
 
@@ -67,6 +79,7 @@ fn TracedHeap.store(edit self, take contents: Contents<T>) -> Handle {
     @contents[handle.slot] = contents
   }
 
+  @finalisers.reset(handle.slot)
   handle
 }
 
@@ -138,16 +151,72 @@ fn Contents.entries(self) -> edit Entries {
   entries.value
 }
 
-// Reclaims every object that the roots don't lead to.
-pub fn TracedHeap.collect(edit self) -> Collection {
-  @mark_from_roots()
-  Collection { reclaimed: @sweep() }
+// Has `collect` pass this object to its `finalise` when the object dies. An object can be
+// registered only once in its life, even if it's revived.
+pub fn TracedHeap.register_finaliser(edit self, handle: Handle) fails Problem {
+  @check_present(handle)
+  if not @finalisers.register(handle.slot) { fail :already_registered }
 }
 
-fn TracedHeap.mark_from_roots(edit self) {
+// Finalises and reclaims the objects that the roots don't lead to, in time linear in the heap.
+//
+// `finalise` is called for each dead object that's registered, before anything is reclaimed. It may
+// do anything with the heap but collect it or replace it. What it makes reachable again survives,
+// though the finalisers that were due still run. If it fails, the collection stops with nothing
+// reclaimed, and the finalisers that hadn't started are left for the next one.
+pub fn TracedHeap.collect<T: Traced, E>(
+  edit self,
+  finalise: fn(edit TracedHeap<T>, Handle) fails E,
+) -> Collection fails E {
+  if @is_finalising { panic("a finaliser can't start a collection") }
+
+  due = @mark()
+  if due.is_empty() { return Collection { reclaimed: @sweep() } }
+
+  @run_finalisers(due, finalise)
+
+  // The finalisers may have changed any root or reference, so the marks are out of date.
+  postponed = @mark()
+  Collection { reclaimed: @sweep(), finalised: due.size, postponed: postponed.size }
+}
+
+// Marks what the roots lead to, and then what the finalisers that are due will need. Returns the
+// slots of those finalisers, in the order they were registered.
+fn TracedHeap.mark(edit self) -> List<u32> {
   @marker.reset(@slots)
   for root, _ in @roots { @marker.mark(root.slot) }
+  @spread_marks()
+
+  due = @finalisers.pending.filter(slot => not @marker.is_marked(slot))
+  for slot in due { @marker.mark(slot) }
+  @spread_marks()
+  due
+}
+
+fn TracedHeap.spread_marks(edit self) {
   @marker.spread(@slots, (slot, edit tracer) => @contents[slot].trace(edit tracer))
+}
+
+fn TracedHeap.run_finalisers<T: Traced, E>(
+  edit self,
+  queue: [u32],
+  finalise: fn(edit TracedHeap<T>, Handle) fails E,
+) fails E {
+  @is_finalising = true
+  for slot in queue {
+    @finalisers.start(slot)
+    finalise(edit self, @slots.handle(slot)) catch failure {
+      @stop_finalising()
+      fail failure
+    }
+  }
+
+  @stop_finalising()
+}
+
+fn TracedHeap.stop_finalising(edit self) {
+  @finalisers.forget_started()
+  @is_finalising = false
 }
 
 fn Contents.trace(self, edit tracer: Tracer) {

@@ -14,12 +14,17 @@ type Action =
   | allocate_table
   | attach
   | detach
+  | register_finaliser
 
 // The numbers pick the objects that the action is about.
 data Change { action: Action, first: u8, second: u8, third: u8 }
 
-// Each round ends with a collection.
-data Round { changes: List<Change> }
+// What one finaliser does.
+data Script { changes: List<Change>, should_fail: Bool }
+data Jammed {}
+
+// Each round ends with a collection, whose first few finalisers follow the scripts.
+data Round { changes: List<Change>, scripts: List<Script> }
 
 // The model, and what stands for each of its ids in the real heap.
 type Mirror { model: Model = Model {}, handles: List<Handle> = [], tables: Map<Int, Table> = Map() }
@@ -29,7 +34,17 @@ test "the heap agrees with the model" (rounds: List<Round>) { play(rounds) }
 // Generated lists are short, so they seldom build a tangled heap.
 test "the heap agrees with the model over long histories" (seed: u32) {
   var rng = random.new(seed)
-  play(List.filled_by(12, _ => Round { changes: random_changes(edit rng, 60) }))
+  play(List.filled_by(12, _ => random_round(edit rng)))
+}
+
+fn random_round(edit rng: random.Rng) -> Round {
+  changes = random_changes(edit rng, 60)
+  scripts = List.filled_by(3, _ => {
+    should_fail = rng.chance(0.1)
+    Script { changes: random_changes(edit rng, 8), should_fail }
+  })
+
+  Round { changes, scripts }
 }
 
 fn random_changes(edit rng: random.Rng, limit: Size) -> List<Change> {
@@ -45,7 +60,7 @@ fn play(rounds: [Round]) {
   var heap = Nodes.new(), mirror = Mirror {}
   for round in rounds {
     for change in round.changes { mirror.apply(edit heap, change) }
-    mirror.collect(edit heap)
+    mirror.collect(edit heap, round.scripts)
     mirror.compare(heap)
   }
 }
@@ -112,6 +127,15 @@ fn Mirror.apply(edit self, edit heap: Nodes, change: Change) {
       expect heap.detach(@table(table), @handles[owner]) == expected
       @model.objects[table].detach(owner)
     }
+    :register_finaliser => {
+      id = pick(present, change.first) else return
+      if @model.objects[id].finaliser is :absent {
+        heap.register_finaliser(@handles[id])
+        @model.objects[id].finaliser = :waiting
+      } else {
+        expect heap.register_finaliser(@handles[id]) fails :already_registered
+      }
+    }
   }
 }
 
@@ -124,9 +148,29 @@ fn Mirror.targets(self) -> List<Int> {
   ids
 }
 
-fn Mirror.collect(edit self, edit heap: Nodes) {
-  size_before = heap.size()
-  collection = heap.collect()
+fn Mirror.collect(edit self, edit heap: Nodes, scripts: [Script]) {
+  due = @model.due()
+  var order = List<Int>()
+  collection = heap.collect((edit inner, handle) => {
+    id = @handles.find(handle) else panic("an unknown object was finalised")
+    expect due.has(id) and @model.objects[id].finaliser is :waiting
+    @model.objects[id].finaliser = :done
+    order.push(id)
+
+    // The model hasn't reclaimed anything yet, so this shows that everything is intact.
+    @compare(inner)
+
+    script = scripts.get(order.size - 1) else return
+    for change in script.changes { @apply(edit inner, change) }
+    if script.should_fail { fail Jammed {} }
+  }) catch Jammed(_) {
+    return
+  }
+
+  expect not scripts.first_items(order.size).any(script => script.should_fail)
+  expect order.sorted() == due and collection.finalised == due.size
+  expect collection.postponed == @model.due().size
+  size_before = @model.objects.count(object => object.is_present)
   @model.reclaim()
   expect collection.reclaimed == size_before - heap.size()
 }

@@ -1,10 +1,13 @@
 // A slow and obvious heap, written from the spec. It shares no code with the real one, and never
 // reuses an object's id.
 
+pub type Finaliser = absent | waiting | done
+
 pub data Object {
   is_present: Bool = true,
   is_table: Bool = false,
   root_count: Int = 0,
+  finaliser: Finaliser = :absent,
   strong: List<Int> = [],
   ephemerons: List<(Int, Int)> = [],
 }
@@ -39,8 +42,14 @@ pub fn Model.rescan(self, starts: [Int]) -> List<Bool> {
   }
 }
 
+// The objects that are dead and have yet to be finalised.
+pub fn Model.due(self) -> List<Int> {
+  is_alive = @rescan(@roots())
+  @ids_where(object => object.finaliser is :waiting).filter(id => not is_alive[id])
+}
+
 pub fn Model.reclaim(edit self) {
-  survives = @rescan(@roots())
+  survives = @rescan(@roots() + @due())
   for id, edit object in @objects {
     object.is_present = survives[id]
     if object.is_table { object.ephemerons.retain(((key, _)) => survives[key]) }

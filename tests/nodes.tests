@@ -33,3 +33,22 @@ pub fn add_ephemeron(edit heap: Nodes, holder: Handle, key: Handle, value: Handl
 pub fn survivors(heap: Nodes, handles: [Handle]) -> List<Int> {
   handles.filter_map(handle => heap.get(handle)?.id)
 }
+
+// Collects a heap in which no finaliser is due, and returns how many objects were reclaimed.
+pub fn collect(edit heap: Nodes) -> Size {
+  heap.collect((edit _, _) => panic("no finaliser is due")).reclaimed
+}
+
+// Collects, and returns the ids of the nodes that were finalised, in order.
+pub fn finalised(edit heap: Nodes) -> List<Int> {
+  var ids = List<Int>()
+  _ = heap.collect((edit inner, handle) => ids.push(node(inner, handle).id))
+  ids
+}
+
+// Like add_nodes, but each gets a finaliser, in order of their ids.
+pub fn add_finalisable(edit heap: Nodes, count: Size) -> List<Handle> {
+  handles = add_nodes(edit heap, count)
+  for handle in handles { heap.register_finaliser(handle) }
+  handles
+}

@@ -1,4 +1,4 @@
-import ./nodes { Node, Nodes, add_nodes, link, survivors }
+import ./nodes { Node, Nodes, add_nodes, collect, link, survivors }
 
 test "what a root leads to survives, and a cycle that none leads to doesn't" {
   var heap = Nodes.new()
@@ -8,7 +8,7 @@ test "what a root leads to survives, and a cycle that none leads to doesn't" {
   }
 
   heap.root(n[1])
-  expect heap.collect().reclaimed == 2
+  expect collect(edit heap) == 2
   expect survivors(heap, n) == [0, 1, 2] and heap.size() == 3
 }
 
@@ -18,18 +18,18 @@ test "roots are counted" {
   heap.root(handle)
   heap.root(handle)
   heap.unroot(handle)
-  expect heap.collect().reclaimed == 0
+  expect collect(edit heap) == 0
 
   heap.unroot(handle)
   expect heap.unroot(handle) fails :not_rooted
-  expect heap.collect().reclaimed == 1
+  expect collect(edit heap) == 1
 }
 
 test "an old handle neither finds nor keeps the object that took its slot" {
   var heap = Nodes.new()
   n = add_nodes(edit heap, 2)
   heap.root(n[0])
-  _ = heap.collect()
+  _ = collect(edit heap)
 
   newcomer = heap.allocate(Node { id: 2 })
   expect newcomer.slot == n[1].slot and heap.get(n[1]) is none
@@ -37,6 +37,6 @@ test "an old handle neither finds nor keeps the object that took its slot" {
   expect heap.unroot(n[1]) fails :reclaimed
 
   link(edit heap, n[0], n[1])
-  _ = heap.collect()
+  _ = collect(edit heap)
   expect not heap.has(newcomer)
 }

@@ -1,4 +1,4 @@
-import ./nodes { Nodes, add_nodes, link, survivors }
+import ./nodes { Nodes, add_nodes, collect, link, survivors }
 
 test "a tooltip that points back lasts as long as its owner, and no longer" {
   var heap = Nodes.new()
@@ -8,11 +8,11 @@ test "a tooltip that points back lasts as long as its owner, and no longer" {
   heap.root(owner)
   heap.attach(tooltips, owner, tooltip)
   link(edit heap, tooltip, owner)
-  expect heap.collect().reclaimed == 0
+  expect collect(edit heap) == 0
   expect heap.attachment(tooltips, owner) == tooltip
 
   heap.unroot(owner)
-  expect heap.collect().reclaimed == 2
+  expect collect(edit heap) == 2
   expect heap.attachment(tooltips, owner) is none and heap.attachments(tooltips).is_empty()
 }
 
@@ -24,13 +24,13 @@ test "an attachment that's replaced or detached is let go" {
   link(edit heap, n[0], table.handle)
   heap.attach(table, n[0], n[1])
   heap.attach(table, n[0], n[2])
-  _ = heap.collect()
+  _ = collect(edit heap)
   expect survivors(heap, n) == [0, 2]
   expect heap.attach(table, n[0], n[1]) fails :reclaimed
   expect heap.attach(table, n[1], n[0]) fails :reclaimed
 
   expect heap.detach(table, n[0]) == n[2]
-  _ = heap.collect()
+  _ = collect(edit heap)
   expect survivors(heap, n) == [0]
 }
 
@@ -43,7 +43,7 @@ test "a table that dies takes its attachments with it, and can't be used again" 
   link(edit heap, n[1], table.handle)
   expect heap.get(table.handle) is none
 
-  _ = heap.collect()
+  _ = collect(edit heap)
   expect survivors(heap, n) == [0]
   expect heap.attach(table, n[0], n[0]) fails :reclaimed
   expect heap.attachment(table, n[0]) fails :reclaimed

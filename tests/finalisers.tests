@@ -1,0 +1,103 @@
+import ephemeral { Collection }
+import sim
+import tasks
+import ./nodes {
+  Node, Nodes, add_finalisable, add_nodes, collect, finalised, link, node, survivors,
+}
+
+test "a finaliser runs once its object is dead, and the object goes in the same collection" {
+  var heap = Nodes.new()
+  n = add_finalisable(edit heap, 1)
+  heap.root(n[0])
+  expect finalised(edit heap).is_empty()
+
+  heap.unroot(n[0])
+  expect finalised(edit heap) == [0] and heap.size() == 0
+  expect heap.register_finaliser(n[0]) fails :reclaimed
+
+  // The slot's next object can have a finaliser of its own.
+  _ = add_finalisable(edit heap, 1)
+  expect finalised(edit heap) == [0]
+}
+
+test "a finaliser finds its object's attachments, and what they refer to" {
+  var heap = Nodes.new()
+  n = add_nodes(edit heap, 3)
+  table = heap.allocate_table()
+  heap.root(table.handle)
+  heap.register_finaliser(n[0])
+  heap.attach(table, n[0], n[1])
+  link(edit heap, n[1], n[2])
+
+  collection = heap.collect((edit inner, handle) => {
+    expect inner.attachment(table, handle) == n[1] and survivors(inner, n) == [0, 1, 2]
+  })
+
+  expect collection == Collection { reclaimed: 3, finalised: 1 }
+}
+
+test "a revived object keeps its references and attachments, and isn't finalised again" {
+  var heap = Nodes.new()
+  n = add_nodes(edit heap, 4)
+  table = heap.allocate_table()
+  heap.root(table.handle)
+  heap.register_finaliser(n[0])
+  link(edit heap, n[0], n[1])
+  heap.attach(table, n[0], n[2])
+  _ = heap.collect((edit inner, handle) => inner.root(handle))
+  expect survivors(heap, n) == [0, 1, 2] and heap.attachment(table, n[0]) == n[2]
+  expect heap.register_finaliser(n[0]) fails :already_registered
+
+  heap.unroot(n[0])
+  expect collect(edit heap) == 3
+}
+
+test "a finaliser that's due still runs if an earlier one revives its object" {
+  var heap = Nodes.new()
+  n = add_finalisable(edit heap, 2)
+  link(edit heap, n[0], n[1])
+  collection = heap.collect((edit inner, _) => inner.root(n[1]))
+  expect collection.finalised == 2 and survivors(heap, n) == [1]
+}
+
+test "a finaliser that falls due during a collection waits for the next, with all that it needs" {
+  var heap = Nodes.new()
+  n = add_finalisable(edit heap, 2)
+  needed = heap.allocate(Node { id: 2 })
+  link(edit heap, n[1], needed)
+  heap.root(n[1])
+  collection = heap.collect((edit inner, _) => inner.unroot(n[1]))
+  expect collection == Collection { reclaimed: 1, finalised: 1, postponed: 1 }
+  expect heap.has(needed)
+  expect finalised(edit heap) == [1] and heap.size() == 0
+}
+
+test "finalisers that make more finalisers can't keep a collection going" {
+  var heap = Nodes.new()
+  _ = add_finalisable(edit heap, 1)
+  collection = heap.collect((edit inner, _) => { _ = add_finalisable(edit inner, 2) })
+  expect collection == Collection { reclaimed: 1, finalised: 1, postponed: 2 }
+}
+
+data Jammed { id: Int }
+
+test "a finaliser that fails isn't run again, and the later ones aren't lost" {
+  var heap = Nodes.new()
+  n = add_finalisable(edit heap, 2)
+  link(edit heap, n[0], n[1])
+  expect heap.collect((edit inner, handle) => {
+    fail Jammed { id: node(inner, handle).id }
+  }) fails Jammed { id: 0 }
+
+  expect survivors(heap, n) == [0, 1] and not heap.is_finalising
+  expect finalised(edit heap) == [1] and heap.size() == 0
+}
+
+test "a finaliser can't start a collection" {
+  sim.allow_panics(1)
+  expect tasks.isolated(() => {
+    var heap = Nodes.new()
+    _ = add_finalisable(edit heap, 1)
+    _ = heap.collect((edit inner, _) => { _ = finalised(edit inner) })
+  }) fails tasks.StopReport { .. }
+}
