@@ -7,6 +7,7 @@ pub module
 
 import ./collector/finalisers { Finalisers }
 import ./collector/marking { Marker }
+import ./collector/ordering
 import ./collector/slots { Slots }
 import ./collector/tracing
 
@@ -160,18 +161,24 @@ pub fn TracedHeap.register_finaliser(edit self, handle: Handle) fails Problem {
 
 // Finalises and reclaims the objects that the roots don't lead to, in time linear in the heap.
 //
-// `finalise` is called for each dead object that's registered, before anything is reclaimed. It may
-// do anything with the heap but collect it or replace it. What it makes reachable again survives,
-// though the finalisers that were due still run. If it fails, the collection stops with nothing
-// reclaimed, and the finalisers that hadn't started are left for the next one.
+// `finalise` is called for each dead object that's registered, before anything is reclaimed. Each
+// object goes ahead of those it leads to, and a strong cycle goes in the order it was registered.
+//
+// `finalise` may do anything with the heap but collect it or replace it. What it makes reachable
+// again survives, though the finalisers that were due still run. If it fails, the collection stops
+// with nothing reclaimed, and the finalisers that hadn't started are left for the next one.
 pub fn TracedHeap.collect<T: Traced, E>(
   edit self,
   finalise: fn(edit TracedHeap<T>, Handle) fails E,
 ) -> Collection fails E {
   if @is_finalising { panic("a finaliser can't start a collection") }
 
-  due = @mark()
+  var due = @mark()
   if due.is_empty() { return Collection { reclaimed: @sweep() } }
+
+  ordering.referrers_first(edit due, @marker, @slots, (slot, edit tracer) => {
+    @contents[slot].trace(edit tracer)
+  })
 
   @run_finalisers(due, finalise)
 
@@ -188,7 +195,10 @@ fn TracedHeap.mark(edit self) -> List<u32> {
   @spread_marks()
 
   due = @finalisers.pending.filter(slot => not @marker.is_marked(slot))
-  for slot in due { @marker.mark(slot) }
+  @marker.start_condemning()
+
+  // Ordering runs backward through the condemned, so this leaves unrelated objects as registered.
+  for slot in reverse due { @marker.mark(slot) }
   @spread_marks()
   due
 }

@@ -2,6 +2,9 @@
 //
 // An ephemeron whose key isn't marked yet joins a list on that key, and is woken when the key is
 // traced. So each ephemeron is looked at no more than twice, whatever order they're met in.
+//
+// Marking has two phases. The first finds the live objects. The second finds the *condemned* ones,
+// which are dead, but which a finaliser that's due can reach.
 import ./slots { Handle, Slots }
 import ./tracing { Ephemeron, Tracer }
 
@@ -12,7 +15,8 @@ const batch_size = 64
 // A link in a list of waiters is a position in `Marker.waiters`, counted from 1.
 const end_of_list: u32 = 0
 
-data Mark { is_set: Bool = false, first_waiter: u32 = end_of_list }
+// The rank is a position in `Marker.reached`, counted from 1, or 0 if the object isn't marked.
+data Mark { rank: u32 = 0, first_waiter: u32 = end_of_list }
 
 // An ephemeron that was met before its key, and the link to the next that waits on the same key.
 data Waiter { value: u32, next: u32 }
@@ -24,6 +28,7 @@ pub type Marker {
   // The marked slots, in the order they were reached. Those from `traced` on are the work queue.
   reached: List<u32> = [],
   traced: Size = 0,
+  live_count: Size = 0,
 }
 
 pub fn Marker.new() -> Marker { Marker {} }
@@ -35,15 +40,16 @@ pub fn Marker.reset(edit self, slots: Slots) {
   @waiters.clear()
   @reached.clear()
   @traced = 0
+  @live_count = 0
 }
 
-pub fn Marker.is_marked(self, slot: u32) -> Bool { @marks[slot].is_set }
+pub fn Marker.is_marked(self, slot: u32) -> Bool { @marks[slot].rank != 0 }
 
 // Marks an object, and queues it for `spread`.
 pub fn Marker.mark(edit self, slot: u32) {
   if @is_marked(slot) { return }
-  @marks[slot].is_set = true
   @reached.push(slot)
+  @marks[slot].rank = u32(@reached.size)
 }
 
 // Marks everything that the marked objects lead to.
@@ -86,4 +92,25 @@ fn Marker.wake(edit self, key: u32) {
     @mark(waiter.value)
     link = waiter.next
   }
+}
+
+// Visits the value of each ephemeron that has waited on this key, even if it has been woken since.
+pub fn Marker.each_waiting_value(self, key: u32, visit: fn(u32)) {
+  var link = @marks[key].first_waiter
+  while link != end_of_list {
+    waiter = @waiters[link - 1]
+    visit(waiter.value)
+    link = waiter.next
+  }
+}
+
+// Begins the second phase. The ephemerons that are waiting carry over to it.
+pub fn Marker.start_condemning(edit self) { @live_count = @reached.size }
+
+// The slots that the second phase marked.
+pub fn Marker.condemned(self) -> [u32] { @reached[@live_count..] }
+
+// A slot's position in `condemned()`, in constant time.
+pub fn Marker.find_condemned(self, slot: u32) -> Size? {
+  Size.of(Int(@marks[slot].rank) - 1 - @live_count)
 }

@@ -37,6 +37,31 @@ test "the heap agrees with the model over long histories" (seed: u32) {
   play(List.filled_by(12, _ => random_round(edit rng)))
 }
 
+// Most of these objects die together, with finalisers, so there's a lot to put in order.
+test "the heap agrees with the model on tangles of finalisers" (seed: u32) {
+  var rng = random.new(seed)
+  for _ in 0..10 {
+    var changes = List<Change>()
+    for (action, limit) in tangle {
+      for _ in 0..rng.below(limit + 1) { changes.push(random_change(edit rng, action)) }
+    }
+
+    play([Round { changes, scripts: [] }])
+  }
+}
+
+// The actions that build a tangle, and the most times that each is taken.
+const tangle: List<(Action, Int)> = [
+  (:allocate_table, 2),
+  (:root, 1),
+  (:allocate, 12),
+  (:root, 1),
+  (:register_finaliser, 16),
+  (:link, 14),
+  (:add_ephemeron, 5),
+  (:attach, 6),
+]
+
 fn random_round(edit rng: random.Rng) -> Round {
   changes = random_changes(edit rng, 60)
   scripts = List.filled_by(3, _ => {
@@ -50,10 +75,14 @@ fn random_round(edit rng: random.Rng) -> Round {
 fn random_changes(edit rng: random.Rng, limit: Size) -> List<Change> {
   count = rng.below(limit)
   List.filled_by(count, _ => {
-    picks = rng.bytes(3)
     action = Action.all[rng.below(Action.all.size)]
-    Change { action, first: picks[0], second: picks[1], third: picks[2] }
+    random_change(edit rng, action)
   })
+}
+
+fn random_change(edit rng: random.Rng, action: Action) -> Change {
+  picks = rng.bytes(3)
+  Change { action, first: picks[0], second: picks[1], third: picks[2] }
 }
 
 fn play(rounds: [Round]) {
@@ -132,6 +161,7 @@ fn Mirror.apply(edit self, edit heap: Nodes, change: Change) {
       if @model.objects[id].finaliser is :absent {
         heap.register_finaliser(@handles[id])
         @model.objects[id].finaliser = :waiting
+        @model.registered.push(id)
       } else {
         expect heap.register_finaliser(@handles[id]) fails :already_registered
       }
@@ -150,10 +180,12 @@ fn Mirror.targets(self) -> List<Int> {
 
 fn Mirror.collect(edit self, edit heap: Nodes, scripts: [Script]) {
   due = @model.due()
+  required_order = @model.required_order()
   var order = List<Int>()
   collection = heap.collect((edit inner, handle) => {
     id = @handles.find(handle) else panic("an unknown object was finalised")
     expect due.has(id) and @model.objects[id].finaliser is :waiting
+    expect required_order.all(((earlier, later)) => later != id or order.has(earlier))
     @model.objects[id].finaliser = :done
     order.push(id)
 

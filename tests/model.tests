@@ -12,7 +12,8 @@ pub data Object {
   ephemerons: List<(Int, Int)> = [],
 }
 
-pub data Model { objects: List<Object> = [] }
+// `registered` has the objects that were given finalisers, in order.
+pub data Model { objects: List<Object> = [], registered: List<Int> = [] }
 
 pub fn Model.ids_where(self, matches: fn(Object) -> Bool) -> List<Int> {
   var ids = List<Int>()
@@ -61,3 +62,49 @@ pub fn Object.attachment(self, owner: Int) -> Int? {
 }
 
 pub fn Object.detach(edit self, owner: Int) { @ephemerons.retain(((key, _)) => key != owner) }
+
+// Each (earlier, later) pair of objects whose finalisers have to run in that order.
+pub fn Model.required_order(self) -> List<(Int, Int)> {
+  due = @due()
+  (strong_edges, ephemeron_edges) = @edges_among_the_dead()
+  holds = due.map(id => descendants(id, strong_edges))
+  leads_to = due.map(id => descendants(id, strong_edges + ephemeron_edges))
+
+  var pairs = List<(Int, Int)>()
+  for i, a in due {
+    for j, b in due {
+      is_registered_first = @registered.first_where(id => id == a or id == b) != b
+      if leads_to[i].has(b) and not leads_to[j].has(a) { pairs.push((a, b)) }
+      if holds[i].has(b) and (is_registered_first or not holds[j].has(a)) { pairs.push((a, b)) }
+    }
+  }
+
+  pairs
+}
+
+// An ephemeron counts if the roots and the finalisers between them can reach its holder and key.
+fn Model.edges_among_the_dead(self) -> (List<(Int, Int)>, List<(Int, Int)>) {
+  is_alive = @rescan(@roots())
+  is_needed = @rescan(@roots() + @due())
+  var strong = List<(Int, Int)>(), ephemerons = List<(Int, Int)>()
+  for id, object in @objects {
+    if not is_needed[id] { continue }
+    for target in object.strong { strong.push((id, target)) }
+    for (key, value) in object.ephemerons {
+      if is_needed[key] { ephemerons.extend([(id, value), (key, value)]) }
+    }
+  }
+
+  strong.retain(((_, to)) => not is_alive[to])
+  ephemerons.retain(((_, to)) => not is_alive[to])
+  (strong, ephemerons)
+}
+
+fn descendants(start: Int, edges: [(Int, Int)]) -> Set<Int> {
+  var found = Set.of([start])
+  while edges.first_where(((from, to)) => found.has(from) and not found.has(to)) is some(edge) {
+    found.add(edge.1)
+  }
+
+  found
+}
