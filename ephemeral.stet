@@ -21,6 +21,12 @@ pub type Table { pub readonly handle: Handle }
 
 Table is Equal
 
+// A reference that doesn't keep its target alive. A Handle works until its object is reclaimed, but
+// this clears as soon as the object is found dead, and stays clear if a finaliser revives it.
+pub type Weak { target: Handle, deaths_before: Int }
+
+Weak is Equal
+
 // A call that fails with one of these has changed nothing.
 pub type Problem = full | reclaimed | not_rooted | already_registered
 
@@ -59,6 +65,11 @@ pub unique type TracedHeap<T: Traced> {
   tables: List<Table> = [],
   finalisers: Finalisers = Finalisers.new(),
   pub readonly is_finalising: Bool = false,
+
+  // How often each slot's object was found dead while finalisers were due. Raising the count
+  // clears all of that object's weak references, so the heap needn't know where they are.
+  deaths: List<Int> = [],
+
   marker: Marker = Marker.new(),  // It's kept between collections only to reuse its memory.
 }
 
@@ -76,6 +87,7 @@ fn TracedHeap.store(edit self, take contents: Contents<T>) -> Handle {
   handle = @slots.occupy() else fail Problem.full
   if handle.slot == @contents.size {
     @contents.push(contents)
+    @deaths.push(0)
   } else {
     @contents[handle.slot] = contents
   }
@@ -109,6 +121,21 @@ pub fn TracedHeap.unroot(edit self, handle: Handle) fails Problem {
   edit count = @roots.get(handle) else fail Problem.not_rooted
   count -= 1
   if count == 0 { _ = @roots.swap_remove(handle) }
+}
+
+// A weak reference can be copied and kept anywhere, in the heap or outside it, and isn't traced.
+pub fn TracedHeap.weak(self, target: Handle) -> Weak fails Problem {
+  @check_present(target)
+  Weak { target, deaths_before: @deaths[target.slot] }
+}
+
+// The target, or none if a collection has found it dead since the reference was made.
+pub fn TracedHeap.upgrade(self, weak: Weak) -> Handle? {
+  if @has(weak.target) and @deaths[weak.target.slot] == weak.deaths_before {
+    weak.target
+  } else {
+    none
+  }
 }
 
 // Adds an empty side table. Like any new object, it isn't a root.
@@ -195,12 +222,23 @@ fn TracedHeap.mark(edit self) -> List<u32> {
   @spread_marks()
 
   due = @finalisers.pending.filter(slot => not @marker.is_marked(slot))
+  if due.is_empty() { return due }
+
+  @clear_weak_references()
   @marker.start_condemning()
 
   // Ordering runs backward through the condemned, so this leaves unrelated objects as registered.
   for slot in reverse due { @marker.mark(slot) }
   @spread_marks()
   due
+}
+
+// Reclaiming an object clears them too, so this is only needed if finalisers will run first. It
+// covers all of the dead, since a finaliser may revive any object that it has a handle to.
+fn TracedHeap.clear_weak_references(edit self) {
+  for slot in @slots.occupied {
+    if not @marker.is_marked(slot) { @deaths[slot] += 1 }
+  }
 }
 
 fn TracedHeap.spread_marks(edit self) {

@@ -1,5 +1,5 @@
 // Takes the same steps in the real heap and in the model, and compares all that can be seen.
-import ephemeral { Handle, Table }
+import ephemeral { Handle, Table, Weak }
 import random
 import ./model { Model, Object }
 import ./nodes { Node, Nodes, add_ephemeron, node }
@@ -15,6 +15,7 @@ type Action =
   | attach
   | detach
   | register_finaliser
+  | make_weak
 
 // The numbers pick the objects that the action is about.
 data Change { action: Action, first: u8, second: u8, third: u8 }
@@ -27,7 +28,12 @@ data Jammed {}
 data Round { changes: List<Change>, scripts: List<Script> }
 
 // The model, and what stands for each of its ids in the real heap.
-type Mirror { model: Model = Model {}, handles: List<Handle> = [], tables: Map<Int, Table> = Map() }
+type Mirror {
+  model: Model = Model {},
+  handles: List<Handle> = [],
+  tables: Map<Int, Table> = Map(),
+  weaks: List<Weak> = [],
+}
 
 test "the heap agrees with the model" (rounds: List<Round>) { play(rounds) }
 
@@ -166,6 +172,11 @@ fn Mirror.apply(edit self, edit heap: Nodes, change: Change) {
         expect heap.register_finaliser(@handles[id]) fails :already_registered
       }
     }
+    :make_weak => {
+      id = pick(present, change.first) else return
+      @weaks.push(heap.weak(@handles[id]))
+      @model.weak_targets.push(id)
+    }
   }
 }
 
@@ -179,6 +190,7 @@ fn Mirror.targets(self) -> List<Int> {
 }
 
 fn Mirror.collect(edit self, edit heap: Nodes, scripts: [Script]) {
+  @model.clear_weak_references()
   due = @model.due()
   required_order = @model.required_order()
   var order = List<Int>()
@@ -208,6 +220,10 @@ fn Mirror.collect(edit self, edit heap: Nodes, scripts: [Script]) {
 }
 
 fn Mirror.compare(self, heap: Nodes) {
+  for at, target in @model.weak_targets {
+    expect heap.upgrade(@weaks[at]) == target.map(id => @handles[id])
+  }
+
   expect heap.size() == @model.objects.count(object => object.is_present)
   for id, object in @model.objects {
     handle = @handles[id]

@@ -12,8 +12,13 @@ pub data Object {
   ephemerons: List<(Int, Int)> = [],
 }
 
-// `registered` has the objects that were given finalisers, in order.
-pub data Model { objects: List<Object> = [], registered: List<Int> = [] }
+// `registered` has the objects that were given finalisers, in order, and `weak_targets` has each
+// weak reference's target until it clears.
+pub data Model {
+  objects: List<Object> = [],
+  registered: List<Int> = [],
+  weak_targets: List<Int?> = [],
+}
 
 pub fn Model.ids_where(self, matches: fn(Object) -> Bool) -> List<Int> {
   var ids = List<Int>()
@@ -49,7 +54,15 @@ pub fn Model.due(self) -> List<Int> {
   @ids_where(object => object.finaliser is :waiting).filter(id => not is_alive[id])
 }
 
+pub fn Model.clear_weak_references(edit self) {
+  is_alive = @rescan(@roots())
+  for edit target in @weak_targets {
+    if target is some(id) and not is_alive[id] { target = none }
+  }
+}
+
 pub fn Model.reclaim(edit self) {
+  @clear_weak_references()
   survives = @rescan(@roots() + @due())
   for id, edit object in @objects {
     object.is_present = survives[id]
