@@ -20,6 +20,17 @@ pub type Slots {
   // slots of a heap that used to be large.
   pub readonly occupied: List<u32>,
 }
+  // A handle only stops working by expiring, and then it never works again.
+  claim every method {
+    every handle: Handle {
+      if (old self).has(handle) { @has(handle) or @has_expired(handle) }
+    }
+  }
+  claim every method {
+    every handle: Handle {
+      if (old self).has_expired(handle) { @has_expired(handle) and not @has(handle) }
+    }
+  }
 
 pub fn Slots.new() -> Slots { Slots { generations: [], vacant: [], occupied: [] } }
 
@@ -62,4 +73,8 @@ pub fn Slots.retain(edit self, keep: fn(u32) -> Bool) {
   }
 
   @occupied.truncate(kept)
+}
+
+spec fn Slots.has_expired(self, handle: Handle) -> Bool {
+  handle.slot < @generations.size and handle.generation < @generations[handle.slot]
 }
