@@ -6,8 +6,16 @@
 
 ## Rules that must always hold
 1. Nothing that I can reach from a root is ever reclaimed.
-2. The survivors are exactly those found by slowly rescanning until nothing changes. So my tooltip goes when its owner does, even if it points back.
+2. The survivors are exactly those found by slowly rescanning until nothing changes. So my tooltip goes when its owner does, even if it points back. Besides the roots, only a finaliser that has yet to run keeps anything.
 3. A weak reference clears when its target dies, and no sooner. Neither it nor an old handle ever leads to some other object.
 4. Each finaliser runs at most once, and finds everything that it can reach still intact.
 5. An object is finalised ahead of those it refers to, unless they lead back to it.
 6. A collection takes time linear in the heap, however my ephemerons are chained.
+
+## Other rules
+- A call that fails with a `Problem` changes nothing. Looking in a table that has been reclaimed fails, and doesn't pass for finding nothing.
+- An owner has one attachment in each table, and attaching again replaces it.
+- A table can be a key, an attachment or a weak reference's target, and can have a finaliser. `get` gives none for it.
+- Tracing a handle whose object has been reclaimed is allowed, and keeps nothing alive.
+- A weak reference that's made to a dead object, as in a finaliser, works until that object is next found dead.
+- If none of the objects being finalised leads to another, they go in the order they were registered.
