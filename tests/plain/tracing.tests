@@ -1,0 +1,36 @@
+// How an object tells the collector what it refers to.
+import ./slots { Handle, Slots }
+
+pub trait Traced: Owned {
+  // Reports each handle in this value that should keep its object alive.
+  trace(self, edit tracer: Tracer) uses nothing
+}
+
+pub data Ephemeron { key: Handle, value: Handle }
+
+// An ephemeron has no effect once its key or its value has been reclaimed.
+internal fn Ephemeron.is_whole(self, slots: Slots) -> Bool { slots.has(@key) and slots.has(@value) }
+
+// Gathers the references of the objects that are being traced.
+pub type Tracer {
+  internal references: List<Handle> = [],
+  internal ephemerons: List<Ephemeron> = [],
+}
+
+// Reports a strong reference. A handle whose object has been reclaimed keeps nothing alive.
+pub fn Tracer.strong(edit self, target: Handle) { @references.push(target) }
+
+pub fn Tracer.strong_all(edit self, targets: [Handle]) { @references.extend(targets) }
+
+// Reports an ephemeron, which keeps the value alive for as long as both the object being traced and
+// the key are reachable. It doesn't keep the key alive, even if the value refers to the key.
+pub fn Tracer.ephemeron(edit self, key: Handle, value: Handle) {
+  @ephemerons.push(Ephemeron { key, value })
+}
+
+internal fn Tracer.new() -> Tracer { Tracer {} }
+
+internal fn Tracer.clear(edit self) {
+  @references.clear()
+  @ephemerons.clear()
+}
