@@ -1,0 +1,208 @@
+// Lets a test take the same steps in the real heap and in the plain one. Objects go by ids, which
+// count up from 0 in the order of allocation.
+import ephemeral { Handle, Table, Weak }
+import ./nodes { Node, Nodes }
+import ./plain/heap as plain
+
+pub type Step =
+  | allocate
+  | allocate_table
+  | root(Int)
+  | unroot(Int)
+  | link(Int, Int)
+  | unlink(Int)
+  | add_ephemeron(Int, Int, Int)
+  | attach(Int, Int, Int)
+  | detach(Int, Int)
+  | register_finaliser(Int)
+  | make_weak(Int)
+
+// The first finaliser takes the steps. If there's a limit, the last that it allows fails.
+pub data Script { steps: List<Step> = [], limit: Size? = none }
+
+// All that a caller can see. `counts` has the numbers reclaimed and postponed, unless it failed.
+pub data Sight {
+  finalised: List<Int> = [],
+  counts: (Size, Size)? = none,
+  refusals: List<Text> = [],
+  present: List<Bool> = [],
+  weak_references: List<Bool> = [],
+  entries: List<(Int, Int, Int)> = [],
+}
+
+data Jammed {}
+
+pub type Tuned {
+  handles: List<Handle> = [],
+  ids: Map<Handle, Int> = Map(),
+  tables: Map<Int, Table> = Map(),
+  weaks: List<Weak> = [],
+  sight: Sight = Sight {},
+}
+
+pub fn Tuned.new() -> Tuned { Tuned {} }
+
+// Takes the steps, and then collects.
+pub fn Tuned.play(edit self, edit heap: Nodes, steps: [Step], script: Script) -> Sight {
+  @apply_all(edit heap, steps)
+  {
+    collection = heap.collect((edit inner, handle) => {
+      @sight.finalised.push(@ids[handle])
+      if @sight.finalised.size == 1 {
+        @apply_all(edit inner, script.steps)
+        @look(inner)
+      }
+
+      if @sight.finalised.size == script.limit { fail Jammed {} }
+    })
+
+    @sight.counts = (collection.reclaimed, collection.postponed)
+  } catch Jammed(_) {}
+
+  @look(heap)
+  replace(edit @sight, Sight {})
+}
+
+fn Tuned.apply_all(edit self, edit heap: Nodes, steps: [Step]) {
+  for at, step in steps {
+    @apply(edit heap, step) catch problem { @sight.refusals.push("{at}: {problem}") }
+  }
+}
+
+fn Tuned.apply(edit self, edit heap: Nodes, step: Step) {
+  match step {
+    :allocate => @add(heap.allocate(Node { id: @handles.size }))
+    :allocate_table => {
+      table = heap.allocate_table()
+      @tables[@handles.size] = table
+      @add(table.handle)
+    }
+    :root(id) => heap.root(@handles[id])
+    :unroot(id) => heap.unroot(@handles[id])
+    :link(from, to) => if edit heap.get(@handles[from]) is some(node) {
+      node.strong.push(@handles[to])
+    }
+    :unlink(from) => if edit heap.get(@handles[from]) is some(node) { _ = node.strong.pop() }
+    :add_ephemeron(holder, key, value) => if edit heap.get(@handles[holder]) is some(node) {
+      node.ephemerons.push((@handles[key], @handles[value]))
+    }
+    :attach(table, owner, value) => heap.attach(@tables[table], @handles[owner], @handles[value])
+    :detach(table, owner) => if heap.detach(@tables[table], @handles[owner]) is some(value) {
+      @sight.entries.push((table, owner, @ids[value]))
+    }
+    :register_finaliser(id) => heap.register_finaliser(@handles[id])
+    :make_weak(id) => @weaks.push(heap.weak(@handles[id]))
+  }
+}
+
+fn Tuned.add(edit self, handle: Handle) {
+  @ids[handle] = @handles.size
+  @handles.push(handle)
+}
+
+fn Tuned.look(edit self, heap: Nodes) {
+  for handle in @handles { @sight.present.push(heap.has(handle)) }
+  for weak in @weaks { @sight.weak_references.push(heap.upgrade(weak) is not none) }
+  for id, table in @tables {
+    if not heap.has(table.handle) { continue }
+    entries = heap.attachments(table)
+    expect entries.all(((owner, value)) => heap.attachment(table, owner) == value)
+    @sight.entries.append(entries.map(((owner, value)) => (id, @ids[owner], @ids[value])).sorted())
+  }
+}
+
+// The rest is the same again for the plain heap, whose types are all its own.
+
+pub data PlainNode {
+  id: Int,
+  strong: List<plain.Handle> = [],
+  ephemerons: List<(plain.Handle, plain.Handle)> = [],
+}
+
+pub PlainNode is plain.Traced {
+  fn trace(self, edit tracer: plain.Tracer) {
+    tracer.strong_all(@strong)
+    for (key, value) in @ephemerons { tracer.ephemeron(key, value) }
+  }
+}
+
+pub type PlainNodes = plain.TracedHeap<PlainNode>
+
+pub type Untuned {
+  handles: List<plain.Handle> = [],
+  ids: Map<plain.Handle, Int> = Map(),
+  tables: Map<Int, plain.Table> = Map(),
+  weaks: List<plain.Weak> = [],
+  sight: Sight = Sight {},
+}
+
+pub fn Untuned.new() -> Untuned { Untuned {} }
+
+// Takes the steps, and then collects.
+pub fn Untuned.play(edit self, edit heap: PlainNodes, steps: [Step], script: Script) -> Sight {
+  @apply_all(edit heap, steps)
+  {
+    collection = heap.collect((edit inner, handle) => {
+      @sight.finalised.push(@ids[handle])
+      if @sight.finalised.size == 1 {
+        @apply_all(edit inner, script.steps)
+        @look(inner)
+      }
+
+      if @sight.finalised.size == script.limit { fail Jammed {} }
+    })
+
+    @sight.counts = (collection.reclaimed, collection.postponed)
+  } catch Jammed(_) {}
+
+  @look(heap)
+  replace(edit @sight, Sight {})
+}
+
+fn Untuned.apply_all(edit self, edit heap: PlainNodes, steps: [Step]) {
+  for at, step in steps {
+    @apply(edit heap, step) catch problem { @sight.refusals.push("{at}: {problem}") }
+  }
+}
+
+fn Untuned.apply(edit self, edit heap: PlainNodes, step: Step) {
+  match step {
+    :allocate => @add(heap.allocate(PlainNode { id: @handles.size }))
+    :allocate_table => {
+      table = heap.allocate_table()
+      @tables[@handles.size] = table
+      @add(table.handle)
+    }
+    :root(id) => heap.root(@handles[id])
+    :unroot(id) => heap.unroot(@handles[id])
+    :link(from, to) => if edit heap.get(@handles[from]) is some(node) {
+      node.strong.push(@handles[to])
+    }
+    :unlink(from) => if edit heap.get(@handles[from]) is some(node) { _ = node.strong.pop() }
+    :add_ephemeron(holder, key, value) => if edit heap.get(@handles[holder]) is some(node) {
+      node.ephemerons.push((@handles[key], @handles[value]))
+    }
+    :attach(table, owner, value) => heap.attach(@tables[table], @handles[owner], @handles[value])
+    :detach(table, owner) => if heap.detach(@tables[table], @handles[owner]) is some(value) {
+      @sight.entries.push((table, owner, @ids[value]))
+    }
+    :register_finaliser(id) => heap.register_finaliser(@handles[id])
+    :make_weak(id) => @weaks.push(heap.weak(@handles[id]))
+  }
+}
+
+fn Untuned.add(edit self, handle: plain.Handle) {
+  @ids[handle] = @handles.size
+  @handles.push(handle)
+}
+
+fn Untuned.look(edit self, heap: PlainNodes) {
+  for handle in @handles { @sight.present.push(heap.has(handle)) }
+  for weak in @weaks { @sight.weak_references.push(heap.upgrade(weak) is not none) }
+  for id, table in @tables {
+    if not heap.has(table.handle) { continue }
+    entries = heap.attachments(table)
+    expect entries.all(((owner, value)) => heap.attachment(table, owner) == value)
+    @sight.entries.append(entries.map(((owner, value)) => (id, @ids[owner], @ids[value])).sorted())
+  }
+}
