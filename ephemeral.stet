@@ -226,9 +226,7 @@ fn TracedHeap.mark(edit self) -> List<u32> {
 
   @clear_weak_references()
   @marker.start_condemning()
-
-  // Ordering runs backward through the condemned, so this leaves unrelated objects as registered.
-  for slot in reverse due { @marker.mark(slot) }
+  for slot in due { @marker.mark(slot) }
   @spread_marks()
   due
 }

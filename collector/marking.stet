@@ -28,7 +28,7 @@ pub type Marker {
   // The marked slots, in the order they were reached. Those from `traced` on are the work queue.
   reached: List<u32> = [],
   traced: Size = 0,
-  live_count: Size = 0,
+  live_count: Size? = none,
 }
 
 pub fn Marker.new() -> Marker { Marker {} }
@@ -40,7 +40,7 @@ pub fn Marker.reset(edit self, slots: Slots) {
   @waiters.clear()
   @reached.clear()
   @traced = 0
-  @live_count = 0
+  @live_count = none
 }
 
 pub fn Marker.is_marked(self, slot: u32) -> Bool { @marks[slot].rank != 0 }
@@ -77,9 +77,10 @@ pub fn Marker.spread(edit self, slots: Slots, trace: fn(u32, edit Tracer)) {
 }
 
 fn Marker.mark_or_wait(edit self, key: u32, value: u32) {
-  if @is_marked(key) {
-    @mark(value)
-  } else {
+  if @is_marked(key) { @mark(value) }
+
+  // Ordering needs to find the ephemerons of a condemned key, so those join its list too.
+  if not @is_marked(key) or @is_condemned(key) {
     @waiters.push(Waiter { value, next: @marks[key].first_waiter })
     @marks[key].first_waiter = u32(@waiters.size)
   }
@@ -107,10 +108,14 @@ pub fn Marker.each_waiting_value(self, key: u32, visit: fn(u32)) {
 // Begins the second phase. The ephemerons that are waiting carry over to it.
 pub fn Marker.start_condemning(edit self) { @live_count = @reached.size }
 
-// The slots that the second phase marked.
-pub fn Marker.condemned(self) -> [u32] { @reached[@live_count..] }
+// Whether the second phase marked this slot.
+pub fn Marker.is_condemned(self, slot: u32) -> Bool {
+  @live_count is some(count) and @marks[slot].rank > count
+}
 
-// A slot's position in `condemned()`, in constant time.
-pub fn Marker.find_condemned(self, slot: u32) -> Size? {
-  Size.of(Int(@marks[slot].rank) - 1 - @live_count)
+pub fn Marker.condemned_count(self) -> Size { @reached.size - (@live_count else @reached.size) }
+
+// Numbers the condemned objects from 0, in constant time.
+pub fn Marker.position(self, slot: u32) -> u32 {
+  u32(Int(@marks[slot].rank) - 1 - (@live_count else panic("nothing is condemned")))
 }
