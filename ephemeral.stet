@@ -5,6 +5,7 @@
 
 pub module
 
+import ./collector/deaths { Deaths }
 import ./collector/finalisers { Finalisers }
 import ./collector/marking { Marker }
 import ./collector/ordering
@@ -65,10 +66,7 @@ pub unique type TracedHeap<T: Traced> {
   tables: List<Table> = [],
   finalisers: Finalisers = Finalisers.new(),
   pub readonly is_finalising: Bool = false,
-
-  // How often each slot's object was found dead while finalisers were due. Raising the count
-  // clears all of that object's weak references, so the heap needn't know where they are.
-  deaths: List<Int> = [],
+  deaths: Deaths = Deaths.new(),
 
   marker: Marker = Marker.new(),  // It's kept between collections only to reuse its memory.
 }
@@ -76,7 +74,7 @@ pub unique type TracedHeap<T: Traced> {
 pub fn TracedHeap.new() -> TracedHeap<T> { TracedHeap {} }
 
 // The number of objects that haven't been reclaimed, including tables.
-pub fn TracedHeap.size(self) -> Size { @slots.occupied.size }
+pub fn TracedHeap.size(self) -> Size { @slots.occupied_count }
 
 // Adds an object. It isn't a root, so root it or refer to it before the next collection.
 pub fn TracedHeap.allocate(edit self, take value: T) -> Handle fails Problem {
@@ -87,12 +85,10 @@ fn TracedHeap.store(edit self, take contents: Contents<T>) -> Handle {
   handle = @slots.occupy() else fail Problem.full
   if handle.slot == @contents.size {
     @contents.push(contents)
-    @deaths.push(0)
   } else {
     @contents[handle.slot] = contents
   }
 
-  @finalisers.reset(handle.slot)
   handle
 }
 
@@ -126,12 +122,12 @@ pub fn TracedHeap.unroot(edit self, handle: Handle) fails Problem {
 // A weak reference can be copied and kept anywhere, in the heap or outside it, and isn't traced.
 pub fn TracedHeap.weak(self, target: Handle) -> Weak fails Problem {
   @check_present(target)
-  Weak { target, deaths_before: @deaths[target.slot] }
+  Weak { target, deaths_before: @deaths.count(target.slot) }
 }
 
 // The target, or none if a collection has found it dead since the reference was made.
 pub fn TracedHeap.upgrade(self, weak: Weak) -> Handle? {
-  if @has(weak.target) and @deaths[weak.target.slot] == weak.deaths_before {
+  if @has(weak.target) and @deaths.count(weak.target.slot) == weak.deaths_before {
     weak.target
   } else {
     none
@@ -200,47 +196,42 @@ pub fn TracedHeap.collect<T: Traced, E>(
 ) -> Collection fails E {
   if @is_finalising { panic("a finaliser can't start a collection") }
 
-  var due = @mark()
-  if due.is_empty() { return Collection { reclaimed: @sweep() } }
+  if @mark() == 0 { return Collection { reclaimed: @sweep() } }
 
+  var due = @finalisers.due(@marker.alive)
   ordering.referrers_first(edit due, @marker, @slots, (slot, edit tracer) => {
     @contents[slot].trace(edit tracer)
   })
 
-  @run_finalisers(due, finalise)
+  // This covers all of the dead, since a finaliser may revive any object that it has a handle to.
+  @deaths.add_all_but(@marker.alive, @slots)
+  @run_finalisers(due, finalise) catch failure {
+    @deaths.settle(@slots.occupied, @slots)
+    fail failure
+  }
 
   // The finalisers may have changed any root or reference, so the marks are out of date.
   postponed = @mark()
-  Collection { reclaimed: @sweep(), finalised: due.size, postponed: postponed.size }
+  @deaths.settle(@marker.marks, @slots)
+  if postponed > 0 {
+    @deaths.add_all_but(@marker.alive, @slots)
+    @deaths.settle(@marker.marks, @slots)
+  }
+
+  Collection { reclaimed: @sweep(), finalised: due.size, postponed }
 }
 
-// Marks what the roots lead to, and then what the finalisers that are due will need. Returns the
-// slots of those finalisers, in the order they were registered.
-fn TracedHeap.mark(edit self) -> List<u32> {
+// Marks what the roots lead to, and then what the finalisers that are due will need. Returns how
+// many are due.
+fn TracedHeap.mark(edit self) -> Size {
   @marker.reset(@slots)
   for root, _ in @roots { @marker.mark(root.slot) }
-  @spread_marks()
-
-  due = @finalisers.pending.filter(slot => not @marker.is_marked(slot))
-  if due.is_empty() { return due }
-
-  @clear_weak_references()
-  @marker.start_condemning()
-  for slot in due { @marker.mark(slot) }
-  @spread_marks()
-  due
-}
-
-// Reclaiming an object clears them too, so this is only needed if finalisers will run first. It
-// covers all of the dead, since a finaliser may revive any object that it has a handle to.
-fn TracedHeap.clear_weak_references(edit self) {
-  for slot in @slots.occupied {
-    if not @marker.is_marked(slot) { @deaths[slot] += 1 }
-  }
-}
-
-fn TracedHeap.spread_marks(edit self) {
   @marker.spread(@slots, (slot, edit tracer) => @contents[slot].trace(edit tracer))
+  @marker.condemn(
+    @finalisers.pending,
+    @slots,
+    (slot, edit tracer) => @contents[slot].trace(edit tracer),
+  )
 }
 
 fn TracedHeap.run_finalisers<T: Traced, E>(
@@ -278,15 +269,16 @@ fn Contents.trace(self, edit tracer: Tracer) {
 // Reclaims the unmarked objects and their entries in tables, and returns how many objects that was.
 fn TracedHeap.sweep(edit self) -> Size {
   size_before = @size()
-  @slots.retain(slot => {
-    survives = @marker.is_marked(slot)
-    if not survives { @contents[slot] = :vacant }
-    survives
-  })
+  for group in @slots.retain(@marker.marks) {
+    group.each(slot => { @contents[slot] = :vacant })
+    @finalisers.reset(group)
+  }
 
-  @tables.retain(table => @marker.is_marked(table.handle.slot))
+  if @size() == size_before { return 0 }
+
+  @tables.retain(table => @marker.marks.has(table.handle.slot))
   for table in @tables {
-    @contents[table.handle.slot].entries().retain((owner, _) => @marker.is_marked(owner.slot))
+    @contents[table.handle.slot].entries().retain((owner, _) => @marker.marks.has(owner.slot))
   }
 
   size_before - @size()

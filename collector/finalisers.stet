@@ -1,36 +1,38 @@
 // Keeps track of which objects have a finaliser, and whether it has run.
-
-// An object only ever moves to the right.
-type State = unregistered | pending | started
+import ./bits { Bits, Group }
 
 pub type Finalisers {
-  states: List<State> = [],  // By slot.
+  registered: Bits = Bits {},            // The objects that have a finaliser, or have had one.
+  pub readonly pending: Bits = Bits {},  // Those whose finaliser hasn't started.
 
-  // The slots whose finalisers haven't run, in the order they were registered. Those that have just
-  // started stay here until `forget_started`.
-  pub readonly pending: List<u32> = [],
+  // The pending slots, in the order they were registered. Those that have just started stay here
+  // until `forget_started`.
+  order: List<u32> = [],
 }
 
 pub fn Finalisers.new() -> Finalisers { Finalisers {} }
 
-// Readies a slot for a new object.
-pub fn Finalisers.reset(edit self, slot: u32) {
-  @states.grow_to(Int(slot) + 1, :unregistered)
-  @states[slot] = :unregistered
-}
+// Readies the slots of reclaimed objects for new ones.
+pub fn Finalisers.reset(edit self, reclaimed: Group) { @registered.remove_all(reclaimed) }
 
 // Returns false if the object has a finaliser, or has had one.
 pub fn Finalisers.register(edit self, slot: u32) -> Bool {
-  if @states[slot] is not :unregistered { return false }
-  @states[slot] = :pending
-  @pending.push(slot)
+  if @registered.has(slot) { return false }
+  @registered.cover(Int(slot) + 1)
+  @pending.cover(Int(slot) + 1)
+  @registered.add(slot)
+  @pending.add(slot)
+  @order.push(slot)
   true
 }
 
+// The pending slots that aren't alive, in the order they were registered.
+pub fn Finalisers.due(self, alive: Bits) -> List<u32> { @order.filter(slot => not alive.has(slot)) }
+
 // Call this before running a finaliser, so that one that fails isn't run again.
 pub fn Finalisers.start(edit self, slot: u32) {
-  if @states[slot] is not :pending { panic("a finaliser runs at most once") }
-  @states[slot] = :started
+  if not @pending.has(slot) { panic("a finaliser runs at most once") }
+  @pending.remove(slot)
 }
 
-pub fn Finalisers.forget_started(edit self) { @pending.retain(slot => @states[slot] is :pending) }
+pub fn Finalisers.forget_started(edit self) { @order.retain(slot => @pending.has(slot)) }

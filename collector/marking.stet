@@ -5,89 +5,104 @@
 //
 // Marking has two phases. The first finds the live objects. The second finds the *condemned* ones,
 // which are dead, but which a finaliser that's due can reach.
-import ./slots { Handle, Slots }
-import ./tracing { Ephemeron, Tracer }
+import ./bits { Bits, Group, bit_of, group_of }
+import ./slots { Slots }
+import ./tracing { Tracer }
 
 // Objects are traced in batches, and then their targets are marked. That lets the cache misses
 // within each batch overlap.
-const batch_size = 64
+const batch_size = 128
 
 // A link in a list of waiters is a position in `Marker.waiters`, counted from 1.
 const end_of_list: u32 = 0
 
-// The rank is a position in `Marker.reached`, counted from 1, or 0 if the object isn't marked.
-data Mark { rank: u32 = 0, first_waiter: u32 = end_of_list }
-
 // An ephemeron that was met before its key, and the link to the next that waits on the same key.
 data Waiter { value: u32, next: u32 }
 
-pub type Marker {
-  marks: List<Mark> = [],  // By slot.
-  waiters: List<Waiter> = [],
+// A group's condemned slots, and how many others are numbered ahead of them.
+data Condemned { bits: u64 = 0, first_position: u32 = 0 }
 
-  // The marked slots, in the order they were reached. Those from `traced` on are the work queue.
-  reached: List<u32> = [],
-  traced: Size = 0,
-  live_count: Size? = none,
+// Of the sets and lists that go by slot or by group, only the parts that are in use mean anything.
+pub type Marker {
+  pub readonly marks: Bits = Bits {},
+  untraced: List<u32> = [],  // A stack of the marked objects that have yet to be traced.
+  batch: List<u32> = [],
+  tracer: Tracer = Tracer.new(),
+
+  waiters: List<Waiter> = [],
+  awaited_keys: Bits = Bits {},
+  first_waiters: List<u32> = [],  // By slot, for the awaited keys.
+
+  is_condemning: Bool = false,
+  pub readonly alive: Bits = Bits {},  // What the first phase marked, once the second has begun.
+  condemned: List<Condemned> = [],     // By group, once the second has ended.
+  pub readonly condemned_count: Size = 0,
 }
 
 pub fn Marker.new() -> Marker { Marker {} }
 
 // Unmarks every object, and forgets the ephemerons that were waiting.
 pub fn Marker.reset(edit self, slots: Slots) {
-  @marks.grow_to(slots.count(), Mark {})
-  for slot in slots.occupied { @marks[slot] = Mark {} }
+  @marks.cover(slots.count())
+  @awaited_keys.cover(slots.count())
+  for index in slots.groups {
+    @marks.words[index] = 0
+    @awaited_keys.words[index] = 0
+  }
+
   @waiters.clear()
-  @reached.clear()
-  @traced = 0
-  @live_count = none
+  @is_condemning = false
 }
 
-pub fn Marker.is_marked(self, slot: u32) -> Bool { @marks[slot].rank != 0 }
-
 // Marks an object, and queues it for `spread`.
-pub fn Marker.mark(edit self, slot: u32) {
-  if @is_marked(slot) { return }
-  @reached.push(slot)
-  @marks[slot].rank = u32(@reached.size)
+pub inline fn Marker.mark(edit self, slot: u32) {
+  if @marks.has(slot) { return }
+  @marks.add(slot)
+  @untraced.push(slot)
 }
 
 // Marks everything that the marked objects lead to.
 pub fn Marker.spread(edit self, slots: Slots, trace: fn(u32, edit Tracer)) {
-  var tracer = Tracer.new()
-  while @traced < @reached.size {
-    end = min(@reached.size, @traced + batch_size)
-    for at in @traced..end {
-      slot = @reached[at]
-      trace(slot, edit tracer)
-      @wake(slot)
+  @untraced.reverse()  // The first that was marked is traced first.
+  while not @untraced.is_empty() {
+    @batch.clear()
+    while @batch.size < batch_size and @untraced.pop() is some(slot) { @batch.push(slot) }
+    for slot in @batch { trace(slot, edit @tracer) }
+    for at in 0..@batch.size { @wake(@batch[at]) }
+    for at in 0..@tracer.references.size {
+      target = @tracer.references[at]
+      if not @marks.has(target.slot) and slots.has(target) { @mark(target.slot) }
     }
 
-    @traced = end
-    for target in tracer.references {
-      if slots.has(target) { @mark(target.slot) }
-    }
-
-    for ephemeron in tracer.ephemerons {
+    for at in 0..@tracer.ephemerons.size {
+      ephemeron = @tracer.ephemerons[at]
       if ephemeron.is_whole(slots) { @mark_or_wait(ephemeron.key.slot, ephemeron.value.slot) }
     }
 
-    tracer.clear()
+    @tracer.clear()
   }
 }
 
 fn Marker.mark_or_wait(edit self, key: u32, value: u32) {
-  if @is_marked(key) { @mark(value) }
+  if @marks.has(key) {
+    @mark(value)
 
-  // Ordering needs to find the ephemerons of a condemned key, so those join its list too.
-  if not @is_marked(key) or @is_condemned(key) {
-    @waiters.push(Waiter { value, next: @marks[key].first_waiter })
-    @marks[key].first_waiter = u32(@waiters.size)
+    // Ordering needs to find the ephemerons of a condemned key, so those join its list too.
+    if not @is_condemning or @alive.has(key) { return }
   }
+
+  @waiters.push(Waiter { value, next: @first_waiter(key) })
+  @first_waiters.grow_to(Int(key) + 1, end_of_list)
+  @first_waiters[key] = u32(@waiters.size)
+  @awaited_keys.add(key)
+}
+
+fn Marker.first_waiter(self, key: u32) -> u32 {
+  if @awaited_keys.has(key) { @first_waiters[key] } else { end_of_list }
 }
 
 fn Marker.wake(edit self, key: u32) {
-  var link = @marks[key].first_waiter
+  var link = @first_waiter(key)
   while link != end_of_list {
     waiter = @waiters[link - 1]
     @mark(waiter.value)
@@ -97,7 +112,7 @@ fn Marker.wake(edit self, key: u32) {
 
 // Visits the value of each ephemeron that has waited on this key, even if it has been woken since.
 pub fn Marker.each_waiting_value(self, key: u32, visit: fn(u32)) {
-  var link = @marks[key].first_waiter
+  var link = @first_waiter(key)
   while link != end_of_list {
     waiter = @waiters[link - 1]
     visit(waiter.value)
@@ -105,17 +120,40 @@ pub fn Marker.each_waiting_value(self, key: u32, visit: fn(u32)) {
   }
 }
 
-// Begins the second phase. The ephemerons that are waiting carry over to it.
-pub fn Marker.start_condemning(edit self) { @live_count = @reached.size }
+// The second phase, which starts from the unmarked objects that have a finaliser pending, and
+// returns how many those are. The ephemerons that are waiting carry over to it.
+pub fn Marker.condemn(edit self, pending: Bits, slots: Slots, trace: fn(u32, edit Tracer)) -> Size {
+  if slots.groups.all(index => pending.word(index) & ~@marks.word(index) == 0) { return 0 }
 
-// Whether the second phase marked this slot.
-pub fn Marker.is_condemned(self, slot: u32) -> Bool {
-  @live_count is some(count) and @marks[slot].rank > count
+  @is_condemning = true
+  @alive.cover(slots.count())
+  for index in slots.groups {
+    @alive.words[index] = @marks.word(index)
+    Group { index, bits: pending.word(index) & ~@marks.word(index) }.each(slot => @mark(slot))
+  }
+
+  due_count = @untraced.size
+  @spread(slots, trace)
+  @number_the_condemned(slots)
+  due_count
 }
 
-pub fn Marker.condemned_count(self) -> Size { @reached.size - (@live_count else @reached.size) }
+fn Marker.number_the_condemned(edit self, slots: Slots) {
+  @condemned.grow_to(@marks.words.size, Condemned {})
+  @condemned_count = 0
+  for index in slots.groups {
+    bits = @marks.word(index) & ~@alive.word(index)
+    @condemned[index] = Condemned { bits, first_position: u32(@condemned_count) }
+    @condemned_count += bits.count_ones()
+  }
+}
 
-// Numbers the condemned objects from 0, in constant time.
+pub fn Marker.is_condemned(self, slot: u32) -> Bool {
+  @condemned[group_of(slot)].bits & bit_of(slot) != 0
+}
+
+// A condemned object's number, counted from 0.
 pub fn Marker.position(self, slot: u32) -> u32 {
-  u32(Int(@marks[slot].rank) - 1 - (@live_count else panic("nothing is condemned")))
+  group = @condemned[group_of(slot)]
+  group.first_position + u32((group.bits & (bit_of(slot) - 1)).count_ones())
 }

@@ -75,7 +75,7 @@ fn find_components(
   slots: Slots,
   trace: fn(u32, edit Tracer),
 ) -> Components {
-  var search = Search { labels: List.filled(marker.condemned_count(), unvisited) }
+  var search = Search { labels: List.filled(marker.condemned_count, unvisited) }
   var tracer = Tracer.new()
 
   // The first to finish go last, so going backward leaves unrelated objects as registered.
@@ -112,7 +112,7 @@ fn add_edges(
 
   if which is :strong { return }
   for ephemeron in tracer.ephemerons {
-    counts = ephemeron.is_whole(slots) and marker.is_marked(ephemeron.key.slot)
+    counts = ephemeron.is_whole(slots) and marker.marks.has(ephemeron.key.slot)
     if counts and marker.is_condemned(ephemeron.value.slot) { edges.push(ephemeron.value.slot) }
   }
 

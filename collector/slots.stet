@@ -1,5 +1,6 @@
 // Hands out the numbered slots that objects live in, and knows which handles are still good. The
 // rest of the heap keeps its data in lists that are indexed by slot.
+import ./bits { Bits, Group, bit_of, group_of, group_size }
 
 // A slot's generation goes up when it's occupied and again when it's vacated, so it's odd while the
 // slot is in use. A slot that gets this far is retired, since starting over would revive its old
@@ -13,12 +14,14 @@ pub type Handle { pub readonly slot: u32, generation: u32 } where generation % 2
 Handle is Equal
 
 pub type Slots {
-  generations: List<u32>,
-  vacant: List<u32>,
+  generations: List<u32> = [],
+  vacancies: List<Group> = [],  // None of these is empty, and the last is used first.
+  pub readonly occupied: Bits = Bits {},
+  pub readonly occupied_count: Size = 0,
 
-  // The slots in use, oldest first. A collection walks this list, so it doesn't pay for the empty
-  // slots of a heap that used to be large.
-  pub readonly occupied: List<u32>,
+  // The groups that have a slot in use. A collection walks this list, so it doesn't pay for the
+  // empty slots of a heap that used to be large.
+  pub readonly groups: List<u32> = [],
 }
   // A handle only stops working by expiring, and then it never works again.
   claim every method {
@@ -32,7 +35,7 @@ pub type Slots {
     }
   }
 
-pub fn Slots.new() -> Slots { Slots { generations: [], vacant: [], occupied: [] } }
+pub fn Slots.new() -> Slots { Slots {} }
 
 // How many slots there are, whether or not they're in use.
 pub fn Slots.count(self) -> Size { @generations.size }
@@ -46,33 +49,56 @@ pub fn Slots.handle(self, slot: u32) -> Handle { Handle { slot, generation: @gen
 
 // Takes a vacant slot, or else the next new one. Returns none if all 2^32 are used up.
 pub fn Slots.occupy(edit self) -> Handle? {
-  slot = @vacant.pop() else { try @add_slot() }
+  slot = @take_vacancy() else { try @add_slot() }
   @generations[slot] += 1
-  @occupied.push(slot)
+  if @occupied.word(group_of(slot)) == 0 { @groups.push(group_of(slot)) }
+  @occupied.add(slot)
+  @occupied_count += 1
   @handle(slot)
+}
+
+fn Slots.take_vacancy(edit self) -> u32? {
+  edit group = @vacancies.last() else return none
+  slot = group.index * group_size + u32(group.bits.trailing_zeros())
+  group.bits &= group.bits - 1
+  if group.bits == 0 { _ = @vacancies.pop() }
+  slot
 }
 
 fn Slots.add_slot(edit self) -> u32? {
   slot = try u32.of(@generations.size)
   @generations.push(0)
+  if slot % group_size == 0 { @occupied.words.push(0) }
   slot
 }
 
-// Vacates each occupied slot for which keep returns false.
-pub fn Slots.retain(edit self, keep: fn(u32) -> Bool) {
-  var kept = 0
-  for at in 0..@occupied.size {
-    slot = @occupied[at]
-    if keep(slot) {
-      @occupied[kept] = slot
-      kept += 1
-    } else {
-      @generations[slot] += 1
-      if @generations[slot] < retired_generation { @vacant.push(slot) }
-    }
+// Vacates the occupied slots that aren't survivors, and returns them.
+pub fn Slots.retain(edit self, survivors: Bits) -> List<Group> {
+  var vacated = List<Group>()
+  for index in @groups {
+    bits = @occupied.word(index) & ~survivors.word(index)
+    if bits != 0 { vacated.push(Group { index, bits }) }
   }
 
-  @occupied.truncate(kept)
+  if vacated.is_empty() { return vacated }
+
+  // Slots are reused in rising order, so that objects that are made together are traced together.
+  vacated.sort_by_int(group => group.index)
+  for group in reverse vacated { @vacate(group) }
+  @groups.retain(index => @occupied.word(index) != 0)
+  vacated
+}
+
+fn Slots.vacate(edit self, group: Group) {
+  var reusable = group
+  group.each(slot => {
+    @generations[slot] += 1
+    if @generations[slot] >= retired_generation { reusable.bits &= ~bit_of(slot) }
+  })
+
+  if reusable.bits != 0 { @vacancies.push(reusable) }
+  @occupied.remove_all(group)
+  @occupied_count -= group.size()
 }
 
 spec fn Slots.has_expired(self, handle: Handle) -> Bool {
