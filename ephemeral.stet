@@ -6,10 +6,12 @@
 pub module
 
 import ./collector/deaths { Deaths }
+import ./collector/entries { Entries }
 import ./collector/finalisers { Finalisers }
 import ./collector/marking { Marker }
+import ./collector/objects { Objects }
 import ./collector/ordering
-import ./collector/slots { Slots }
+import ./collector/slots
 import ./collector/tracing
 
 pub type Handle = slots.Handle
@@ -52,18 +54,10 @@ pub data Collection {
   postponed: Size = 0,
 }
 
-// Each owner's attachment.
-type Entries = Map<Handle, Handle>
-
-// A table is boxed so that it doesn't make every slot as large as a Map.
-type Contents<T: Traced> = vacant | object(T) | table(Box<Entries>)
-
 // A heap can't be copied, since the copy would run the same finalisers again.
 pub unique type TracedHeap<T: Traced> {
-  slots: Slots = Slots.new(),
-  contents: List<Contents<T>> = [],  // By slot.
-  roots: Map<Handle, Int> = Map(),   // How many times each was rooted.
-  tables: List<Table> = [],
+  objects: Objects<T> = Objects.new(),
+  roots: Map<Handle, Int> = Map(),  // How many times each was rooted.
   finalisers: Finalisers = Finalisers.new(),
   pub readonly is_finalising: Bool = false,
   deaths: Deaths = Deaths.new(),
@@ -74,26 +68,15 @@ pub unique type TracedHeap<T: Traced> {
 pub fn TracedHeap.new() -> TracedHeap<T> { TracedHeap {} }
 
 // The number of objects that haven't been reclaimed, including tables.
-pub fn TracedHeap.size(self) -> Size { @slots.occupied_count }
+pub fn TracedHeap.size(self) -> Size { @objects.slots.occupied_count }
 
 // Adds an object. It isn't a root, so root it or refer to it before the next collection.
 pub fn TracedHeap.allocate(edit self, take value: T) -> Handle fails Problem {
-  @store(:object(value))
-}
-
-fn TracedHeap.store(edit self, take contents: Contents<T>) -> Handle {
-  handle = @slots.occupy() else fail Problem.full
-  if handle.slot == @contents.size {
-    @contents.push(contents)
-  } else {
-    @contents[handle.slot] = contents
-  }
-
-  handle
+  @objects.add(:object(value)) else fail Problem.full
 }
 
 // Whether the object is still in the heap. Once this is false, it stays false.
-pub fn TracedHeap.has(self, handle: Handle) -> Bool { @slots.has(handle) }
+pub fn TracedHeap.has(self, handle: Handle) -> Bool { @objects.slots.has(handle) }
 
 fn TracedHeap.check_present(self, handle: Handle) {
   if not @has(handle) { fail Problem.reclaimed }
@@ -101,10 +84,7 @@ fn TracedHeap.check_present(self, handle: Handle) {
 
 // The object's value, or none if it has been reclaimed or is a table. This isn't a copy, so
 // `edit widget = heap.get(handle) else …` changes it in place.
-pub fn TracedHeap.get(self, handle: Handle) -> edit T? {
-  if not @has(handle) { return none }
-  if edit @contents[handle.slot] is :object(value) { value } else { none }
-}
+pub fn TracedHeap.get(self, handle: Handle) -> edit T? { @objects.get(handle) }
 
 // Keeps an object alive until it has been unrooted as many times as it was rooted.
 pub fn TracedHeap.root(edit self, handle: Handle) fails Problem {
@@ -136,43 +116,45 @@ pub fn TracedHeap.upgrade(self, weak: Weak) -> Handle? {
 
 // Adds an empty side table. Like any new object, it isn't a root.
 pub fn TracedHeap.allocate_table(edit self) -> Table fails Problem {
-  table = Table { handle: @store(:table(Box.of(Entries()))) }
-  @tables.push(table)
-  table
+  Table { handle: @objects.add(:table(Box.of(Entries.new()))) else fail Problem.full }
 }
 
 // Gives the owner an attachment, in place of any that it had in this table. The entry keeps the
 // attachment alive while the table and the owner are reachable, and goes when the owner is
 // reclaimed.
 pub fn TracedHeap.attach(edit self, table: Table, owner: Handle, attachment: Handle) fails Problem {
-  for handle in [table.handle, owner, attachment] { @check_present(handle) }
-  @entries(table)[owner] = attachment
+  @check_present(table.handle)
+  @check_present(owner)
+  @check_present(attachment)
+  slot_count = @objects.slots.count()
+  @objects.entries(table.handle.slot).put(owner.slot, attachment.slot, slot_count)
 }
 
 // The owner's attachment, if it has one. It fails if the table has been reclaimed, so that a table
 // that nobody rooted doesn't pass for an empty one.
 pub fn TracedHeap.attachment(self, table: Table, owner: Handle) -> Handle? fails Problem {
   @check_present(table.handle)
-  @entries(table).get(owner)
+  attachment = try @objects.entries(table.handle.slot).get(owner.slot)
+  if @has(owner) { @objects.slots.handle(attachment) } else { none }
 }
 
 // Removes the owner's entry, and returns the attachment that it had.
 pub fn TracedHeap.detach(edit self, table: Table, owner: Handle) -> Handle? fails Problem {
   @check_present(table.handle)
-  @entries(table).swap_remove(owner)
+  if not @has(owner) { return none }
+  attachment = try @objects.entries(table.handle.slot).remove(owner.slot)
+  @objects.slots.handle(attachment)
 }
 
 // Each (owner, attachment) in the table, in no particular order.
 pub fn TracedHeap.attachments(self, table: Table) -> List<(Handle, Handle)> fails Problem {
   @check_present(table.handle)
-  @entries(table).map((owner, attachment) => (owner, attachment))
-}
+  var found = List<(Handle, Handle)>()
+  @objects.entries(table.handle.slot).each((owner, attachment) => {
+    found.push((@objects.slots.handle(owner), @objects.slots.handle(attachment)))
+  })
 
-fn TracedHeap.entries(self, table: Table) -> edit Entries { @contents[table.handle.slot].entries() }
-
-fn Contents.entries(self) -> edit Entries {
-  :table(entries) = edit self else panic("the table is from another heap")
-  entries.value
+  found
 }
 
 // Has `collect` pass this object to its `finalise` when the object dies. An object can be
@@ -199,23 +181,21 @@ pub fn TracedHeap.collect<T: Traced, E>(
   if @mark() == 0 { return Collection { reclaimed: @sweep() } }
 
   var due = @finalisers.due(@marker.alive)
-  ordering.referrers_first(edit due, @marker, @slots, (slot, edit tracer) => {
-    @contents[slot].trace(edit tracer)
-  })
+  ordering.referrers_first(edit due, @marker, @objects)
 
   // This covers all of the dead, since a finaliser may revive any object that it has a handle to.
-  @deaths.add_all_but(@marker.alive, @slots)
+  @deaths.add_all_but(@marker.alive, @objects.slots)
   @run_finalisers(due, finalise) catch failure {
-    @deaths.settle(@slots.occupied, @slots)
+    @deaths.settle(@objects.slots.occupied, @objects.slots)
     fail failure
   }
 
   // The finalisers may have changed any root or reference, so the marks are out of date.
   postponed = @mark()
-  @deaths.settle(@marker.marks, @slots)
+  @deaths.settle(@marker.marks, @objects.slots)
   if postponed > 0 {
-    @deaths.add_all_but(@marker.alive, @slots)
-    @deaths.settle(@marker.marks, @slots)
+    @deaths.add_all_but(@marker.alive, @objects.slots)
+    @deaths.settle(@marker.marks, @objects.slots)
   }
 
   Collection { reclaimed: @sweep(), finalised: due.size, postponed }
@@ -224,14 +204,11 @@ pub fn TracedHeap.collect<T: Traced, E>(
 // Marks what the roots lead to, and then what the finalisers that are due will need. Returns how
 // many are due.
 fn TracedHeap.mark(edit self) -> Size {
-  @marker.reset(@slots)
+  @objects.refit_tables()
+  @marker.reset(@objects.slots)
   for root, _ in @roots { @marker.mark(root.slot) }
-  @marker.spread(@slots, (slot, edit tracer) => @contents[slot].trace(edit tracer))
-  @marker.condemn(
-    @finalisers.pending,
-    @slots,
-    (slot, edit tracer) => @contents[slot].trace(edit tracer),
-  )
+  @marker.spread(@objects)
+  @marker.condemn(@finalisers.pending, @objects)
 }
 
 fn TracedHeap.run_finalisers<T: Traced, E>(
@@ -242,7 +219,7 @@ fn TracedHeap.run_finalisers<T: Traced, E>(
   @is_finalising = true
   for slot in queue {
     @finalisers.start(slot)
-    finalise(edit self, @slots.handle(slot)) catch failure {
+    finalise(edit self, @objects.slots.handle(slot)) catch failure {
       @stop_finalising()
       fail failure
     }
@@ -256,30 +233,9 @@ fn TracedHeap.stop_finalising(edit self) {
   @is_finalising = false
 }
 
-fn Contents.trace(self, edit tracer: Tracer) {
-  match self {
-    :object(value) => value.trace(edit tracer)
-    :table(entries) => for owner, attachment in entries.value {
-      tracer.ephemeron(owner, attachment)
-    }
-    :vacant => panic("only occupied slots are marked")
-  }
-}
-
 // Reclaims the unmarked objects and their entries in tables, and returns how many objects that was.
 fn TracedHeap.sweep(edit self) -> Size {
   size_before = @size()
-  for group in @slots.retain(@marker.marks) {
-    group.each(slot => { @contents[slot] = :vacant })
-    @finalisers.reset(group)
-  }
-
-  if @size() == size_before { return 0 }
-
-  @tables.retain(table => @marker.marks.has(table.handle.slot))
-  for table in @tables {
-    @contents[table.handle.slot].entries().retain((owner, _) => @marker.marks.has(owner.slot))
-  }
-
+  for group in @objects.retain(@marker.marks) { @finalisers.reset(group) }
   size_before - @size()
 }

@@ -2,12 +2,14 @@
 //
 // An ephemeron whose key isn't marked yet joins a list on that key, and is woken when the key is
 // traced. So each ephemeron is looked at no more than twice, whatever order they're met in.
+// A column's entries are stored by key, so they all start waiting as soon as their table is traced.
 //
 // Marking has two phases. The first finds the live objects. The second finds the *condemned* ones,
 // which are dead, but which a finaliser that's due can reach.
 import ./bits { Bits, Group, bit_of, group_of }
+import ./objects { Objects }
 import ./slots { Slots }
-import ./tracing { Tracer }
+import ./tracing { Traced, Tracer }
 
 // Objects are traced in batches, and then their targets are marked. That lets the cache misses
 // within each batch overlap.
@@ -18,6 +20,9 @@ const end_of_list: u32 = 0
 
 // An ephemeron that was met before its key, and the link to the next that waits on the same key.
 data Waiter { value: u32, next: u32 }
+
+// A column whose table has been traced, and how many waiters there were by then.
+data OpenColumn { table: u32, waiters_before: u32 }
 
 // A group's condemned slots, and how many others are numbered ahead of them.
 data Condemned { bits: u64 = 0, first_position: u32 = 0 }
@@ -32,6 +37,7 @@ pub type Marker {
   waiters: List<Waiter> = [],
   awaited_keys: Bits = Bits {},
   first_waiters: List<u32> = [],  // By slot, for the awaited keys.
+  columns: List<OpenColumn> = [],
 
   is_condemning: Bool = false,
   pub readonly alive: Bits = Bits {},  // What the first phase marked, once the second has begun.
@@ -51,6 +57,7 @@ pub fn Marker.reset(edit self, slots: Slots) {
   }
 
   @waiters.clear()
+  @columns.clear()
   @is_condemning = false
 }
 
@@ -62,24 +69,49 @@ pub inline fn Marker.mark(edit self, slot: u32) {
 }
 
 // Marks everything that the marked objects lead to.
-pub fn Marker.spread(edit self, slots: Slots, trace: fn(u32, edit Tracer)) {
+pub fn Marker.spread<T: Traced>(edit self, objects: Objects<T>) {
   @untraced.reverse()  // The first that was marked is traced first.
   while not @untraced.is_empty() {
     @batch.clear()
     while @batch.size < batch_size and @untraced.pop() is some(slot) { @batch.push(slot) }
-    for slot in @batch { trace(slot, edit @tracer) }
+    for slot in @batch { objects.trace(slot, edit @tracer) }
     for at in 0..@batch.size { @wake(@batch[at]) }
+    for at in 0..@columns.size {
+      column = objects.column(@columns[at].table)
+      for key_at in 0..@batch.size {
+        if column.get(@batch[key_at]) is some(value) { @mark(value) }
+      }
+    }
+
     for at in 0..@tracer.references.size {
       target = @tracer.references[at]
-      if not @marks.has(target.slot) and slots.has(target) { @mark(target.slot) }
+      if not @marks.has(target.slot) and objects.slots.has(target) { @mark(target.slot) }
     }
 
     for at in 0..@tracer.ephemerons.size {
       ephemeron = @tracer.ephemerons[at]
-      if ephemeron.is_whole(slots) { @mark_or_wait(ephemeron.key.slot, ephemeron.value.slot) }
+      if ephemeron.is_whole(objects.slots) {
+        @mark_or_wait(ephemeron.key.slot, ephemeron.value.slot)
+      }
     }
 
+    for at in 0..@tracer.tables.size { @open_table(@tracer.tables[at], objects) }
     @tracer.clear()
+  }
+}
+
+fn Marker.open_table<T: Traced>(edit self, table: u32, objects: Objects<T>) {
+  match objects.entries(table) {
+    :sparse(map) => for key, value in map { @mark_or_wait(key, value) }
+    :column(column) => {
+      @columns.push(OpenColumn { table, waiters_before: u32(@waiters.size) })
+
+      // The keys that have been traced already won't wake their entries.
+      for index, owners in column.owners.words {
+        keys = Group { index: u32(index), bits: owners & @marks.words[index] }
+        keys.each(key => @mark(column.attachments[key]))
+      }
+    }
   }
 }
 
@@ -111,18 +143,33 @@ fn Marker.wake(edit self, key: u32) {
 }
 
 // Visits the value of each ephemeron that has waited on this key, even if it has been woken since.
-pub fn Marker.each_waiting_value(self, key: u32, visit: fn(u32)) {
+// The latest to wait is first, whichever form its table has.
+pub fn Marker.each_waiting_value<T: Traced>(self, key: u32, objects: Objects<T>, visit: fn(u32)) {
   var link = @first_waiter(key)
-  while link != end_of_list {
+  for open in reverse @columns {
+    link = @visit_waiters(link, open.waiters_before, visit)
+    if objects.column(open.table).get(key) is some(value) { visit(value) }
+  }
+
+  _ = @visit_waiters(link, end_of_list, visit)
+}
+
+// Follows a list until its link is no greater than `end`, and returns that link.
+inline fn Marker.visit_waiters(self, start: u32, end: u32, visit: fn(u32)) -> u32 {
+  var link = start
+  while link > end {
     waiter = @waiters[link - 1]
     visit(waiter.value)
     link = waiter.next
   }
+
+  link
 }
 
 // The second phase, which starts from the unmarked objects that have a finaliser pending, and
 // returns how many those are. The ephemerons that are waiting carry over to it.
-pub fn Marker.condemn(edit self, pending: Bits, slots: Slots, trace: fn(u32, edit Tracer)) -> Size {
+pub fn Marker.condemn<T: Traced>(edit self, pending: Bits, objects: Objects<T>) -> Size {
+  slots = objects.slots
   if slots.groups.all(index => pending.word(index) & ~@marks.word(index) == 0) { return 0 }
 
   @is_condemning = true
@@ -133,7 +180,7 @@ pub fn Marker.condemn(edit self, pending: Bits, slots: Slots, trace: fn(u32, edi
   }
 
   due_count = @untraced.size
-  @spread(slots, trace)
+  @spread(objects)
   @number_the_condemned(slots)
   due_count
 }

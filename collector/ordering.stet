@@ -4,26 +4,21 @@
 // It finds their strongly connected components by Gabow's path-based search. That traces each
 // object as it gets there, so no graph is built.
 import ./marking { Marker }
-import ./slots { Slots }
-import ./tracing { Tracer }
+import ./objects { Objects }
+import ./tracing { Traced, Tracer }
 
 // Which references a search follows. An ephemeron leads to its value from its holder and its key.
 type Edges = strong | all
 
 // Sorts the slots so that each object is ahead of those it leads to. Where ephemerons close a
 // cycle, strong references alone decide. The members of a strong cycle keep the order they came in.
-pub fn referrers_first(
-  edit due: List<u32>,
-  marker: Marker,
-  slots: Slots,
-  trace: fn(u32, edit Tracer),
-) {
+pub fn referrers_first<T: Traced>(edit due: List<u32>, marker: Marker, objects: Objects<T>) {
   if due.size < 2 { return }
-  overall = find_components(due, :all, marker, slots, trace)
+  overall = find_components(due, :all, marker, objects)
 
   // Each sort is stable, so the later one takes precedence.
   if overall.has_cycles() {
-    find_components(due, :strong, marker, slots, trace).sort(edit due, marker)
+    find_components(due, :strong, marker, objects).sort(edit due, marker)
   }
 
   overall.sort(edit due, marker)
@@ -68,12 +63,11 @@ type Search {
   edges: List<u32> = [],  // The slots that are still to be visited, with the next one last.
 }
 
-fn find_components(
+fn find_components<T: Traced>(
   due: [u32],
   which: Edges,
   marker: Marker,
-  slots: Slots,
-  trace: fn(u32, edit Tracer),
+  objects: Objects<T>,
 ) -> Components {
   var search = Search { labels: List.filled(marker.condemned_count, unvisited) }
   var tracer = Tracer.new()
@@ -84,8 +78,8 @@ fn find_components(
     while search.edges.pop() is some(slot) {
       if search.visit(marker.position(slot)) {
         first_edge = search.edges.size
-        trace(slot, edit tracer)
-        add_edges(edit search.edges, slot, tracer, which, marker, slots)
+        objects.trace(slot, edit tracer)
+        add_edges(edit search.edges, slot, tracer, which, marker, objects)
         search.edges[first_edge..].reverse()
         tracer.clear()
       }
@@ -98,25 +92,33 @@ fn find_components(
 }
 
 // Adds the condemned objects that this one leads to. The tracer has what it reported.
-fn add_edges(
+fn add_edges<T: Traced>(
   edit edges: List<u32>,
   slot: u32,
   tracer: Tracer,
   which: Edges,
   marker: Marker,
-  slots: Slots,
+  objects: Objects<T>,
 ) {
   for target in tracer.references {
-    if slots.has(target) and marker.is_condemned(target.slot) { edges.push(target.slot) }
+    if objects.slots.has(target) and marker.is_condemned(target.slot) { edges.push(target.slot) }
   }
 
   if which is :strong { return }
   for ephemeron in tracer.ephemerons {
-    counts = ephemeron.is_whole(slots) and marker.marks.has(ephemeron.key.slot)
+    counts = ephemeron.is_whole(objects.slots) and marker.marks.has(ephemeron.key.slot)
     if counts and marker.is_condemned(ephemeron.value.slot) { edges.push(ephemeron.value.slot) }
   }
 
-  marker.each_waiting_value(slot, value => if marker.is_condemned(value) { edges.push(value) })
+  for table in tracer.tables {
+    objects.entries(table).each((key, value) => {
+      if marker.marks.has(key) and marker.is_condemned(value) { edges.push(value) }
+    })
+  }
+
+  marker.each_waiting_value(slot, objects, value => if marker.is_condemned(value) {
+    edges.push(value)
+  })
 }
 
 // Follows an edge to an object, and returns whether this is its first visit.

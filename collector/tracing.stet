@@ -15,6 +15,7 @@ internal fn Ephemeron.is_whole(self, slots: Slots) -> Bool { slots.has(@key) and
 pub type Tracer {
   internal references: List<Handle> = [],
   internal ephemerons: List<Ephemeron> = [],
+  internal tables: List<u32> = [],  // The slots of the objects that were side tables.
 }
 
 // Reports a strong reference. A handle whose object has been reclaimed keeps nothing alive.
@@ -33,4 +34,5 @@ internal fn Tracer.new() -> Tracer { Tracer {} }
 internal fn Tracer.clear(edit self) {
   @references.clear()
   @ephemerons.clear()
+  @tables.clear()
 }

@@ -1,0 +1,107 @@
+// A side table's entries, as slots. Both objects of an entry are always present, since the entry
+// goes with its owner, and keeps its attachment until then.
+//
+// A table that covers much of the heap is a *column*, which is indexed by the owner's slot. That
+// needs no hashing, and has every entry already waiting on its key.
+import ./bits { Bits, Group, group_size }
+
+// A table becomes a column once it has an entry for one slot in 16, and stops being one at one in
+// 64. So a column's size, and the cost of looking in it for each object, are linear in its entries.
+const slots_per_entry_to_enter = 16
+const slots_per_entry_to_leave = 64
+const smallest_column = 32
+
+pub type Entries = sparse(Map<u32, u32>) | column(Column)
+
+pub data Column {
+  owners: Bits = Bits {},
+  attachments: List<u32> = [],  // By slot, for the owners.
+  size: Size = 0,
+}
+
+pub fn Entries.new() -> Entries { :sparse(Map()) }
+
+pub fn Entries.get(self, owner: u32) -> u32? {
+  match self {
+    :sparse(map) => map.get(owner)
+    :column(column) => column.get(owner)
+  }
+}
+
+// `slot_count` is how many slots the heap has.
+pub fn Entries.put(edit self, owner: u32, attachment: u32, slot_count: Size) {
+  if self is :column(column) and owner >= column.attachments.size { @refit(slot_count) }
+  match edit self {
+    :column(column) => column.put(owner, attachment)
+    :sparse(map) => {
+      map[owner] = attachment
+      @refit(slot_count)
+    }
+  }
+}
+
+pub fn Entries.remove(edit self, owner: u32) -> u32? {
+  match edit self {
+    :sparse(map) => map.swap_remove(owner)
+    :column(column) => {
+      attachment = try column.get(owner)
+      column.owners.remove(owner)
+      column.size -= 1
+      attachment
+    }
+  }
+}
+
+// Visits each owner and its attachment.
+pub fn Entries.each(self, visit: fn(u32, u32)) {
+  match self {
+    :sparse(map) => for owner, attachment in map { visit(owner, attachment) }
+    :column(column) => for index, bits in column.owners.words {
+      Group { index: u32(index), bits }.each(owner => visit(owner, column.attachments[owner]))
+    }
+  }
+}
+
+// Removes the entries of the other owners.
+pub fn Entries.retain(edit self, survivors: Bits) {
+  match edit self {
+    :sparse(map) => map.retain((owner, _) => survivors.has(owner))
+    :column(column) => for index, edit owners in column.owners.words {
+      dead = owners & ~survivors.word(u32(index))
+      if dead == 0 { continue }
+      owners &= ~dead
+      column.size -= dead.count_ones()
+    }
+  }
+}
+
+// Changes to the other form, if that suits a heap with this many slots.
+pub fn Entries.refit(edit self, slot_count: Size) {
+  match self {
+    :sparse(map) => if map.size >= max(smallest_column, slot_count / slots_per_entry_to_enter) {
+      var column = Column {}
+      @each((owner, attachment) => column.put(owner, attachment))
+      self = :column(column)
+    }
+    :column(column) => if column.size < slot_count / slots_per_entry_to_leave {
+      var map = Map<u32, u32>()
+      @each((owner, attachment) => { map[owner] = attachment })
+      self = :sparse(map)
+    }
+  }
+}
+
+pub fn Column.get(self, owner: u32) -> u32? {
+  if @owners.has(owner) { @attachments[owner] } else { none }
+}
+
+fn Column.put(edit self, owner: u32, attachment: u32) {
+  if owner >= @attachments.size {
+    @owners.cover(Int(owner) + 1)
+    @attachments.grow_to(@owners.words.size * group_size, 0)
+  }
+
+  @size += Int(not @owners.has(owner))
+  @owners.add(owner)
+  @attachments[owner] = attachment
+}

@@ -1,0 +1,43 @@
+import random
+
+fn Entries.as_map(self) -> Map<u32, u32> {
+  var map = Map<u32, u32>()
+  @each((owner, attachment) => { map[owner] = attachment })
+  map
+}
+
+test "entries behave as a map does, whichever form they're in" (seed: u32) {
+  var rng = random.new(seed), entries = Entries.new(), expected = Map<u32, u32>(), slot_count = 100
+  for _ in 0..8 {
+    slot_count += rng.below(slot_count)
+    for _ in 0..rng.below(150) {
+      owner = u32(rng.below(slot_count))
+      expect entries.get(owner) == expected.get(owner)
+      if rng.chance(0.8) {
+        expected[owner] = u32(rng.below(slot_count))
+        entries.put(owner, expected[owner], slot_count)
+      } else {
+        expect entries.remove(owner) == expected.swap_remove(owner)
+      }
+    }
+
+    survivors = Bits {
+      words: List.filled_by(slot_count / group_size + 1, _ => rng.next() | rng.next()),
+    }
+
+    entries.retain(survivors)
+    expected.retain((owner, _) => survivors.has(owner))
+    entries.refit(slot_count)
+    expect entries.as_map() == expected
+    if entries is :column(column) { expect column.size == expected.size }
+  }
+}
+
+test "a column doesn't stretch to reach a distant owner" {
+  var entries = Entries.new()
+  for owner in 0..100 { entries.put(u32(owner), 7, 100) }
+  expect entries is :column(_)
+
+  entries.put(1_000_000, 7, 1_000_001)
+  expect entries is :sparse(map) and map.size == 101
+}
