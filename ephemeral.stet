@@ -192,10 +192,10 @@ pub fn TracedHeap.collect<T: Traced, E>(
 
   // The finalisers may have changed any root or reference, so the marks are out of date.
   postponed = @mark()
-  @deaths.settle(@marker.marks, @objects.slots)
+  @deaths.settle(@marker.marks(), @objects.slots)
   if postponed > 0 {
     @deaths.add_all_but(@marker.alive, @objects.slots)
-    @deaths.settle(@marker.marks, @objects.slots)
+    @deaths.settle(@marker.marks(), @objects.slots)
   }
 
   Collection { reclaimed: @sweep(), finalised: due.size, postponed }
@@ -236,6 +236,6 @@ fn TracedHeap.stop_finalising(edit self) {
 // Reclaims the unmarked objects and their entries in tables, and returns how many objects that was.
 fn TracedHeap.sweep(edit self) -> Size {
   size_before = @size()
-  for group in @objects.retain(@marker.marks) { @finalisers.reset(group) }
+  for group in @objects.retain(@marker.marks()) { @finalisers.reset(group) }
   size_before - @size()
 }

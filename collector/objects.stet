@@ -43,7 +43,7 @@ pub fn Objects.column(self, table: u32) -> read Column {
   column
 }
 
-pub fn Objects.trace(self, slot: u32, edit tracer: Tracer) {
+pub inline fn Objects.trace(self, slot: u32, edit tracer: Tracer) {
   match @contents[slot] {
     :object(value) => value.trace(edit tracer)
     :table(_) => tracer.tables.push(slot)

@@ -106,17 +106,17 @@ fn add_edges<T: Traced>(
 
   if which is :strong { return }
   for ephemeron in tracer.ephemerons {
-    counts = ephemeron.is_whole(objects.slots) and marker.marks.has(ephemeron.key.slot)
+    counts = ephemeron.is_whole(objects.slots) and marker.marks().has(ephemeron.key.slot)
     if counts and marker.is_condemned(ephemeron.value.slot) { edges.push(ephemeron.value.slot) }
   }
 
   for table in tracer.tables {
     objects.entries(table).each((key, value) => {
-      if marker.marks.has(key) and marker.is_condemned(value) { edges.push(value) }
+      if marker.marks().has(key) and marker.is_condemned(value) { edges.push(value) }
     })
   }
 
-  marker.each_waiting_value(slot, objects, value => if marker.is_condemned(value) {
+  marker.waiting.each_value(slot, objects, value => if marker.is_condemned(value) {
     edges.push(value)
   })
 }

@@ -1,0 +1,81 @@
+// The inner loop of marking. Objects are traced in batches, and then their targets are marked and
+// prefetched, which lets the cache misses within each batch overlap.
+import hint
+import ./bits { Bits, bit_of, group_of }
+import ./objects { Objects }
+import ./slots { Handle }
+import ./tracing { Traced, Tracer }
+import ./waiting { Waiting }
+
+const batch_size = 128
+
+pub data Frontier {
+  marks: Bits = Bits {},
+  untraced: List<u32> = [],  // A stack of the marked objects that have yet to be traced.
+  batch: List<u32> = [],
+
+  // The ephemerons and tables that have been met are left in here, for the marker to deal with.
+  tracer: Tracer = Tracer.new(),
+}
+
+pub inline fn Frontier.mark(edit self, slot: u32) {
+  if @marks.has(slot) { return }
+  @marks.add(slot)
+  @untraced.push(slot)
+}
+
+// Traces the objects at the top of the stack, wakes the ephemerons that wait on them, and returns
+// how many objects that was.
+pub fn Frontier.trace_batch<T: Traced>(edit self, objects: Objects<T>, waiting: Waiting) -> Size {
+  size = min(batch_size, @untraced.size)
+  rest = @untraced.size - size
+  @batch.clear()
+  @batch.extend(@untraced[rest..])
+  @untraced.truncate(rest)
+
+  trace_all(@batch, objects, edit @tracer)
+  mark_woken(@batch, waiting, objects, edit @marks.words, edit @untraced)
+  mark_targets(@tracer.references, objects, edit @marks.words, edit @untraced)
+  @tracer.references.clear()
+  size
+}
+
+// These loops are apart so that each has the registers to itself.
+fn trace_all<T: Traced>(batch: [u32], objects: Objects<T>, edit tracer: Tracer) {
+  hint.no_inline()
+  for slot in reverse batch { objects.trace(slot, edit tracer) }
+}
+
+fn mark_woken<T: Traced>(
+  keys: [u32],
+  waiting: Waiting,
+  objects: Objects<T>,
+  edit marks: [u64],
+  edit untraced: List<u32>,
+) {
+  hint.no_inline()
+  waiting.wake(keys, objects, value => {
+    if marks[group_of(value)] & bit_of(value) == 0 {
+      marks[group_of(value)] |= bit_of(value)
+      objects.prefetch(value)
+      untraced.push(value)
+    }
+  })
+}
+
+fn mark_targets<T: Traced>(
+  targets: [Handle],
+  objects: Objects<T>,
+  edit marks: [u64],
+  edit untraced: List<u32>,
+) {
+  hint.no_inline()
+  for target in targets {
+    edit word = marks.get(group_of(target.slot)) else continue
+    if word & bit_of(target.slot) == 0 and objects.slots.has(target) {
+      word |= bit_of(target.slot)
+      objects.prefetch(target.slot)
+      untraced.push(target.slot)
+    }
+  }
+}
