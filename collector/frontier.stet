@@ -79,3 +79,15 @@ fn mark_targets<T: Traced>(
     }
   }
 }
+
+// Adds a helper's marks to these, and takes over the work that it has left.
+pub simd fn Frontier.absorb(edit self, edit helper: Frontier) {
+  require helper.marks.words.size == @marks.words.size
+
+  for index, edit word in @marks.words { word |= helper.marks.words[index] }
+  @untraced.extend(helper.untraced)
+  @tracer.ephemerons.extend(helper.tracer.ephemerons)
+  @tracer.tables.extend(helper.tracer.tables)
+  helper.untraced.clear()
+  helper.tracer.clear()
+}

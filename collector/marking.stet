@@ -1,7 +1,8 @@
-// Finds what's reachable. Each object is traced once, and nothing here recurses.
+// Finds what's reachable. Nothing here recurses, and an object is traced at most once for each of
+// the team's few helpers.
 //
 // An ephemeron whose key isn't marked yet waits on that key, and is woken when the key is traced.
-// So each ephemeron is looked at no more than twice, whatever order they're met in.
+// So nothing is rescanned, whatever order the ephemerons are met in.
 //
 // Marking has two phases. The first finds the live objects. The second finds the *condemned* ones,
 // which are dead, but which a finaliser that's due can reach.
@@ -9,8 +10,14 @@ import ./bits { Bits, Group, bit_of, group_of }
 import ./frontier { Frontier }
 import ./objects { Objects }
 import ./slots { Slots }
+import ./team { Team }
 import ./tracing { Traced }
 import ./waiting { Waiting }
+
+// Calling on the team takes time for every slot, so to keep marking linear, it has to be earned by
+// tracing this share of them alone.
+const slots_per_lone_trace = 512
+const least_lone_traces = 256
 
 // A group's condemned slots, and how many others are numbered ahead of them.
 data Condemned { bits: u64 = 0, first_position: u32 = 0 }
@@ -19,6 +26,7 @@ data Condemned { bits: u64 = 0, first_position: u32 = 0 }
 pub type Marker {
   frontier: Frontier = Frontier {},
   pub readonly waiting: Waiting = Waiting.new(),
+  team: Team = Team.new(),
 
   is_condemning: Bool = false,
   pub readonly alive: Bits = Bits {},  // What the first phase marked, once the second has begun.
@@ -44,8 +52,16 @@ pub fn Marker.mark(edit self, slot: u32) { @frontier.mark(slot) }
 // Marks everything that the marked objects lead to.
 pub fn Marker.spread<T: Traced>(edit self, objects: Objects<T>) {
   @frontier.untraced.reverse()  // The first that was marked is traced first.
+  price = max(least_lone_traces, objects.slots.count() / slots_per_lone_trace)
+  var traced = 0
   while not @frontier.untraced.is_empty() {
-    _ = @frontier.trace_batch(objects, @waiting)
+    if traced < price {
+      traced += @frontier.trace_batch(objects, @waiting)
+    } else {
+      @team.advance(edit @frontier, objects, @waiting)
+      traced = 0
+    }
+
     @place_ephemerons(objects)
   }
 }
@@ -65,6 +81,8 @@ fn Marker.open_table<T: Traced>(edit self, table: u32, objects: Objects<T>) {
   match objects.entries(table) {
     :sparse(map) => for key, value in map { @mark_or_wait(key, value) }
     :column(column) => {
+      // Several helpers may have met the table.
+      if @waiting.columns.any(open => open.table == table) { return }
       @waiting.add_column(table)
 
       // The keys that have been traced already won't wake their entries.
