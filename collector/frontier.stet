@@ -24,6 +24,9 @@ pub inline fn Frontier.mark(edit self, slot: u32) {
   @untraced.push(slot)
 }
 
+// Whether there are too few objects on it to overlap their cache misses, or to share them out.
+pub fn Frontier.is_narrow(self) -> Bool { @untraced.size < 16 }
+
 // Traces the objects at the top of the stack, wakes the ephemerons that wait on them, and returns
 // how many objects that was.
 pub fn Frontier.trace_batch<T: Traced>(edit self, objects: Objects<T>, waiting: Waiting) -> Size {

@@ -9,13 +9,14 @@
 import ./bits { Bits, Group, bit_of, group_of }
 import ./frontier { Frontier }
 import ./objects { Objects }
+import ./shortcuts { Shortcuts }
 import ./slots { Slots }
 import ./team { Team }
 import ./tracing { Traced }
 import ./waiting { Waiting }
 
-// Calling on the team takes time for every slot, so to keep marking linear, it has to be earned by
-// tracing this share of them alone.
+// Calling on the team or finding shortcuts takes time for every slot. So to keep marking linear,
+// that has to be earned by tracing this share of them alone.
 const slots_per_lone_trace = 512
 const least_lone_traces = 256
 
@@ -53,17 +54,28 @@ pub fn Marker.mark(edit self, slot: u32) { @frontier.mark(slot) }
 pub fn Marker.spread<T: Traced>(edit self, objects: Objects<T>) {
   @frontier.untraced.reverse()  // The first that was marked is traced first.
   price = max(least_lone_traces, objects.slots.count() / slots_per_lone_trace)
-  var traced = 0
+  var traced = 0, shortcuts: Shortcuts? = none
   while not @frontier.untraced.is_empty() {
     if traced < price {
       traced += @frontier.trace_batch(objects, @waiting)
     } else {
+      if @frontier.is_narrow() { @leap(edit shortcuts, objects) }
       @team.advance(edit @frontier, objects, @waiting)
       traced = 0
     }
 
     @place_ephemerons(objects)
   }
+}
+
+// Widens the frontier, if it's on a chain of ephemerons. Shortcuts are found the first time.
+fn Marker.leap<T: Traced>(edit self, edit shortcuts: Shortcuts?, objects: Objects<T>) {
+  starts = @frontier.untraced.filter(slot => @waiting.first_value(slot, objects) is not none)
+  if starts.is_empty() { return }
+
+  found = shortcuts.take() else Shortcuts.find(@waiting, objects)
+  for start in starts { found.leap(start, edit @frontier, @waiting, objects) }
+  shortcuts = found
 }
 
 // Each ephemeron that the frontier has met either marks its value or starts to wait.

@@ -17,7 +17,6 @@ const run_count = 64
 
 // Less work than this isn't worth waking the other cores for.
 const least_unmarked = 8192
-const least_frontier = 16
 
 pub type Team { helpers: List<Frontier> = [] }
 
@@ -31,8 +30,9 @@ pub fn Team.advance<T: Traced>(
   objects: Objects<T>,
   waiting: Waiting,
 ) {
+  if frontier.is_narrow() { return }
   unmarked = count_unmarked(frontier, objects.slots)
-  if unmarked < least_unmarked or frontier.untraced.size < least_frontier { return }
+  if unmarked < least_unmarked { return }
 
   @deal(edit frontier)
   @helpers.parallel_each((_, edit helper) => {

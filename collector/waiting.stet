@@ -69,6 +69,15 @@ pub inline fn Waiting.each_value<T: Traced>(self, key: u32, objects: Objects<T>,
   _ = @follow(link, end_of_list, visit)
 }
 
+// The value of one of the ephemerons that wait on this key.
+pub inline fn Waiting.first_value<T: Traced>(self, key: u32, objects: Objects<T>) -> u32? {
+  for open in @columns {
+    if objects.column(open.table).get(key) is some(value) { return value }
+  }
+
+  if @keys.has(key) { @waiters[@first_links[key] - 1].value } else { none }
+}
+
 fn Waiting.first_link(self, key: u32) -> u32 {
   if @keys.has(key) { @first_links[key] } else { end_of_list }
 }
