@@ -36,6 +36,7 @@ pub fn Frontier.trace_batch<T: Traced>(edit self, objects: Objects<T>, waiting: 
   @batch.extend(@untraced[rest..])
   @untraced.truncate(rest)
 
+  waiting.prefetch(@batch, objects)
   trace_all(@batch, objects, edit @tracer)
   mark_woken(@batch, waiting, objects, edit @marks.words, edit @untraced)
   mark_targets(@tracer.references, objects, edit @marks.words, edit @untraced)

@@ -47,6 +47,7 @@ fn walk<T: Traced>(edit places: [u32], waiting: Waiting, objects: Objects<T>) {
     walkers.retain(walker => {
       if is_milestone(places[walker]) { return false }
       places[walker] = waiting.first_value(places[walker], objects) else return false
+      waiting.prefetch([places[walker]], objects)
       true
     })
   }

@@ -21,7 +21,9 @@ pub type Tracer {
 // Reports a strong reference. A handle whose object has been reclaimed keeps nothing alive.
 pub fn Tracer.strong(edit self, target: Handle) { @references.push(target) }
 
-pub fn Tracer.strong_all(edit self, targets: [Handle]) { @references.extend(targets) }
+pub fn Tracer.strong_all(edit self, targets: [Handle]) {
+  for target in targets { @references.push(target) }
+}
 
 // Reports an ephemeron, which keeps the value alive for as long as both the object being traced and
 // the key are reachable. It doesn't keep the key alive, even if the value refers to the key.

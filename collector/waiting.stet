@@ -43,6 +43,18 @@ pub fn Waiting.add_column(edit self, table: u32) {
   @columns.push(OpenColumn { table, waiters_before: u32(@waiters.size) })
 }
 
+// Says that these keys will soon be woken.
+pub inline fn Waiting.prefetch<T: Traced>(self, keys: [u32], objects: Objects<T>) {
+  if not @waiters.is_empty() {
+    for key in keys { @first_links.prefetch(key) }
+  }
+
+  for open in @columns {
+    column = objects.column(open.table)
+    for key in keys { column.attachments.prefetch(key) }
+  }
+}
+
 // Visits the value of each ephemeron that waits on any of these keys.
 pub inline fn Waiting.wake<T: Traced>(self, keys: [u32], objects: Objects<T>, visit: fn(u32)) {
   if not @waiters.is_empty() {
