@@ -15,11 +15,6 @@ import ./team { Team }
 import ./tracing { Traced }
 import ./waiting { Waiting }
 
-// Calling on the team or finding shortcuts takes time for every slot. So to keep marking linear,
-// that has to be earned by tracing this share of them alone.
-const slots_per_lone_trace = 512
-const least_lone_traces = 256
-
 // A group's condemned slots, and how many others are numbered ahead of them.
 data Condemned { bits: u64 = 0, first_position: u32 = 0 }
 
@@ -53,10 +48,9 @@ pub fn Marker.mark(edit self, slot: u32) { @frontier.mark(slot) }
 // Marks everything that the marked objects lead to.
 pub fn Marker.spread<T: Traced>(edit self, objects: Objects<T>) {
   @frontier.untraced.reverse()  // The first that was marked is traced first.
-  price = max(least_lone_traces, objects.slots.count() / slots_per_lone_trace)
   var traced = 0, shortcuts: Shortcuts? = none
   while not @frontier.untraced.is_empty() {
-    if traced < price {
+    if traced < objects.slots.price_of_a_pass() {
       traced += @frontier.trace_batch(objects, @waiting)
     } else {
       if @frontier.is_narrow() { @leap(edit shortcuts, objects) }
@@ -70,11 +64,20 @@ pub fn Marker.spread<T: Traced>(edit self, objects: Objects<T>) {
 
 // Widens the frontier, if it's on a chain of ephemerons. Shortcuts are found the first time.
 fn Marker.leap<T: Traced>(edit self, edit shortcuts: Shortcuts?, objects: Objects<T>) {
-  starts = @frontier.untraced.filter(slot => @waiting.first_value(slot, objects) is not none)
+  chains = @waiting.chains(objects)
+  starts = @frontier.untraced.filter(slot => chains.next(slot) is not none)
   if starts.is_empty() { return }
 
-  found = shortcuts.take() else Shortcuts.find(@waiting, objects)
-  for start in starts { found.leap(start, edit @frontier, @waiting, objects) }
+  // A shortcut only leads where the waiting ephemerons do, so it can't change what gets marked.
+  found = shortcuts.take() else Shortcuts.find(chains)
+  for start in starts {
+    found.hop(start, chains, slot => {
+      if @frontier.marks.has(slot) { return false }
+      @frontier.mark(slot)
+      true
+    })
+  }
+
   shortcuts = found
 }
 
@@ -144,6 +147,17 @@ fn Marker.number_the_condemned(edit self, slots: Slots) {
     @condemned[index] = Condemned { bits, first_position: u32(@condemned_count) }
     @condemned_count += bits.count_ones()
   }
+}
+
+// In order of their positions.
+pub fn Marker.condemned_slots(self, slots: Slots) -> List<u32> {
+  var found = List<u32>()
+  found.reserve_exact(@condemned_count)
+  for index in slots.groups {
+    Group { index, bits: @condemned[index].bits }.each(slot => found.push(slot))
+  }
+
+  found
 }
 
 pub fn Marker.is_condemned(self, slot: u32) -> Bool {

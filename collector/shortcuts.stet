@@ -1,16 +1,19 @@
-// Lets marking leap along a long chain of ephemerons.
+// Shortcuts along long chains, whose links are numbered, as slots are.
 //
-// Waking a chain takes one cache miss after another. So one slot in each group is a *milestone*,
-// and the stretches from every milestone to the next are walked side by side, before it's known
-// which are reachable. Marking then hops from one milestone to the next, and has all of those
-// stretches on its frontier at once.
-//
-// A shortcut only leads where the waiting ephemerons do, so it can't change what gets marked.
+// Following a chain takes one cache miss after another. So one number in each group is a
+// *milestone*, and the stretches from every milestone to the next are walked side by side, before
+// it's known which will be needed. Then whoever follows a chain can hop from one milestone to the
+// next, and work on all of those stretches at once.
 import ./bits { group_of, group_size }
-import ./frontier { Frontier }
-import ./objects { Objects }
-import ./tracing { Traced }
-import ./waiting { Waiting }
+
+pub trait Chains {
+  // Every link is less than this.
+  link_count(self) -> Size uses nothing
+  next(self, link: u32) -> u32? uses nothing
+
+  // Says that `next` will soon be asked about this link.
+  prefetch(self, link: u32) uses nothing
+}
 
 const groups_per_job = 1024
 
@@ -18,58 +21,74 @@ const groups_per_job = 1024
 const steps_per_milestone = 2 * group_size
 const steps_to_first_milestone = 8 * group_size
 
-// By group, a slot that its milestone leads to, which may be the milestone itself.
+// By group, a link that its milestone leads to, which may be the milestone itself.
 pub type Shortcuts { ends: List<u32> }
 
-// The place within the group is scrambled, so that no regular pattern of slots misses them all.
+// The place within the group is scrambled, so that no regular pattern of links misses them all.
 fn milestone(group: u32) -> u32 { group * group_size + ((group *% 0x9e37_79b1) >> 26) }
 
-fn is_milestone(slot: u32) -> Bool { slot == milestone(group_of(slot)) }
+fn is_milestone(link: u32) -> Bool { link == milestone(group_of(link)) }
 
-// Takes time linear in the heap's slots.
-pub fn Shortcuts.find<T: Traced>(waiting: Waiting, objects: Objects<T>) -> Shortcuts {
-  var ends = List.filled_by(objects.slots.occupied.words.size, group => milestone(u32(group)))
-  ends.parallel_chunks(groups_per_job, (_, edit chunk) => walk(edit chunk, waiting, objects))
+// Takes time for each group, and for each milestone that leads somewhere.
+pub fn Shortcuts.find<C: Chains>(chains: C) -> Shortcuts {
+  var ends =
+    List.filled_by(chains.link_count().ceil_div(group_size), group => milestone(u32(group)))
+  ends.parallel_chunks(groups_per_job, (_, edit chunk) => walk(edit chunk, chains, _ => {}))
   Shortcuts { ends }
 }
 
-// Moves each of these milestones along its chain to the next one, a step at a time for them all.
-fn walk<T: Traced>(edit places: [u32], waiting: Waiting, objects: Objects<T>) {
-  var walkers = List<u32>(), steps_left = places.size * steps_per_milestone
+// Moves each of these milestones along its chain to the next one, a step at a time for them all,
+// and visits the links on the way.
+inline fn walk<C: Chains>(edit places: [u32], chains: C, visit: fn(u32)) {
+  var walkers = List<u32>()
   for walker, edit place in places {
-    if not objects.slots.occupied.has(place) { continue }
-    place = waiting.first_value(place, objects) else continue
+    if place >= chains.link_count() { continue }
+    place = chains.next(place) else continue
     walkers.push(u32(walker))
   }
 
+  var steps_left = walkers.size * steps_per_milestone
   while steps_left > 0 and not walkers.is_empty() {
     steps_left -= walkers.size
     walkers.retain(walker => {
-      if is_milestone(places[walker]) { return false }
-      places[walker] = waiting.first_value(places[walker], objects) else return false
-      waiting.prefetch([places[walker]], objects)
+      edit place = places[walker]
+      visit(place)
+      if is_milestone(place) { return false }
+      place = chains.next(place) else return false
+      chains.prefetch(place)
       true
     })
   }
 }
 
-// Marks the milestones along the chain from a marked object.
-pub fn Shortcuts.leap<T: Traced>(
-  self,
-  start: u32,
-  edit frontier: Frontier,
-  waiting: Waiting,
-  objects: Objects<T>,
-) {
+// Visits links that `start` leads to, a stretch apart, for as long as `visit` returns true. The
+// last may come up again and again.
+pub inline fn Shortcuts.hop<C: Chains>(self, start: u32, chains: C, visit: fn(u32) -> Bool) {
   var place = start
   for _ in 0..steps_to_first_milestone {
     if is_milestone(place) { break }
-    place = waiting.first_value(place, objects) else return
+    place = chains.next(place) else return
   }
 
   while is_milestone(place) {
     place = @ends[group_of(place)]
-    if frontier.marks.has(place) { return }
-    frontier.mark(place)
+    if not visit(place) { return }
   }
+}
+
+// Prefetches and visits roughly the next `count` links, out of order.
+pub inline fn Shortcuts.preview<C: Chains>(
+  self,
+  start: u32,
+  count: Size,
+  chains: C,
+  visit: fn(u32),
+) {
+  var places = List<u32>()
+  @hop(start, chains, place => {
+    places.push(place)
+    places.size * group_size < count
+  })
+
+  walk(edit places, chains, visit)
 }

@@ -40,6 +40,10 @@ pub fn Slots.new() -> Slots { Slots {} }
 // How many slots there are, whether or not they're in use.
 pub fn Slots.count(self) -> Size { @generations.size }
 
+// A pass over every group, empty or not, takes time for all that the heap has ever held. To keep a
+// collection linear, it has to trace this many objects before each one.
+pub fn Slots.price_of_a_pass(self) -> Size { max(256, @count() / 512) }
+
 pub fn Slots.has(self, handle: Handle) -> Bool {
   @generations.get(handle.slot) == handle.generation
 }

@@ -2,8 +2,10 @@
 //
 // One that's met before its key joins a list on that key. A column's entries are already stored by
 // key, so they all start waiting at once, when their table is traced.
-import ./bits { Bits }
+import ./bits { Bits, group_of }
+import ./entries { Column }
 import ./objects { Objects }
+import ./shortcuts { Chains }
 import ./slots { Slots }
 import ./tracing { Traced }
 
@@ -19,6 +21,7 @@ pub data OpenColumn { table: u32, waiters_before: u32 }
 pub type Waiting {
   waiters: List<Waiter> = [],
   keys: Bits = Bits {},
+  key_groups: List<u32> = [],   // The groups that have any keys.
   first_links: List<u32> = [],  // By slot, for the keys.
   pub readonly columns: List<OpenColumn> = [],
 }
@@ -27,7 +30,8 @@ pub fn Waiting.new() -> Waiting { Waiting {} }
 
 pub fn Waiting.clear(edit self, slots: Slots) {
   @keys.cover(slots.count())
-  for index in slots.groups { @keys.words[index] = 0 }
+  for index in @key_groups { @keys.words[index] = 0 }
+  @key_groups.clear()
   @waiters.clear()
   @columns.clear()
 }
@@ -36,6 +40,7 @@ pub fn Waiting.add(edit self, key: u32, value: u32) {
   @waiters.push(Waiter { value, next: @first_link(key) })
   if key >= @first_links.size { @first_links.grow_to(Int(key) + 1, end_of_list) }
   @first_links[key] = u32(@waiters.size)
+  if @keys.word(group_of(key)) == 0 { @key_groups.push(group_of(key)) }
   @keys.add(key)
 }
 
@@ -81,15 +86,6 @@ pub inline fn Waiting.each_value<T: Traced>(self, key: u32, objects: Objects<T>,
   _ = @follow(link, end_of_list, visit)
 }
 
-// The value of one of the ephemerons that wait on this key.
-pub inline fn Waiting.first_value<T: Traced>(self, key: u32, objects: Objects<T>) -> u32? {
-  for open in @columns {
-    if objects.column(open.table).get(key) is some(value) { return value }
-  }
-
-  if @keys.has(key) { @waiters[@first_links[key] - 1].value } else { none }
-}
-
 fn Waiting.first_link(self, key: u32) -> u32 {
   if @keys.has(key) { @first_links[key] } else { end_of_list }
 }
@@ -104,4 +100,31 @@ inline fn Waiting.follow(self, start: u32, end: u32, visit: fn(u32)) -> u32 {
   }
 
   link
+}
+
+// The chains in which each key leads to the value of one of the ephemerons that wait on it.
+pub type WaitingChains { waiting: read Waiting, columns: List<read Column>, slot_count: Size }
+
+pub fn Waiting.chains<T: Traced>(self, objects: Objects<T>) -> WaitingChains {
+  var columns = List<read Column>()
+  for open in @columns { columns.push(objects.column(open.table)) }
+  WaitingChains { waiting: self, columns, slot_count: objects.slots.count() }
+}
+
+pub WaitingChains is Chains {
+  fn link_count(self) -> Size { @slot_count }
+
+  fn next(self, link: u32) -> u32? {
+    for column in @columns {
+      if column.get(link) is some(value) { return value }
+    }
+
+    first = @waiting.first_link(link)
+    if first == end_of_list { none } else { @waiting.waiters[first - 1].value }
+  }
+
+  fn prefetch(self, link: u32) {
+    for column in @columns { column.attachments.prefetch(link) }
+    if not @waiting.waiters.is_empty() { @waiting.first_links.prefetch(link) }
+  }
 }

@@ -1,6 +1,6 @@
 // Chains that are long enough for marking to take shortcuts along them.
 import random
-import ./nodes { Nodes, add_nodes, collect, survivors }
+import ./nodes { Nodes, add_ephemeron, add_nodes, collect, survivors }
 
 // How the last link's attachment leads back into the chain, if it has one.
 type Ending = open | small_loop | ring
@@ -45,4 +45,15 @@ test "marking doesn't leap over a link whose table is dead, or back up a chain t
   heap.root(nodes[0])
   _ = collect(edit heap)
   expect survivors(heap, nodes) == List.filled_by(9000, id => id)
+}
+
+test "shortcuts aren't misled by keys that were reclaimed earlier" {
+  var heap = Nodes.new()
+  nodes = add_nodes(edit heap, 6000)
+  holder = nodes[0]
+  heap.root(holder)
+  for at in reverse 1..2000 { add_ephemeron(edit heap, holder, nodes[at - 1], nodes[at]) }
+  for key in nodes[2000..] { add_ephemeron(edit heap, holder, key, holder) }
+  expect collect(edit heap) == 4000
+  expect collect(edit heap) == 0
 }
