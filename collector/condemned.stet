@@ -9,7 +9,7 @@ import ./tracing { Traced, Tracer }
 // Which references a search follows.
 pub type Edges = strong | all
 
-// The nodes are traced in parts of this many, on several cores.
+// The nodes are traced in parts of this many, which several cores can share.
 const part_size = 2048
 
 // A node's head has one of these kinds in its low bits. Above those is the target of its only edge,
@@ -30,10 +30,16 @@ pub type Graph {
 pub fn Graph.of<T: Traced>(marker: Marker, objects: Objects<T>) -> Graph {
   var heads = marker.condemned_slots(objects.slots)
   var records = List.filled(heads.size.ceil_div(part_size), List<u32>())
-  parallel.each_index(records.size, part => {
-    edit slots = heads.chunk_up_to(part, part_size)
-    records[part] = trace_part(edit slots, marker, objects)
-  })
+  if T.can_trace_on_any_core {
+    parallel.each_index(records.size, part => {
+      edit slots = heads.chunk_up_to(part, part_size)
+      records[part] = trace_part(edit slots, marker, objects)
+    })
+  } else {
+    for part in 0..records.size {
+      records[part] = trace_part(edit heads.chunk_up_to(part, part_size), marker, objects)
+    }
+  }
 
   Graph { heads, records }
 }

@@ -54,7 +54,7 @@ pub fn Marker.spread<T: Traced>(edit self, objects: Objects<T>) {
       traced += @frontier.trace_batch(objects, @waiting)
     } else {
       if @frontier.is_narrow() { @leap(edit shortcuts, objects) }
-      @team.advance(edit @frontier, objects, @waiting)
+      if T.can_trace_on_any_core { @team.advance(edit @frontier, objects, @waiting) }
       traced = 0
     }
 

@@ -4,6 +4,10 @@ import ./slots { Handle, Slots }
 pub trait Traced: Owned {
   // Reports each handle in this value that should keep its object alive.
   trace(self, edit tracer: Tracer) uses nothing
+
+  // Set this to true to have large heaps traced on several cores, which is quicker. That won't
+  // compile if the type holds something that has to stay on its thread, such as a host's window.
+  const can_trace_on_any_core: Bool = false
 }
 
 pub data Ephemeron { key: Handle, value: Handle }

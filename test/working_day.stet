@@ -22,6 +22,8 @@ type Role = setting | widget(Widget) | tooltip(Handle) | binding(Binding) | link
 data Part { id: u32, role: Role }
 
 Part is Traced {
+  can_trace_on_any_core = true
+
   fn trace(self, edit tracer: Tracer) {
     match @role {
       :widget(widget) => {

@@ -1,7 +1,6 @@
 // Compares the heap with the untuned one, on heaps that are too large for the model.
 import random
-import ./nodes { Nodes }
-import ./subjects { PlainNodes, Script, Step, Tuned, Untuned }
+import ./subjects { Nodes, PlainNodes, Script, Step, Tuned, Untuned }
 
 // The first few objects are tables, which stay rooted.
 const rooted_tables = 3
@@ -39,20 +38,25 @@ test "the heap agrees with the plain one on very large heaps" {
 
 fn compare(seed: Int, has_other_holders: Bool, rounds: Size, clump_size: Size) {
   var author = Author { rng: random.new(seed), has_other_holders }
-  var heap = Nodes.new(), tuned = Tuned.new(), plain_heap = PlainNodes.new()
-  var untuned = Untuned.new()
+  var plain_heap = PlainNodes.new(), untuned = Untuned.new()
+  var heap = Nodes<1>.new(), tuned = Tuned.new()
+  var shared_heap = Nodes<4>.new(), shared_tuned = Tuned.new()
   for _ in 0..rooted_tables { author.steps.push(:root(author.add_table())) }
   for _ in 0..rounds {
     steps = author.round(clump_size)
     script = author.script()
-    var found = tuned.play(edit heap, steps, script)
     var expected = untuned.play(edit plain_heap, steps, script)
+    var sights = [
+      tuned.play(edit heap, steps, script),
+      shared_tuned.play(edit shared_heap, steps, script),
+    ]
     if has_other_holders {
-      found.finalised.sort()
       expected.finalised.sort()
+      for edit sight in sights { sight.finalised.sort() }
     }
 
-    expect found == expected and heap.size() == plain_heap.size()
+    expect sights[0] == expected and heap.size() == plain_heap.size()
+    expect sights[1] == expected and shared_heap.size() == plain_heap.size()
   }
 }
 

@@ -1,7 +1,6 @@
 // Lets a test take the same steps in the real heap and in the plain one. Objects go by ids, which
 // count up from 0 in the order of allocation.
-import ephemeral { Handle, Table, Weak }
-import ./nodes { Node, Nodes }
+import ephemeral { Handle, Table, Traced, TracedHeap, Tracer, Weak }
 import ./plain/heap as plain
 
 pub type Step =
@@ -32,6 +31,20 @@ pub data Sight {
 
 data Jammed {}
 
+// It's traced on one core, or on any.
+pub data Node<cores> { strong: List<Handle> = [], ephemerons: List<(Handle, Handle)> = [] }
+
+pub Node<cores> is Traced {
+  can_trace_on_any_core = cores > 1
+
+  fn trace(self, edit tracer: Tracer) {
+    tracer.strong_all(@strong)
+    for (key, value) in @ephemerons { tracer.ephemeron(key, value) }
+  }
+}
+
+pub type Nodes<cores> = TracedHeap<Node<cores>>
+
 pub type Tuned {
   handles: List<Handle> = [],
   ids: Map<Handle, Int> = Map(),
@@ -43,7 +56,12 @@ pub type Tuned {
 pub fn Tuned.new() -> Tuned { Tuned {} }
 
 // Takes the steps, and then collects.
-pub fn Tuned.play(edit self, edit heap: Nodes, steps: [Step], script: Script) -> Sight {
+pub fn Tuned.play<cores>(
+  edit self,
+  edit heap: Nodes<cores>,
+  steps: [Step],
+  script: Script,
+) -> Sight {
   @apply_all(edit heap, steps)
   {
     collection = heap.collect((edit inner, handle) => {
@@ -63,15 +81,15 @@ pub fn Tuned.play(edit self, edit heap: Nodes, steps: [Step], script: Script) ->
   replace(edit @sight, Sight {})
 }
 
-fn Tuned.apply_all(edit self, edit heap: Nodes, steps: [Step]) {
+fn Tuned.apply_all<cores>(edit self, edit heap: Nodes<cores>, steps: [Step]) {
   for at, step in steps {
     @apply(edit heap, step) catch problem { @sight.refusals.push("{at}: {problem}") }
   }
 }
 
-fn Tuned.apply(edit self, edit heap: Nodes, step: Step) {
+fn Tuned.apply<cores>(edit self, edit heap: Nodes<cores>, step: Step) {
   match step {
-    :allocate => @add(heap.allocate(Node { id: @handles.size }))
+    :allocate => @add(heap.allocate(Node<cores> {}))
     :allocate_table => {
       table = heap.allocate_table()
       @tables[@handles.size] = table
@@ -100,7 +118,7 @@ fn Tuned.add(edit self, handle: Handle) {
   @handles.push(handle)
 }
 
-fn Tuned.look(edit self, heap: Nodes) {
+fn Tuned.look<cores>(edit self, heap: Nodes<cores>) {
   for handle in @handles { @sight.present.push(heap.has(handle)) }
   for weak in @weaks { @sight.weak_references.push(heap.upgrade(weak) is not none) }
   for id, table in @tables {
@@ -114,7 +132,6 @@ fn Tuned.look(edit self, heap: Nodes) {
 // The rest is the same again for the plain heap, whose types are all its own.
 
 pub data PlainNode {
-  id: Int,
   strong: List<plain.Handle> = [],
   ephemerons: List<(plain.Handle, plain.Handle)> = [],
 }
@@ -167,7 +184,7 @@ fn Untuned.apply_all(edit self, edit heap: PlainNodes, steps: [Step]) {
 
 fn Untuned.apply(edit self, edit heap: PlainNodes, step: Step) {
   match step {
-    :allocate => @add(heap.allocate(PlainNode { id: @handles.size }))
+    :allocate => @add(heap.allocate(PlainNode {}))
     :allocate_table => {
       table = heap.allocate_table()
       @tables[@handles.size] = table
