@@ -6,7 +6,6 @@
 pub module
 
 import ./collector/deaths { Deaths }
-import ./collector/entries { Entries }
 import ./collector/finalisers { Finalisers }
 import ./collector/marking { Marker }
 import ./collector/objects { Objects }
@@ -72,7 +71,7 @@ pub fn TracedHeap.size(self) -> Size { @objects.slots.occupied_count }
 
 // Adds an object. It isn't a root, so root it or refer to it before the next collection.
 pub fn TracedHeap.allocate(edit self, take value: T) -> Handle fails Problem {
-  @objects.add(:object(value)) else fail Problem.full
+  @objects.add_value(value) else fail Problem.full
 }
 
 // Whether the object is still in the heap. Once this is false, it stays false.
@@ -116,7 +115,7 @@ pub fn TracedHeap.upgrade(self, weak: Weak) -> Handle? {
 
 // Adds an empty side table. Like any new object, it isn't a root.
 pub fn TracedHeap.allocate_table(edit self) -> Table fails Problem {
-  Table { handle: @objects.add(:table(Box.of(Entries.new()))) else fail Problem.full }
+  Table { handle: @objects.add_table() else fail Problem.full }
 }
 
 // Gives the owner an attachment, in place of any that it had in this table. The entry keeps the
@@ -127,14 +126,14 @@ pub fn TracedHeap.attach(edit self, table: Table, owner: Handle, attachment: Han
   @check_present(owner)
   @check_present(attachment)
   slot_count = @objects.slots.count()
-  @objects.entries(table.handle.slot).put(owner.slot, attachment.slot, slot_count)
+  @objects.entries(table.handle).put(owner.slot, attachment.slot, slot_count)
 }
 
 // The owner's attachment, if it has one. It fails if the table has been reclaimed, so that a table
 // that nobody rooted doesn't pass for an empty one.
 pub fn TracedHeap.attachment(self, table: Table, owner: Handle) -> Handle? fails Problem {
   @check_present(table.handle)
-  attachment = try @objects.entries(table.handle.slot).get(owner.slot)
+  attachment = try @objects.entries(table.handle).get(owner.slot)
   if @has(owner) { @objects.slots.handle(attachment) } else { none }
 }
 
@@ -142,7 +141,7 @@ pub fn TracedHeap.attachment(self, table: Table, owner: Handle) -> Handle? fails
 pub fn TracedHeap.detach(edit self, table: Table, owner: Handle) -> Handle? fails Problem {
   @check_present(table.handle)
   if not @has(owner) { return none }
-  attachment = try @objects.entries(table.handle.slot).remove(owner.slot)
+  attachment = try @objects.entries(table.handle).remove(owner.slot)
   @objects.slots.handle(attachment)
 }
 
@@ -150,7 +149,7 @@ pub fn TracedHeap.detach(edit self, table: Table, owner: Handle) -> Handle? fail
 pub fn TracedHeap.attachments(self, table: Table) -> List<(Handle, Handle)> fails Problem {
   @check_present(table.handle)
   var found = List<(Handle, Handle)>()
-  @objects.entries(table.handle.slot).each((owner, attachment) => {
+  @objects.entries(table.handle).each((owner, attachment) => {
     found.push((@objects.slots.handle(owner), @objects.slots.handle(attachment)))
   })
 

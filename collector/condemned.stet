@@ -105,10 +105,10 @@ inline fn each_ephemeron_value<T: Traced>(
   }
 
   for table in tracer.tables {
-    objects.entries(table).each((key, value) => if marker.marks().has(key) { visit(value) })
+    objects.tables[table].entries.each((key, value) => if marker.marks().has(key) { visit(value) })
   }
 
-  marker.waiting.each_value(slot, objects, visit)
+  marker.waiting.each_value(slot, objects.tables, visit)
 }
 
 pub fn Graph.node_count(self) -> Size { @heads.size }

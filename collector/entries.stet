@@ -13,13 +13,19 @@ const smallest_column = 32
 
 pub type Entries = sparse(Map<u32, u32>) | column(Column)
 
+// A table's entries, and the slot that the table itself is in.
+pub data SideTable { slot: u32, entries: Entries = :sparse(Map()) }
+
 pub data Column {
   owners: Bits = Bits {},
   attachments: List<u32> = [],  // By slot, for the owners.
   size: Size = 0,
 }
 
-pub fn Entries.new() -> Entries { :sparse(Map()) }
+pub fn SideTable.column(self) -> read Column {
+  :column(column) = @entries else panic("a table keeps its form while it's marked")
+  column
+}
 
 pub fn Entries.get(self, owner: u32) -> u32? {
   match self {

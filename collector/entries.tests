@@ -7,7 +7,10 @@ fn Entries.as_map(self) -> Map<u32, u32> {
 }
 
 test "entries behave as a map does, whichever form they're in" (seed: u32) {
-  var rng = random.new(seed), entries = Entries.new(), expected = Map<u32, u32>(), slot_count = 100
+  var rng = random.new(seed)
+  var entries = Entries.sparse(Map())
+  var expected = Map<u32, u32>()
+  var slot_count = 100
   for _ in 0..8 {
     slot_count += rng.below(slot_count)
     for _ in 0..rng.below(150) {
@@ -34,7 +37,7 @@ test "entries behave as a map does, whichever form they're in" (seed: u32) {
 }
 
 test "a column doesn't stretch to reach a distant owner" {
-  var entries = Entries.new()
+  var entries = Entries.sparse(Map())
   for owner in 0..100 { entries.put(u32(owner), 7, 100) }
   expect entries is :column(_)
 

@@ -36,7 +36,7 @@ pub fn Frontier.trace_batch<T: Traced>(edit self, objects: Objects<T>, waiting: 
   @batch.extend(@untraced[rest..])
   @untraced.truncate(rest)
 
-  waiting.prefetch(@batch, objects)
+  waiting.prefetch(@batch, objects.tables)
   trace_all(@batch, objects, edit @tracer)
   mark_woken(@batch, waiting, objects, edit @marks.words, edit @untraced)
   mark_targets(@tracer.references, objects, edit @marks.words, edit @untraced)
@@ -58,7 +58,7 @@ fn mark_woken<T: Traced>(
   edit untraced: List<u32>,
 ) {
   hint.no_inline()
-  waiting.wake(keys, objects, value => {
+  waiting.wake(keys, objects.tables, value => {
     if marks[group_of(value)] & bit_of(value) == 0 {
       marks[group_of(value)] |= bit_of(value)
       objects.prefetch(value)

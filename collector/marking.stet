@@ -64,7 +64,7 @@ pub fn Marker.spread<T: Traced>(edit self, objects: Objects<T>) {
 
 // Widens the frontier, if it's on a chain of ephemerons. Shortcuts are found the first time.
 fn Marker.leap<T: Traced>(edit self, edit shortcuts: Shortcuts?, objects: Objects<T>) {
-  chains = @waiting.chains(objects)
+  chains = @waiting.chains(objects.tables, objects.slots.count())
   starts = @frontier.untraced.filter(slot => chains.next(slot) is not none)
   if starts.is_empty() { return }
 
@@ -93,7 +93,7 @@ fn Marker.place_ephemerons<T: Traced>(edit self, objects: Objects<T>) {
 }
 
 fn Marker.open_table<T: Traced>(edit self, table: u32, objects: Objects<T>) {
-  match objects.entries(table) {
+  match objects.tables[table].entries {
     :sparse(map) => for key, value in map { @mark_or_wait(key, value) }
     :column(column) => {
       // Several helpers may have met the table.

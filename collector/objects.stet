@@ -1,24 +1,32 @@
 // Holds the heap's objects, which are the caller's values and the side tables.
 import ./bits { Bits, Group }
-import ./entries { Column, Entries }
+import ./entries { Entries, SideTable }
 import ./slots { Handle, Slots }
 import ./tracing { Traced, Tracer }
 
-// A table is boxed so that it doesn't make every slot as large as a Map.
-pub type Contents<T: Traced> = vacant | object(T) | table(Box<Entries>)
+// A table's slot has its number in `Objects.tables`. Keeping the tables apart from the caller's
+// values lets another core read them, whatever those values hold.
+type Contents<T: Traced> = vacant | object(T) | table(u32)
 
 pub type Objects<T: Traced> {
   pub readonly slots: Slots = Slots.new(),
+  pub readonly tables: List<SideTable> = [],
   contents: List<Contents<T>> = [],  // By slot.
-  tables: List<u32> = [],
 }
 
 pub fn Objects.new() -> Objects<T> { Objects {} }
 
-// Returns none if there are no slots left.
-pub fn Objects.add(edit self, take contents: Contents<T>) -> Handle? {
+// These return none if there are no slots left.
+pub inline fn Objects.add_value(edit self, take value: T) -> Handle? { @add(:object(value)) }
+
+pub fn Objects.add_table(edit self) -> Handle? {
+  handle = try @add(:table(try u32.of(@tables.size)))
+  @tables.push(SideTable { slot: handle.slot })
+  handle
+}
+
+inline fn Objects.add(edit self, take contents: Contents<T>) -> Handle? {
   handle = try @slots.occupy()
-  if contents is :table(_) { @tables.push(handle.slot) }
   if handle.slot == @contents.size {
     @contents.push(contents)
   } else {
@@ -33,33 +41,25 @@ pub fn Objects.get(self, handle: Handle) -> edit T? {
   if edit @contents[handle.slot] is :object(value) { value } else { none }
 }
 
-pub fn Objects.entries(self, table: u32) -> edit Entries {
-  :table(entries) = edit @contents[table] else panic("the table is from another heap")
-  entries.value
-}
-
-pub fn Objects.column(self, table: u32) -> read Column {
-  :column(column) = @entries(table) else panic("a table keeps its form while it's marked")
-  column
+pub fn Objects.entries(self, table: Handle) -> edit Entries {
+  :table(number) = @contents[table.slot] else panic("the table is from another heap")
+  @tables[number].entries
 }
 
 pub inline fn Objects.trace(self, slot: u32, edit tracer: Tracer) {
   match @contents[slot] {
     :object(value) => value.trace(edit tracer)
-    :table(_) => tracer.tables.push(slot)
+    :table(number) => tracer.tables.push(number)
     :vacant => panic("only occupied slots are marked")
   }
 }
 
-// Says that the object will soon be traced.
+// Says that the object will soon be read.
 pub fn Objects.prefetch(self, slot: u32) { @contents.prefetch(slot) }
 
 // Gives each table the form that suits it now.
 pub fn Objects.refit_tables(edit self) {
-  for at in 0..@tables.size {
-    slot_count = @slots.count()
-    @entries(@tables[at]).refit(slot_count)
-  }
+  for edit table in @tables { table.entries.refit(@slots.count()) }
 }
 
 // Reclaims the other objects and their entries in tables, and returns their slots.
@@ -71,7 +71,11 @@ pub fn Objects.retain(edit self, survivors: Bits) -> List<Group> {
     group.each(slot => { @contents[slot] = :vacant })
   }
 
-  @tables.retain(table => survivors.has(table))
-  for at in 0..@tables.size { @entries(@tables[at]).retain(survivors) }
+  @tables.retain(table => survivors.has(table.slot))
+  for number, edit table in @tables {
+    @contents[table.slot] = :table(u32(number))
+    table.entries.retain(survivors)
+  }
+
   reclaimed
 }

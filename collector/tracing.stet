@@ -19,7 +19,7 @@ internal fn Ephemeron.is_whole(self, slots: Slots) -> Bool { slots.has(@key) and
 pub type Tracer {
   internal references: List<Handle> = [],
   internal ephemerons: List<Ephemeron> = [],
-  internal tables: List<u32> = [],  // The slots of the objects that were side tables.
+  internal tables: List<u32> = [],  // The numbers of the objects that were side tables.
 }
 
 // Reports a strong reference. A handle whose object has been reclaimed keeps nothing alive.

@@ -3,11 +3,9 @@
 // One that's met before its key joins a list on that key. A column's entries are already stored by
 // key, so they all start waiting at once, when their table is traced.
 import ./bits { Bits, group_of }
-import ./entries { Column }
-import ./objects { Objects }
+import ./entries { Column, SideTable }
 import ./shortcuts { Chains }
 import ./slots { Slots }
-import ./tracing { Traced }
 
 // A link in a list of waiters is a position in `Waiting.waiters`, counted from 1.
 const end_of_list: u32 = 0
@@ -49,25 +47,25 @@ pub fn Waiting.add_column(edit self, table: u32) {
 }
 
 // Says that these keys will soon be woken.
-pub inline fn Waiting.prefetch<T: Traced>(self, keys: [u32], objects: Objects<T>) {
+pub inline fn Waiting.prefetch(self, keys: [u32], tables: [SideTable]) {
   if not @waiters.is_empty() {
     for key in keys { @first_links.prefetch(key) }
   }
 
   for open in @columns {
-    column = objects.column(open.table)
+    column = tables[open.table].column()
     for key in keys { column.attachments.prefetch(key) }
   }
 }
 
 // Visits the value of each ephemeron that waits on any of these keys.
-pub inline fn Waiting.wake<T: Traced>(self, keys: [u32], objects: Objects<T>, visit: fn(u32)) {
+pub inline fn Waiting.wake(self, keys: [u32], tables: [SideTable], visit: fn(u32)) {
   if not @waiters.is_empty() {
     for key in keys { _ = @follow(@first_link(key), end_of_list, visit) }
   }
 
   for open in @columns {
-    column = objects.column(open.table)
+    column = tables[open.table].column()
     for key in keys {
       if column.get(key) is some(value) { visit(value) }
     }
@@ -76,11 +74,11 @@ pub inline fn Waiting.wake<T: Traced>(self, keys: [u32], objects: Objects<T>, vi
 
 // Visits the value of each ephemeron that has waited on this key, even if it has been woken since.
 // The latest to wait is first, whichever form its table has.
-pub inline fn Waiting.each_value<T: Traced>(self, key: u32, objects: Objects<T>, visit: fn(u32)) {
+pub inline fn Waiting.each_value(self, key: u32, tables: [SideTable], visit: fn(u32)) {
   var link = @first_link(key)
   for open in reverse @columns {
     link = @follow(link, open.waiters_before, visit)
-    if objects.column(open.table).get(key) is some(value) { visit(value) }
+    if tables[open.table].column().get(key) is some(value) { visit(value) }
   }
 
   _ = @follow(link, end_of_list, visit)
@@ -105,10 +103,10 @@ inline fn Waiting.follow(self, start: u32, end: u32, visit: fn(u32)) -> u32 {
 // The chains in which each key leads to the value of one of the ephemerons that wait on it.
 pub type WaitingChains { waiting: read Waiting, columns: List<read Column>, slot_count: Size }
 
-pub fn Waiting.chains<T: Traced>(self, objects: Objects<T>) -> WaitingChains {
+pub fn Waiting.chains(self, tables: [SideTable], slot_count: Size) -> WaitingChains {
   var columns = List<read Column>()
-  for open in @columns { columns.push(objects.column(open.table)) }
-  WaitingChains { waiting: self, columns, slot_count: objects.slots.count() }
+  for open in @columns { columns.push(tables[open.table].column()) }
+  WaitingChains { waiting: self, columns, slot_count }
 }
 
 pub WaitingChains is Chains {
