@@ -9,11 +9,15 @@
 import ./bits { Bits, Group, bit_of, group_of }
 import ./frontier { Frontier }
 import ./objects { Objects }
+import ./relay
 import ./shortcuts { Shortcuts }
 import ./slots { Slots }
 import ./team { Team }
 import ./tracing { Traced }
 import ./waiting { Waiting }
+
+// Fewer objects than this aren't worth waking other cores for.
+const least_to_share = 8192
 
 // A group's condemned slots, and how many others are numbered ahead of them.
 data Condemned { bits: u64 = 0, first_position: u32 = 0 }
@@ -54,11 +58,23 @@ pub fn Marker.spread<T: Traced>(edit self, objects: Objects<T>) {
       traced += @frontier.trace_batch(objects, @waiting)
     } else {
       if @frontier.is_narrow() { @leap(edit shortcuts, objects) }
-      if T.can_trace_on_any_core { @team.advance(edit @frontier, objects, @waiting) }
+      if not @frontier.is_narrow() { @share(objects) }
       traced = 0
     }
 
     @place_ephemerons(objects)
+  }
+}
+
+// Has other cores help with the frontier, as far as the objects' type allows.
+fn Marker.share<T: Traced>(edit self, objects: Objects<T>) {
+  marked = objects.slots.groups.sum(index => @marks().word(index).count_ones())
+  most_left = objects.slots.occupied_count - marked + @frontier.untraced.size
+  if most_left < least_to_share { return }
+  if T.can_trace_on_any_core {
+    @team.advance(edit @frontier, objects, @waiting, most_left)
+  } else {
+    relay.advance(edit @frontier, objects, @waiting)
   }
 }
 

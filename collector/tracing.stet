@@ -42,3 +42,11 @@ internal fn Tracer.clear(edit self) {
   @ephemerons.clear()
   @tables.clear()
 }
+
+// Moves all that the other has gathered into this one.
+internal fn Tracer.take_over(edit self, edit other: Tracer) {
+  @references.extend(other.references)
+  @ephemerons.extend(other.ephemerons)
+  @tables.extend(other.tables)
+  other.clear()
+}
