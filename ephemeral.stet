@@ -210,13 +210,17 @@ fn TracedHeap.mark(edit self) -> Size {
   @marker.condemn(@finalisers.pending, @objects)
 }
 
+// How far ahead the objects to be finalised are prefetched.
+const finaliser_lookahead = 16
+
 fn TracedHeap.run_finalisers<T: Traced, E>(
   edit self,
   queue: [u32],
   finalise: fn(edit TracedHeap<T>, Handle) fails E,
 ) fails E {
   @is_finalising = true
-  for slot in queue {
+  for at, slot in queue {
+    if queue.get(at + finaliser_lookahead) is some(later) { @objects.prefetch_for_get(later) }
     @finalisers.start(slot)
     finalise(edit self, @objects.slots.handle(slot)) catch failure {
       @stop_finalising()

@@ -57,6 +57,12 @@ pub inline fn Objects.trace(self, slot: u32, edit tracer: Tracer) {
 // Says that the object will soon be read.
 pub fn Objects.prefetch(self, slot: u32) { @contents.prefetch(slot) }
 
+// Says that the object will soon be looked up by its handle.
+pub fn Objects.prefetch_for_get(self, slot: u32) {
+  @slots.prefetch(slot)
+  @prefetch(slot)
+}
+
 // Gives each table the form that suits it now.
 pub fn Objects.refit_tables(edit self) {
   for edit table in @tables { table.entries.refit(@slots.count()) }

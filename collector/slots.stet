@@ -1,6 +1,7 @@
 // Hands out the numbered slots that objects live in, and knows which handles are still good. The
 // rest of the heap keeps its data in lists that are indexed by slot.
 import ./bits { Bits, Group, bit_of, group_of, group_size }
+import ./room { make_room }
 
 // A slot's generation goes up when it's occupied and again when it's vacated, so it's odd while the
 // slot is in use. A slot that gets this far is retired, since starting over would revive its old
@@ -48,6 +49,8 @@ pub fn Slots.has(self, handle: Handle) -> Bool {
   @generations.get(handle.slot) == handle.generation
 }
 
+pub fn Slots.prefetch(self, slot: u32) { @generations.prefetch(slot) }
+
 // The handle of an occupied slot.
 pub fn Slots.handle(self, slot: u32) -> Handle { Handle { slot, generation: @generations[slot] } }
 
@@ -71,6 +74,7 @@ fn Slots.take_vacancy(edit self) -> u32? {
 
 fn Slots.add_slot(edit self) -> u32? {
   slot = try u32.of(@generations.size)
+  make_room(edit @generations, @generations.size + 1)
   @generations.push(0)
   if slot % group_size == 0 { @occupied.words.push(0) }
   slot
