@@ -25,18 +25,18 @@ pub fn Components.find(
   // A node is open from its visit until its component is finished. Meanwhile its label is its place
   // in `open`, counted from 1, which is less than the label of any finished component.
   var labels = List.filled(graph.node_count(), unvisited), finished_count = 0
-  var open = List<u32>(), path = List<Stretch>()
+  var open = List<u32>(), trail = Trail {}
   var edges = List<u32>()  // The targets that are still to be visited, with the next one last.
   var shortcuts: Shortcuts? = none
   for start in reverse starts {
     var node = node_of(start), next_lookahead = first_lookahead_depth
     loop {
-      if meet(labels[node], edit path) {
-        path.push(Stretch { first: u32(open.size), first_edge: u32(edges.size) })
+      if trail.meet(labels[node]) {
+        trail.extend(u32(open.size), u32(edges.size))
         open.push(node)
         labels[node] = u32(open.size)
         graph.each_target_backward(node, which, target => {
-          if meet(labels[target], edit path) { edges.push(target) }
+          if trail.meet(labels[target]) { edges.push(target) }
         })
 
         if open.size == next_lookahead {
@@ -46,11 +46,10 @@ pub fn Components.find(
       }
 
       // A stretch that has no edges left is a whole component.
-      while path.last() is some(stretch) and stretch.first_edge == edges.size {
-        for member in open[stretch.first..] { labels[member] = u32(labels.size - finished_count) }
-        open.truncate(stretch.first)
+      while trail.pop_finished(edges.size) is some(first) {
+        for member in open[first..] { labels[member] = u32(labels.size - finished_count) }
+        open.truncate(first)
         finished_count += 1
-        _ = path.pop()
       }
 
       node = edges.pop() else break
@@ -60,16 +59,38 @@ pub fn Components.find(
   Components { labels, count: finished_count }
 }
 
-// A stretch of the search's path that's known to be within one component. It has the open nodes
-// from `first` on, and the edges that are left from `first_edge` on.
-data Stretch { first: u32, first_edge: u32 }
+// The search's path, in *stretches* that are each known to be within one component. A stretch has
+// the open nodes from some place on, and the edges that are left from some height on.
+type Trail { runs: List<Run> = [] }
+
+// The stretches that begin at each place from `first` to `last`, all with the same height of edges.
+// A chain of any length is one run.
+data Run { first: u32, last: u32, first_edge: u32 }
+
+inline fn Trail.extend(edit self, place: u32, first_edge: u32) {
+  if edit @runs.last() is some(run) and run.first_edge == first_edge and run.last + 1 == place {
+    run.last = place
+  } else {
+    @runs.push(Run { first: place, last: place, first_edge })
+  }
+}
 
 // Follows an edge to a node with this label, and returns whether the node has yet to be entered. An
 // edge to an open node closes a cycle, which joins the stretches since that node.
-inline fn meet(label: u32, edit path: List<Stretch>) -> Bool {
+inline fn Trail.meet(edit self, label: u32) -> Bool {
   if label == unvisited { return true }
-  while path.last() is some(stretch) and stretch.first >= label { _ = path.pop() }
+  while @runs.last() is some(run) and run.first >= label { _ = @runs.pop() }
+  if edit @runs.last() is some(run) { run.last = min(run.last, label - 1) }
   false
+}
+
+// Removes the last stretch if it has no edges left, and returns the place where it began.
+inline fn Trail.pop_finished(edit self, edge_count: Size) -> u32? {
+  edit run = @runs.last() else return none
+  if run.first_edge != edge_count { return none }
+  place = run.last
+  if place == run.first { _ = @runs.pop() } else { run.last -= 1 }
+  place
 }
 
 fn look_ahead(from: u32, graph: Graph, labels: [u32], edit shortcuts: Shortcuts?) {

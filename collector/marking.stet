@@ -18,6 +18,7 @@ import ./waiting { Waiting }
 
 // Fewer objects than this aren't worth waking other cores for.
 const least_to_share = 8192
+const helpings = 8
 
 // A group's condemned slots, and how many others are numbered ahead of them.
 data Condemned { bits: u64 = 0, first_position: u32 = 0 }
@@ -146,10 +147,20 @@ pub fn Marker.condemn<T: Traced>(edit self, pending: Bits, objects: Objects<T>) 
   @alive.cover(slots.count())
   for index in slots.groups {
     @alive.words[index] = @marks().word(index)
-    Group { index, bits: pending.word(index) & ~@marks().word(index) }.each(slot => @mark(slot))
+    @frontier.marks.words[index] |= pending.word(index)
   }
 
-  due_count = @frontier.untraced.size
+  // Those that are due are queued in a few helpings, to keep the stack small.
+  var due_count = 0
+  for index in slots.groups {
+    due = Group { index, bits: pending.word(index) & ~@alive.word(index) }
+    due.each(slot => @frontier.untraced.push(slot))
+    due_count += due.size()
+    if @frontier.untraced.size > slots.occupied_count / helpings + least_to_share {
+      @spread(objects)
+    }
+  }
+
   @spread(objects)
   @number_the_condemned(slots)
   due_count

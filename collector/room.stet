@@ -2,7 +2,7 @@
 // gives those to a list that grows by megabytes at a time.
 
 const large_size = 1 << 17
-const roomy_size = 1 << 22
+const roomy_size = 1 << 21
 
 // Call this before growing such a list to `size`. Room that isn't used takes no memory.
 pub fn make_room(edit list: List<u32>, size: Size) {
