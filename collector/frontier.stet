@@ -1,30 +1,34 @@
 // The inner loop of marking. Objects are traced in batches, and then their targets are marked and
 // prefetched, which lets the cache misses within each batch overlap.
 //
-// Each loop is kept in a function of its own, so that it has the registers to itself.
+// The hot loops aren't inlined, so that each has the registers to itself.
 import hint
 import ./bits { Bits, bit_of, group_of }
 import ./entries { SideTable }
 import ./objects { Objects }
-import ./slots { Handle, Slots }
+import ./slots { Slots }
 import ./tracing { Traced, Tracer }
 import ./waiting { Waiting }
 
 const batch_size = 128
 
+// Some objects to trace, and what they've reported. Its references are cleared as they're marked,
+// but the ephemerons and tables are left for the marker to deal with.
+pub data Batch { slots: List<u32> = [], tracer: Tracer = Tracer.new() }
+
 pub data Frontier {
   marks: Bits = Bits {},
   untraced: List<u32> = [],  // A stack of the marked objects that have yet to be traced.
-  batch: List<u32> = [],
 
-  // The ephemerons and tables that have been met are left in here, for the marker to deal with.
-  tracer: Tracer = Tracer.new(),
+  woken: List<u32> = [],  // Scratch space.
 }
 
-pub inline fn Frontier.mark(edit self, slot: u32) {
-  if @marks.has(slot) { return }
+// Marks an object and queues it, unless it's marked already. Returns whether it did.
+pub inline fn Frontier.mark(edit self, slot: u32) -> ignorable Bool {
+  if @marks.has(slot) { return false }
   @marks.add(slot)
   @untraced.push(slot)
+  true
 }
 
 // Whether there are too few objects on it to overlap their cache misses, or to share them out.
@@ -32,84 +36,71 @@ pub fn Frontier.is_narrow(self) -> Bool { @untraced.size < 16 }
 
 // Traces the objects at the top of the stack, wakes the ephemerons that wait on them, and returns
 // how many objects that was.
-pub fn Frontier.trace_batch<T: Traced>(edit self, objects: Objects<T>, waiting: Waiting) -> Size {
-  move_top(edit @untraced, edit @batch, batch_size)
-  waiting.prefetch(@batch, objects.tables)
-  trace_all(@batch, objects, edit @tracer)
-  mark_woken(
-    @batch,
-    waiting,
-    objects.tables,
-    edit @marks.words,
-    edit @untraced,
-    slot => objects.prefetch(slot),
-  )
-  mark_targets(
-    @tracer.references,
-    objects.slots,
-    edit @marks.words,
-    edit @untraced,
-    slot => objects.prefetch(slot),
-  )
-  @tracer.references.clear()
-  @batch.size
+pub inline fn Frontier.step<T: Traced>(
+  edit self,
+  edit batch: Batch,
+  objects: Objects<T>,
+  waiting: Waiting,
+) -> Size {
+  @refill(edit batch, batch_size)
+  if not waiting.is_empty() {
+    @wake(batch.slots, waiting, objects.tables, slot => objects.prefetch(slot))
+  }
+
+  trace_all(batch.slots, objects, edit batch.tracer)
+  @mark_targets(edit batch, objects.slots, slot => objects.prefetch(slot))
+  batch.slots.size
 }
 
-// Refills the batch with up to `limit` slots from the top of the stack.
-pub fn move_top(edit stack: List<u32>, edit batch: List<u32>, limit: Size) {
-  rest = max(0, stack.size - limit)
-  batch.clear()
-  batch.extend(stack[rest..])
-  stack.truncate(rest)
+// Replaces the batch's objects with up to `limit` from the top of the stack.
+pub inline fn Frontier.refill(edit self, edit batch: Batch, limit: Size) {
+  rest = max(0, @untraced.size - limit)
+  batch.slots.clear()
+  batch.slots.extend(@untraced[rest..])
+  @untraced.truncate(rest)
 }
 
-fn trace_all<T: Traced>(batch: [u32], objects: Objects<T>, edit tracer: Tracer) {
+fn trace_all<T: Traced>(slots: [u32], objects: Objects<T>, edit tracer: Tracer) {
   hint.no_inline()
-  for slot in reverse batch { objects.trace(slot, edit tracer) }
+  for slot in reverse slots { objects.trace(slot, edit tracer) }
 }
 
-pub fn mark_woken(
+// Marks the values of the ephemerons that wait on these keys.
+pub fn Frontier.wake(
+  edit self,
   keys: [u32],
   waiting: Waiting,
   tables: [SideTable],
-  edit marks: [u64],
-  edit untraced: List<u32>,
   prefetch: fn(u32),
 ) {
   hint.no_inline()
-  waiting.wake(keys, tables, value => {
-    if marks[group_of(value)] & bit_of(value) == 0 {
-      marks[group_of(value)] |= bit_of(value)
-      prefetch(value)
-      untraced.push(value)
-    }
+  waiting.wake(keys, tables, edit @woken, value => {
+    if @marks.has(value) { return }
+    @marks.add(value)
+    @untraced.push(value)
+    prefetch(value)
   })
 }
 
-pub fn mark_targets(
-  targets: [Handle],
-  slots: Slots,
-  edit marks: [u64],
-  edit untraced: List<u32>,
-  prefetch: fn(u32),
-) {
+pub fn Frontier.mark_targets(edit self, edit batch: Batch, slots: Slots, prefetch: fn(u32)) {
   hint.no_inline()
-  for target in targets {
-    edit word = marks.get(group_of(target.slot)) else continue
+  for target in batch.tracer.references {
+    edit word = @marks.words.get(group_of(target.slot)) else continue
     if word & bit_of(target.slot) == 0 and slots.has(target) {
       word |= bit_of(target.slot)
       prefetch(target.slot)
-      untraced.push(target.slot)
+      @untraced.push(target.slot)
     }
   }
+
+  batch.tracer.references.clear()
 }
 
-// Adds a helper's marks to these, and takes over the work that it has left.
-pub simd fn Frontier.absorb(edit self, edit helper: Frontier) {
-  require helper.marks.words.size == @marks.words.size
+// Adds another's marks to these, and takes over the work that it has left.
+pub simd fn Frontier.absorb(edit self, edit other: Frontier) {
+  require other.marks.words.size == @marks.words.size
 
-  for index, edit word in @marks.words { word |= helper.marks.words[index] }
-  @untraced.extend(helper.untraced)
-  helper.untraced.clear()
-  @tracer.take_over(edit helper.tracer)
+  for index, edit word in @marks.words { word |= other.marks.words[index] }
+  @untraced.extend(other.untraced)
+  other.untraced.clear()
 }

@@ -7,7 +7,7 @@
 // Marking has two phases. The first finds the live objects. The second finds the *condemned* ones,
 // which are dead, but which a finaliser that's due can reach.
 import ./bits { Bits, Group, bit_of, group_of }
-import ./frontier { Frontier }
+import ./frontier { Batch, Frontier }
 import ./objects { Objects }
 import ./relay
 import ./shortcuts { Shortcuts }
@@ -26,6 +26,7 @@ data Condemned { bits: u64 = 0, first_position: u32 = 0 }
 // Of the sets and lists that go by group, only the groups that are in use mean anything.
 pub type Marker {
   frontier: Frontier = Frontier {},
+  batch: Batch = Batch {},
   pub readonly waiting: Waiting = Waiting.new(),
   team: Team = Team.new(),
 
@@ -48,7 +49,7 @@ pub fn Marker.reset(edit self, slots: Slots) {
 }
 
 // Marks an object, and queues it for `spread`.
-pub fn Marker.mark(edit self, slot: u32) { @frontier.mark(slot) }
+pub fn Marker.mark(edit self, slot: u32) { _ = @frontier.mark(slot) }
 
 // Marks everything that the marked objects lead to.
 pub fn Marker.spread<T: Traced>(edit self, objects: Objects<T>) {
@@ -56,7 +57,7 @@ pub fn Marker.spread<T: Traced>(edit self, objects: Objects<T>) {
   var traced = 0, shortcuts: Shortcuts? = none
   while not @frontier.untraced.is_empty() {
     if traced < objects.slots.price_of_a_pass() {
-      traced += @frontier.trace_batch(objects, @waiting)
+      traced += @frontier.step(edit @batch, objects, @waiting)
     } else {
       if @frontier.is_narrow() { @leap(edit shortcuts, objects) }
       if not @frontier.is_narrow() { @share(objects) }
@@ -73,9 +74,9 @@ fn Marker.share<T: Traced>(edit self, objects: Objects<T>) {
   most_left = objects.slots.occupied_count - marked + @frontier.untraced.size
   if most_left < least_to_share { return }
   if T.can_trace_on_any_core {
-    @team.advance(edit @frontier, objects, @waiting, most_left)
+    @team.advance(edit @frontier, edit @batch.tracer, objects, @waiting, most_left)
   } else {
-    relay.advance(edit @frontier, objects, @waiting)
+    relay.advance(edit @frontier, edit @batch.tracer, objects, @waiting)
   }
 }
 
@@ -87,26 +88,19 @@ fn Marker.leap<T: Traced>(edit self, edit shortcuts: Shortcuts?, objects: Object
 
   // A shortcut only leads where the waiting ephemerons do, so it can't change what gets marked.
   found = shortcuts.take() else Shortcuts.find(chains)
-  for start in starts {
-    found.hop(start, chains, slot => {
-      if @frontier.marks.has(slot) { return false }
-      @frontier.mark(slot)
-      true
-    })
-  }
-
+  for start in starts { found.hop(start, chains, slot => @frontier.mark(slot)) }
   shortcuts = found
 }
 
 // Each ephemeron that the frontier has met either marks its value or starts to wait.
 fn Marker.place_ephemerons<T: Traced>(edit self, objects: Objects<T>) {
-  for at in 0..@frontier.tracer.ephemerons.size {
-    ephemeron = @frontier.tracer.ephemerons[at]
+  for at in 0..@batch.tracer.ephemerons.size {
+    ephemeron = @batch.tracer.ephemerons[at]
     if ephemeron.is_whole(objects.slots) { @mark_or_wait(ephemeron.key.slot, ephemeron.value.slot) }
   }
 
-  for at in 0..@frontier.tracer.tables.size { @open_table(@frontier.tracer.tables[at], objects) }
-  @frontier.tracer.clear()
+  for at in 0..@batch.tracer.tables.size { @open_table(@batch.tracer.tables[at], objects) }
+  @batch.tracer.clear()
 }
 
 fn Marker.open_table<T: Traced>(edit self, table: u32, objects: Objects<T>) {

@@ -3,9 +3,9 @@
 // Each helper works through its share of the frontier with a private copy of the marks, and those
 // are merged afterward, so nothing is locked and the result is the same on any number of cores.
 // Helpers may trace the same object, but that takes no longer than one of them would have alone.
-import ./frontier { Frontier }
+import ./frontier { Batch, Frontier }
 import ./objects { Objects }
-import ./tracing { Traced }
+import ./tracing { Traced, Tracer }
 import ./waiting { Waiting }
 
 const helper_count = 4
@@ -14,39 +14,45 @@ const helper_count = 4
 // objects, so they're better kept together.
 const run_count = 64
 
-pub type Team { helpers: List<Frontier> = [] }
+data Helper { frontier: Frontier = Frontier {}, batch: Batch = Batch {} }
+
+pub type Team { helpers: List<Helper> = [] }
 
 pub fn Team.new() -> Team { Team {} }
 
-// Traces some of the frontier, and leaves the rest on it along with the ephemerons and tables that
-// were met. `most_left` is how many objects there could still be to trace. This also takes time for
-// each group of slots in the heap.
+// Traces some of the frontier, and leaves the rest on it. The ephemerons and tables that were met
+// are added to `met`. `most_left` is how many objects there could still be to trace. This also
+// takes time for each group of slots in the heap.
 pub fn Team.advance<T: Traced>(
   edit self,
   edit frontier: Frontier,
+  edit met: Tracer,
   objects: Objects<T>,
   waiting: Waiting,
   most_left: Size,
 ) {
   @deal(edit frontier)
   @helpers.parallel_each((_, edit helper) => {
-    helper.marks.words.clear()
-    helper.marks.words.extend(frontier.marks.words)
+    helper.frontier.marks.words.clear()
+    helper.frontier.marks.words.extend(frontier.marks.words)
 
     // Stopping at a fair share limits both the wait for one helper and the work that's repeated.
     var traced = 0
-    while traced < most_left / helper_count and not helper.untraced.is_empty() {
-      traced += helper.trace_batch(objects, waiting)
+    while traced < most_left / helper_count and not helper.frontier.untraced.is_empty() {
+      traced += helper.frontier.step(edit helper.batch, objects, waiting)
     }
   })
 
-  for edit helper in @helpers { frontier.absorb(edit helper) }
+  for edit helper in @helpers {
+    frontier.absorb(edit helper.frontier)
+    met.take_over(edit helper.batch.tracer)
+  }
 }
 
 fn Team.deal(edit self, edit frontier: Frontier) {
-  @helpers.grow_to(helper_count, Frontier {})
+  @helpers.grow_to(helper_count, Helper {})
   for number, run in frontier.untraced.chunks(frontier.untraced.size.ceil_div(run_count)) {
-    @helpers[number % helper_count].untraced.extend(run)
+    @helpers[number % helper_count].frontier.untraced.extend(run)
   }
 
   frontier.untraced.clear()

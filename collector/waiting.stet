@@ -2,6 +2,7 @@
 //
 // One that's met before its key joins a list on that key. A column's entries are already stored by
 // key, so they all start waiting at once, when their table is traced.
+import hint
 import ./bits { Bits, group_of }
 import ./entries { Column, SideTable }
 import ./shortcuts { Chains }
@@ -46,30 +47,41 @@ pub fn Waiting.add_column(edit self, table: u32) {
   @columns.push(OpenColumn { table, waiters_before: u32(@waiters.size) })
 }
 
-// Says that these keys will soon be woken.
-pub inline fn Waiting.prefetch(self, keys: [u32], tables: [SideTable]) {
+pub fn Waiting.is_empty(self) -> Bool { @waiters.is_empty() and @columns.is_empty() }
+
+// Visits the value of each ephemeron that waits on any of these keys.
+pub inline fn Waiting.wake(
+  self,
+  keys: [u32],
+  tables: [SideTable],
+  edit scratch: List<u32>,
+  visit: fn(u32),
+) {
+  if scratch.size < keys.size { scratch.grow_to(keys.size, 0) }
   if not @waiters.is_empty() {
-    for key in keys { @first_links.prefetch(key) }
+    count = look_up(keys, @keys, @first_links, edit scratch)
+    for link in scratch[..count] { _ = @follow(link, end_of_list, visit) }
   }
 
   for open in @columns {
     column = tables[open.table].column()
-    for key in keys { column.attachments.prefetch(key) }
+    count = look_up(keys, column.owners, column.attachments, edit scratch)
+    for value in scratch[..count] { visit(value) }
   }
 }
 
-// Visits the value of each ephemeron that waits on any of these keys.
-pub inline fn Waiting.wake(self, keys: [u32], tables: [SideTable], visit: fn(u32)) {
-  if not @waiters.is_empty() {
-    for key in keys { _ = @follow(@first_link(key), end_of_list, visit) }
+// Finds the items of the keys that are present, and returns how many there are. Nothing here
+// branches on what it finds, so the cache misses all overlap.
+fn look_up(keys: [u32], present: Bits, items: [u32], edit found: [u32]) -> Size {
+  hint.no_inline()
+  var count: Size = 0
+  for key in keys {
+    found[count] = key
+    count += Int(present.has(key))
   }
 
-  for open in @columns {
-    column = tables[open.table].column()
-    for key in keys {
-      if column.get(key) is some(value) { visit(value) }
-    }
-  }
+  for edit key in found[..count] { key = items[key] }
+  count
 }
 
 // Visits the value of each ephemeron that has waited on this key, even if it has been woken since.
