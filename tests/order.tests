@@ -1,3 +1,4 @@
+import ephemeral { Handle }
 import ./nodes { Node, Nodes, add_ephemeron, add_finalisable, finalised, link }
 
 // Finalises nodes that have these strong references, and these entries in a rooted table.
@@ -48,4 +49,23 @@ test "an ephemeron's holder goes ahead of its value" {
   heap.root(n[2])
   add_ephemeron(edit heap, n[1], n[2], n[0])
   expect finalised(edit heap) == [1, 0]
+}
+
+// The table has enough entries to be stored as a column.
+test "a large table that's dying goes ahead of its attachments, as do their owners" {
+  var heap = Nodes.new()
+  n = add_finalisable(edit heap, 200)
+  table = heap.allocate_table()
+  heap.register_finaliser(table.handle)
+  for at in 0..100 { heap.attach(table, n[100 + at], n[at]) }
+  if each(false, true) {
+    for owner in n[100..] { heap.root(owner) }
+  }
+
+  var order = List<Handle>()
+  _ = heap.collect((edit _, handle) => order.push(handle))
+  for at in 0..100 {
+    earlier = order[..try order.find(n[at])]
+    expect earlier.has(table.handle) and (earlier.has(n[100 + at]) or heap.has(n[100 + at]))
+  }
 }

@@ -50,3 +50,17 @@ test "a table that dies takes its attachments with it, and can't be used again" 
   expect heap.attachments(table) fails :reclaimed
   expect heap.detach(table, n[0]) fails :reclaimed
 }
+
+test "an old handle doesn't find the attachment of the object that took its slot" {
+  var heap = Nodes.new()
+  table = heap.allocate_table()
+  heap.root(table.handle)
+  gone = add_nodes(edit heap, each(1, 100))
+  _ = collect(edit heap)
+
+  owners = add_nodes(edit heap, gone.size)
+  for owner in owners { heap.attach(table, owner, owner) }
+  expect owners[0].slot == gone[0].slot
+  expect heap.attachment(table, gone[0]) is none and heap.detach(table, gone[0]) is none
+  expect heap.attachment(table, owners[0]) == owners[0]
+}
