@@ -60,7 +60,6 @@ pub unique type TracedHeap<T: Traced> {
   finalisers: Finalisers = Finalisers.new(),
   pub readonly is_finalising: Bool = false,
   deaths: Deaths = Deaths.new(),
-
   marker: Marker = Marker.new(),  // It's kept between collections only to reuse its memory.
 }
 
@@ -193,6 +192,7 @@ pub fn TracedHeap.collect<T: Traced, E>(
   postponed = @mark()
   @deaths.settle(@marker.marks(), @objects.slots)
   if postponed > 0 {
+    // These objects have been found dead again, and are kept all the same.
     @deaths.add_all_but(@marker.alive, @objects.slots)
     @deaths.settle(@marker.marks(), @objects.slots)
   }

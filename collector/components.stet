@@ -1,5 +1,4 @@
 // Finds the strongly connected components of the condemned objects, by Gabow's path-based search.
-import hint
 import ./condemned { Edges, Graph }
 import ./shortcuts { Shortcuts }
 
@@ -94,7 +93,6 @@ inline fn Trail.pop_finished(edit self, edge_count: Size) -> u32? {
 }
 
 fn look_ahead(from: u32, graph: Graph, labels: [u32], edit shortcuts: Shortcuts?) {
-  hint.no_inline()
   found = shortcuts.take() else Shortcuts.find(graph)
   found.preview(from, lookahead, graph, node => labels.prefetch(node))
   shortcuts = found

@@ -1,8 +1,5 @@
 // The inner loop of marking. Objects are traced in batches, and then their targets are marked and
 // prefetched, which lets the cache misses within each batch overlap.
-//
-// The hot loops aren't inlined, so that each has the registers to itself.
-import hint
 import ./bits { Bits, bit_of, group_of }
 import ./entries { SideTable }
 import ./objects { Objects }
@@ -61,7 +58,6 @@ pub inline fn Frontier.refill(edit self, edit batch: Batch, limit: Size) {
 }
 
 fn trace_all<T: Traced>(slots: [u32], objects: Objects<T>, edit tracer: Tracer) {
-  hint.no_inline()
   for slot in reverse slots { objects.trace(slot, edit tracer) }
 }
 
@@ -73,7 +69,6 @@ pub fn Frontier.wake(
   tables: [SideTable],
   prefetch: fn(u32),
 ) {
-  hint.no_inline()
   waiting.wake(keys, tables, edit @woken, value => {
     if @marks.has(value) { return }
     @marks.add(value)
@@ -83,7 +78,6 @@ pub fn Frontier.wake(
 }
 
 pub fn Frontier.mark_targets(edit self, edit batch: Batch, slots: Slots, prefetch: fn(u32)) {
-  hint.no_inline()
   for target in batch.tracer.references {
     edit word = @marks.words.get(group_of(target.slot)) else continue
     if word & bit_of(target.slot) == 0 and slots.has(target) {

@@ -1,5 +1,5 @@
-// Finds what's reachable. Nothing here recurses, and an object is traced at most once for each of
-// the team's few helpers.
+// Finds what's reachable. Nothing here recurses, and nothing unreachable is traced. An object is
+// traced once, or on several cores at most once for each of them.
 //
 // An ephemeron whose key isn't marked yet waits on that key, and is woken when the key is traced.
 // So nothing is rescanned, whatever order the ephemerons are met in.
@@ -18,6 +18,9 @@ import ./waiting { Waiting }
 
 // Fewer objects than this aren't worth waking other cores for.
 const least_to_share = 8192
+
+// The objects whose finalisers are due are queued in at most this many goes, to keep the stack
+// small.
 const helpings = 8
 
 // A group's condemned slots, and how many others are numbered ahead of them.
@@ -144,7 +147,6 @@ pub fn Marker.condemn<T: Traced>(edit self, pending: Bits, objects: Objects<T>) 
     @frontier.marks.words[index] |= pending.word(index)
   }
 
-  // Those that are due are queued in a few helpings, to keep the stack small.
   var due_count = 0
   for index in slots.groups {
     due = Group { index, bits: pending.word(index) & ~@alive.word(index) }

@@ -1,6 +1,5 @@
 // Marks on two cores, for objects that have to stay on the caller's thread. That thread does
 // nothing but trace, while the other marks what it reported last and picks what it will trace next.
-import hint
 import ./frontier { Batch, Frontier }
 import ./objects { Objects }
 import ./tracing { Traced, Tracer }
@@ -49,7 +48,6 @@ pub fn advance<T: Traced>(
 }
 
 fn trace_all<T: Traced>(batch: [u32], objects: Objects<T>, edit tracer: Tracer) {
-  hint.no_inline()
   for at, slot in batch {
     if batch.get(at + lookahead) is some(later) { objects.prefetch(later) }
     objects.trace(slot, edit tracer)

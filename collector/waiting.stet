@@ -2,7 +2,6 @@
 //
 // One that's met before its key joins a list on that key. A column's entries are already stored by
 // key, so they all start waiting at once, when their table is traced.
-import hint
 import ./bits { Bits, group_of }
 import ./entries { Column, SideTable }
 import ./shortcuts { Chains }
@@ -73,7 +72,6 @@ pub inline fn Waiting.wake(
 // Finds the items of the keys that are present, and returns how many there are. Nothing here
 // branches on what it finds, so the cache misses all overlap.
 fn look_up(keys: [u32], present: Bits, items: [u32], edit found: [u32]) -> Size {
-  hint.no_inline()
   var count: Size = 0
   for key in keys {
     found[count] = key
