@@ -9,6 +9,8 @@ import local/ephemeral { Handle, Traced, TracedHeap, Tracer }
 data Widget { name: Text, refers_to: List<Handle> = [] }
 
 Widget is Traced {
+  can_trace_on_any_core = true
+
   fn trace(self, edit tracer: Tracer) { tracer.strong_all(@refers_to) }
 }
 
@@ -44,6 +46,8 @@ demo/main.stet is a small toolkit to start from: `stet build demo/main.stet -o t
 ## Using it
 Your type's `trace` reports each handle that should keep an object alive, with `strong`, `strong_all` or `ephemeron(key, value)`. A handle that it leaves out, or that's held outside the heap, keeps nothing alive. Nothing is reclaimed until you call `collect`.
 
+`can_trace_on_any_core = true` lets several cores trace a large heap, which is quicker and changes no result. Leave it out if your objects hold something that has to stay on its thread, such as a host's window. The compiler tells you if they do. Finalisers always run on the thread that calls `collect`.
+
 | Call | What it does |
 |-|-|
 | `allocate(value)` | Adds an object and returns its handle. |
@@ -71,16 +75,27 @@ A collection finds the dead, clears their weak references, runs their finalisers
 A finaliser that falls due while others are running waits for the next collection, and what it can reach is kept until then. The result's `postponed` counts those. If a finaliser fails, `collect` passes that on and reclaims nothing, and the finalisers that hadn't started are left for the next collection.
 
 ## Speed
-A collection takes time linear in the objects and references that the heap has now. These are for a million objects, scattered at random over the heap. To repeat them, run `stet build test/million.stet -o tmp/million && tmp/million`.
+A collection takes time linear in the objects and references that the heap has now. Once there are thousands of objects, it uses other cores too. A heap of a few objects takes about 0.3 µs.
+
+test/working_day.stet runs 40 rounds of a toolkit with a million objects, and then builds and collects four chains of a million ephemerons. To repeat it, run `stet build test/working_day.stet -o tmp/day && tmp/day`. These times are from a shared machine with four cores, which at its quietest was about 1.5 times as fast.
+
+| | Whole run | A round's collection | A live chain's collection | Peak memory |
+|-|-:|-:|-:|-:|
+| With `can_trace_on_any_core` | 2.3 s | 19 ms | 7 ms | 102 MB |
+| Without it | 3.1 s | 30 ms | 11 ms | 99 MB |
+| Before tuning | 9.8 s | 63 ms | 80 to 240 ms | 204 MB |
+
+test/million.stet times other shapes of a million objects, scattered at random over the heap, without `can_trace_on_any_core`.
 
 | Shape | All alive | All dead |
 |-|-:|-:|
-| A random graph with four references each | 0.18 s | 0.05 s |
-| One chain of ephemerons, backward | 0.21 s | 0.08 s |
-| One chain of ephemerons, shuffled | 0.43 s | 0.06 s |
-| The backward chain, with a finaliser on every object | 0.22 s | 0.42 s |
+| A random graph with four references each | 0.05 s | 0.06 s |
+| One chain of ephemerons, backward or shuffled | 0.014 s | 0.007 s |
+| The backward chain, with a finaliser on every object | 0.015 s | 0.11 s |
+| One chain of strong references | 0.16 s | 0.10 s |
+| The strong chain, with a finaliser on every object | 0.14 s | 0.23 s |
 
 ## What's proved and what's tested
 - **Proved:** a handle that has stopped working never works again, however its slot is reused.
 - **Checked on every call:** a finaliser that has started isn't started again, and collections don't nest. Indexes and arithmetic that aren't proved are checked too.
-- **Only tested:** which objects survive, when weak references clear, what finalisers find, their order, and revival. Random histories, with finalisers that change the heap or fail, are compared with a model that rescans until nothing changes (tests/model.tests). Linear time is only measured.
+- **Only tested:** which objects survive, when weak references clear, what finalisers find, their order, and revival. Random histories, with finalisers that change the heap or fail, are compared with a model that rescans until nothing changes (tests/model.tests). Histories with tens of thousands of objects, which reach the code that only runs at scale, are compared with the heap as it was before tuning (tests/plain/). Linear time is only measured.
