@@ -50,6 +50,8 @@ fn compare(seed: Int, has_other_holders: Bool, rounds: Size, clump_size: Size) {
       tuned.play(edit heap, steps, script),
       shared_tuned.play(edit shared_heap, steps, script),
     ]
+
+    // `play` has already checked the real heaps' orders against the rules.
     if has_other_holders {
       expected.finalised.sort()
       for edit sight in sights { sight.finalised.sort() }

@@ -2,6 +2,7 @@
 // count up from 0 in the order of allocation.
 import ephemeral { Handle, Table, Traced, TracedHeap, Tracer, Weak }
 import ./plain/heap as plain
+import ./support/rules { Snapshot }
 
 pub type Step =
   | allocate
@@ -50,12 +51,15 @@ pub type Tuned {
   ids: Map<Handle, Int> = Map(),
   tables: Map<Int, Table> = Map(),
   weaks: List<Weak> = [],
+  root_counts: Map<Int, Int> = Map(),
+  registered: List<Int> = [],
+  started: Set<Int> = Set(),
   sight: Sight = Sight {},
 }
 
 pub fn Tuned.new() -> Tuned { Tuned {} }
 
-// Takes the steps, and then collects.
+// Takes the steps, and then collects. It panics if the collection breaks one of the rules.
 pub fn Tuned.play<cores>(
   edit self,
   edit heap: Nodes<cores>,
@@ -63,8 +67,10 @@ pub fn Tuned.play<cores>(
   script: Script,
 ) -> Sight {
   @apply_all(edit heap, steps)
+  before = @snapshot(heap)
   {
     collection = heap.collect((edit inner, handle) => {
+      @started.add(@ids[handle])
       @sight.finalised.push(@ids[handle])
       if @sight.finalised.size == 1 {
         @apply_all(edit inner, script.steps)
@@ -77,8 +83,45 @@ pub fn Tuned.play<cores>(
     @sight.counts = (collection.reclaimed, collection.postponed)
   } catch Jammed(_) {}
 
+  @judge(before)
   @look(heap)
   replace(edit @sight, Sight {})
+}
+
+fn Tuned.judge(self, before: Snapshot) {
+  if not before.allows_order(before.verdict(), @sight.finalised) {
+    panic("the finalisers ran in the wrong order")
+  }
+}
+
+fn Tuned.snapshot<cores>(self, heap: Nodes<cores>) -> Snapshot {
+  var snapshot = Snapshot {
+    count: @handles.size,
+    roots: @root_counts.keys().filter(id => @root_counts[id] > 0),
+    pending: @registered.filter(id => not @started.has(id)),
+  }
+
+  for id, handle in @handles {
+    node = heap.get(handle) else continue
+    for target in node.strong {
+      if heap.has(target) { snapshot.strong.push((id, @ids[target])) }
+    }
+
+    for (key, value) in node.ephemerons {
+      if heap.has(key) and heap.has(value) {
+        snapshot.ephemerons.push((id, @ids[key], @ids[value]))
+      }
+    }
+  }
+
+  for id, table in @tables {
+    if not heap.has(table.handle) { continue }
+    for (key, value) in heap.attachments(table) {
+      snapshot.ephemerons.push((id, @ids[key], @ids[value]))
+    }
+  }
+
+  snapshot
 }
 
 fn Tuned.apply_all<cores>(edit self, edit heap: Nodes<cores>, steps: [Step]) {
@@ -95,8 +138,14 @@ fn Tuned.apply<cores>(edit self, edit heap: Nodes<cores>, step: Step) {
       @tables[@handles.size] = table
       @add(table.handle)
     }
-    :root(id) => heap.root(@handles[id])
-    :unroot(id) => heap.unroot(@handles[id])
+    :root(id) => {
+      heap.root(@handles[id])
+      @root_counts.increment(id)
+    }
+    :unroot(id) => {
+      heap.unroot(@handles[id])
+      @root_counts[id] -= 1
+    }
     :link(from, to) => if edit heap.get(@handles[from]) is some(node) {
       node.strong.push(@handles[to])
     }
@@ -108,7 +157,10 @@ fn Tuned.apply<cores>(edit self, edit heap: Nodes<cores>, step: Step) {
     :detach(table, owner) => if heap.detach(@tables[table], @handles[owner]) is some(value) {
       @sight.entries.push((table, owner, @ids[value]))
     }
-    :register_finaliser(id) => heap.register_finaliser(@handles[id])
+    :register_finaliser(id) => {
+      heap.register_finaliser(@handles[id])
+      @registered.push(id)
+    }
     :make_weak(id) => @weaks.push(heap.weak(@handles[id]))
   }
 }
