@@ -1,0 +1,184 @@
+// Takes a history's steps in the real heap, for a test or a script. Objects go by ids, which count
+// up from 0 in the order of allocation.
+import ephemeral { Handle, Table, Traced, TracedHeap, Tracer, Weak }
+import ./rules { Snapshot }
+
+pub type Step =
+  | allocate
+  | allocate_table
+  | root(Int)
+  | unroot(Int)
+  | link(Int, Int)
+  | unlink(Int)
+  | add_ephemeron(Int, Int, Int)
+  | attach(Int, Int, Int)
+  | detach(Int, Int)
+  | register_finaliser(Int)
+  | make_weak(Int)
+
+// The first finaliser takes the steps. If there's a limit, the last that it allows fails.
+pub data Script { steps: List<Step> = [], limit: Size? = none }
+
+// All that a caller can see. `counts` has the numbers reclaimed and postponed, unless it failed.
+pub data Sight {
+  finalised: List<Int> = [],
+  counts: (Size, Size)? = none,
+  refusals: List<Text> = [],
+  present: List<Bool> = [],
+  weak_references: List<Bool> = [],
+  entries: List<(Int, Int, Int)> = [],
+}
+
+pub data Jammed {}
+
+// It's traced on one core, or on any.
+pub data Node<cores> { strong: List<Handle> = [], ephemerons: List<(Handle, Handle)> = [] }
+
+pub Node<cores> is Traced {
+  can_trace_on_any_core = cores > 1
+
+  fn trace(self, edit tracer: Tracer) {
+    tracer.strong_all(@strong)
+    for (key, value) in @ephemerons { tracer.ephemeron(key, value) }
+  }
+}
+
+pub type Nodes<cores> = TracedHeap<Node<cores>>
+
+pub type Tuned {
+  handles: List<Handle> = [],
+  ids: Map<Handle, Int> = Map(),
+  tables: Map<Int, Table> = Map(),
+  weaks: List<Weak> = [],
+  root_counts: Map<Int, Int> = Map(),
+  registered: List<Int> = [],
+  started: Set<Int> = Set(),
+  sight: Sight = Sight {},
+}
+
+pub fn Tuned.new() -> Tuned { Tuned {} }
+
+// Takes the steps, and then collects. It panics if the collection breaks one of the rules.
+pub fn Tuned.play<cores>(
+  edit self,
+  edit heap: Nodes<cores>,
+  steps: [Step],
+  script: Script,
+) -> Sight {
+  @apply_all(edit heap, steps)
+  before = @snapshot(heap)
+  {
+    collection = heap.collect((edit inner, handle) => {
+      @started.add(@ids[handle])
+      @sight.finalised.push(@ids[handle])
+      if @sight.finalised.size == 1 {
+        @apply_all(edit inner, script.steps)
+        @look(inner)
+      }
+
+      if @sight.finalised.size == script.limit { fail Jammed {} }
+    })
+
+    @sight.counts = (collection.reclaimed, collection.postponed)
+  } catch Jammed(_) {}
+
+  @judge(before)
+  @look(heap)
+  replace(edit @sight, Sight {})
+}
+
+fn Tuned.judge(self, before: Snapshot) {
+  if not before.allows_order(before.verdict(), @sight.finalised) {
+    panic("the finalisers ran in the wrong order")
+  }
+}
+
+fn Tuned.snapshot<cores>(self, heap: Nodes<cores>) -> Snapshot {
+  var snapshot = Snapshot {
+    count: @handles.size,
+    roots: @root_counts.keys().filter(id => @root_counts[id] > 0),
+    pending: @registered.filter(id => not @started.has(id)),
+  }
+
+  for id, handle in @handles {
+    node = heap.get(handle) else continue
+    for target in node.strong {
+      if heap.has(target) { snapshot.strong.push((id, @ids[target])) }
+    }
+
+    for (key, value) in node.ephemerons {
+      if heap.has(key) and heap.has(value) {
+        snapshot.ephemerons.push((id, @ids[key], @ids[value]))
+      }
+    }
+  }
+
+  for id, table in @tables {
+    if not heap.has(table.handle) { continue }
+    for (key, value) in heap.attachments(table) {
+      snapshot.ephemerons.push((id, @ids[key], @ids[value]))
+    }
+  }
+
+  snapshot
+}
+
+fn Tuned.apply_all<cores>(edit self, edit heap: Nodes<cores>, steps: [Step]) {
+  for at, step in steps {
+    @apply(edit heap, step) catch problem { @sight.refusals.push("{at}: {problem}") }
+  }
+}
+
+fn Tuned.apply<cores>(edit self, edit heap: Nodes<cores>, step: Step) {
+  match step {
+    :allocate => @add(heap.allocate(Node<cores> {}))
+    :allocate_table => {
+      table = heap.allocate_table()
+      @tables[@handles.size] = table
+      @add(table.handle)
+    }
+    :root(id) => {
+      heap.root(@handles[id])
+      @root_counts.increment(id)
+    }
+    :unroot(id) => {
+      heap.unroot(@handles[id])
+      @root_counts[id] -= 1
+    }
+    :link(from, to) => if edit heap.get(@handles[from]) is some(node) {
+      node.strong.push(@handles[to])
+    }
+    :unlink(from) => if edit heap.get(@handles[from]) is some(node) { _ = node.strong.pop() }
+    :add_ephemeron(holder, key, value) => if edit heap.get(@handles[holder]) is some(node) {
+      node.ephemerons.push((@handles[key], @handles[value]))
+    }
+    :attach(table, owner, value) => heap.attach(@tables[table], @handles[owner], @handles[value])
+    :detach(table, owner) => if heap.detach(@tables[table], @handles[owner]) is some(value) {
+      @sight.entries.push((table, owner, @ids[value]))
+    }
+    :register_finaliser(id) => {
+      heap.register_finaliser(@handles[id])
+      @registered.push(id)
+    }
+    :make_weak(id) => @weaks.push(heap.weak(@handles[id]))
+  }
+}
+
+fn Tuned.add(edit self, handle: Handle) {
+  @ids[handle] = @handles.size
+  @handles.push(handle)
+}
+
+fn Tuned.look<cores>(edit self, heap: Nodes<cores>) {
+  for handle in @handles { @sight.present.push(heap.has(handle)) }
+  for weak in @weaks { @sight.weak_references.push(heap.upgrade(weak) is not none) }
+  for id, table in @tables {
+    if not heap.has(table.handle) { continue }
+    entries = heap.attachments(table)
+    if entries.any(((owner, value)) => heap.attachment(table, owner) != value) {
+      panic("a table lists an entry that it can't find")
+    }
+
+    @sight.entries.append(entries.map(((owner, value)) => (id, @ids[owner], @ids[value])).sorted())
+  }
+}
