@@ -1,7 +1,7 @@
 // Takes a history's steps in the real heap, for a test or a script. Objects go by ids, which count
 // up from 0 in the order of allocation.
 import ephemeral { Handle, Table, Traced, TracedHeap, Tracer, Weak }
-import ./rules { Snapshot }
+import ./rules { Snapshot, Verdict }
 
 pub type Step =
   | allocate
@@ -50,6 +50,7 @@ pub type Tuned {
   ids: Map<Handle, Int> = Map(),
   tables: Map<Int, Table> = Map(),
   weaks: List<Weak> = [],
+  weak_targets: List<Int?> = [],  // Until the rules say that they've cleared.
   root_counts: Map<Int, Int> = Map(),
   registered: List<Int> = [],
   started: Set<Int> = Set(),
@@ -67,29 +68,49 @@ pub fn Tuned.play<cores>(
 ) -> Sight {
   @apply_all(edit heap, steps)
   before = @snapshot(heap)
+  verdict = before.verdict()
+  @clear_weak_targets(verdict)
+  var latest = copy before, present = @present(heap)
   {
     collection = heap.collect((edit inner, handle) => {
       @started.add(@ids[handle])
       @sight.finalised.push(@ids[handle])
       if @sight.finalised.size == 1 {
+        if @present(inner) != present { panic("a finaliser found an object missing") }
         @apply_all(edit inner, script.steps)
         @look(inner)
+        latest = @snapshot(inner)
+        present = @present(inner)
       }
 
       if @sight.finalised.size == script.limit { fail Jammed {} }
     })
 
     @sight.counts = (collection.reclaimed, collection.postponed)
+    if @sight.finalised.size != verdict.due.size { panic("the wrong finalisers ran") }
+    latest.pending.retain(id => not @started.has(id))
+    outcome = latest.verdict()
+    @clear_weak_targets(outcome)
+    present = outcome.is_needed
   } catch Jammed(_) {}
 
-  @judge(before)
+  if @present(heap) != present { panic("wrong survivors") }
+  if not before.allows_order(verdict, @sight.finalised) {
+    panic("the finalisers ran in the wrong order")
+  }
+
   @look(heap)
   replace(edit @sight, Sight {})
 }
 
-fn Tuned.judge(self, before: Snapshot) {
-  if not before.allows_order(before.verdict(), @sight.finalised) {
-    panic("the finalisers ran in the wrong order")
+// By id, whether each object is still in the heap.
+pub fn Tuned.present<cores>(self, heap: Nodes<cores>) -> List<Bool> {
+  @handles.map(handle => heap.has(handle))
+}
+
+fn Tuned.clear_weak_targets(edit self, verdict: Verdict) {
+  for edit target in @weak_targets {
+    if target is some(id) and not verdict.is_alive[id] { target = none }
   }
 }
 
@@ -160,7 +181,10 @@ fn Tuned.apply<cores>(edit self, edit heap: Nodes<cores>, step: Step) {
       heap.register_finaliser(@handles[id])
       @registered.push(id)
     }
-    :make_weak(id) => @weaks.push(heap.weak(@handles[id]))
+    :make_weak(id) => {
+      @weaks.push(heap.weak(@handles[id]))
+      @weak_targets.push(id)
+    }
   }
 }
 
@@ -170,8 +194,13 @@ fn Tuned.add(edit self, handle: Handle) {
 }
 
 fn Tuned.look<cores>(edit self, heap: Nodes<cores>) {
-  for handle in @handles { @sight.present.push(heap.has(handle)) }
-  for weak in @weaks { @sight.weak_references.push(heap.upgrade(weak) is not none) }
+  @sight.present.append(@present(heap))
+  for at, weak in @weaks {
+    target = heap.upgrade(weak)
+    if target != @weak_targets[at].map(id => @handles[id]) { panic("a weak reference is wrong") }
+    @sight.weak_references.push(target is not none)
+  }
+
   for id, table in @tables {
     if not heap.has(table.handle) { continue }
     entries = heap.attachments(table)
