@@ -45,6 +45,12 @@ pub fn Author.script(edit self, may_fail: Bool) -> Script {
   Script { steps: @steps.take(), limit: if should_fail { @rng.between(1, 9) } else { none } }
 }
 
+// Like `script`, but with enough changes that some are likely to touch the dead.
+pub fn Author.busy_script(edit self) -> Script {
+  @meddle(60)
+  @script(may_fail: true)
+}
+
 fn Author.add_table(edit self) -> Int {
   @steps.push(:allocate_table)
   @tables.push(@count)
