@@ -1,0 +1,17 @@
+// Collects each shape at the size that it's given, and logs a line at the end of each phase.
+// test/linear.py counts the instructions between those lines.
+import ./shapes { Nodes, Shape, exercise }
+
+fn exercise_all<cores>(size: Size) {
+  for shape in Shape.all {
+    exercise(Nodes<cores>.new(), shape, size, phase => Log.line("{shape} {phase}"))
+  }
+}
+
+fn main() {
+  match Env.args() {
+    ["one_core", number] if number.to_int() is some(size) => exercise_all<1>(size)
+    ["any_core", number] if number.to_int() is some(size) => exercise_all<4>(size)
+    else => panic("usage: phases one_core|any_core SIZE")
+  }
+}
