@@ -3,7 +3,7 @@
 //
 // Reclaiming an object clears them too. So a death is only a bit while finalisers run, and is
 // written down only if the object outlasts them.
-import ./bits { Bits, Group }
+import ./bits { Bits }
 import ./slots { Slots }
 
 pub type Deaths {
@@ -21,7 +21,7 @@ pub fn Deaths.count(self, slot: u32) -> Int {
 pub fn Deaths.add_all_but(edit self, alive: Bits, slots: Slots) {
   @unsettled.cover(slots.count())
   for index in slots.groups {
-    @unsettled.words[index] = slots.occupied.word(index) & ~alive.word(index)
+    @unsettled.set_group(slots.occupied.group(index).without(alive))
   }
 }
 
@@ -29,10 +29,11 @@ pub fn Deaths.add_all_but(edit self, alive: Bits, slots: Slots) {
 pub fn Deaths.settle(edit self, survivors: Bits, slots: Slots) {
   @unsettled.cover(slots.count())
   for index in slots.groups {
-    bits = replace(edit @unsettled.words[index], 0) & survivors.word(index)
-    Group { index, bits }.each(slot => {
+    kept = @unsettled.group(index).within(survivors)
+    @unsettled.clear_group(index)
+    for slot in kept {
       @recorded.grow_to(Int(slot) + 1, 0)
       @recorded[slot] += 1
-    })
+    }
   }
 }

@@ -3,7 +3,7 @@
 //
 // A table that covers much of the heap is a *column*, which is indexed by the owner's slot. That
 // needs no hashing, and has every entry already waiting on its key.
-import ./bits { Bits, Group, group_size }
+import ./bits { Bits, group_size }
 import ./room { make_room }
 
 // A table becomes a column once it has an entry for one slot in 16, and stops being one at one in
@@ -63,8 +63,8 @@ pub fn Entries.remove(edit self, owner: u32) -> u32? {
 pub fn Entries.each(self, visit: fn(u32, u32)) {
   match self {
     :sparse(map) => for owner, attachment in map { visit(owner, attachment) }
-    :column(column) => for index, bits in column.owners.words {
-      Group { index: u32(index), bits }.each(owner => visit(owner, column.attachments[owner]))
+    :column(column) => for index in 0..column.owners.words.size {
+      for owner in column.owners.group(u32(index)) { visit(owner, column.attachments[owner]) }
     }
   }
 }

@@ -46,7 +46,7 @@ pub fn Marker.marks(self) -> read Bits { @frontier.marks }
 // Unmarks every object, and forgets the ephemerons that were waiting.
 pub fn Marker.reset(edit self, slots: Slots) {
   @frontier.marks.cover(slots.count())
-  for index in slots.groups { @frontier.marks.words[index] = 0 }
+  for index in slots.groups { @frontier.marks.clear_group(index) }
   @waiting.clear(slots)
   @is_condemning = false
 }
@@ -115,9 +115,9 @@ fn Marker.open_table<T: Traced>(edit self, table: u32, objects: Objects<T>) {
       @waiting.add_column(table)
 
       // The keys that have been traced already won't wake their entries.
-      for index, owners in column.owners.words {
-        keys = Group { index: u32(index), bits: owners & @marks().words[index] }
-        keys.each(key => @mark(column.attachments[key]))
+      for index in 0..column.owners.words.size {
+        keys = column.owners.group(u32(index)).within(@marks())
+        for key in keys { @mark(column.attachments[key]) }
       }
     }
   }
@@ -149,8 +149,8 @@ pub fn Marker.condemn<T: Traced>(edit self, pending: Bits, objects: Objects<T>) 
 
   var due_count = 0
   for index in slots.groups {
-    due = Group { index, bits: pending.word(index) & ~@alive.word(index) }
-    due.each(slot => @frontier.untraced.push(slot))
+    due = pending.group(index).without(@alive)
+    for slot in due { @frontier.untraced.push(slot) }
     due_count += due.size()
     if @frontier.untraced.size > slots.occupied_count / helpings + least_to_share {
       @spread(objects)
@@ -177,7 +177,8 @@ pub fn Marker.condemned_slots(self, slots: Slots) -> List<u32> {
   var found = List<u32>()
   found.reserve_exact(@condemned_count)
   for index in slots.groups {
-    Group { index, bits: @condemned[index].bits }.each(slot => found.push(slot))
+    group = Group { index, bits: @condemned[index].bits }
+    for slot in group { found.push(slot) }
   }
 
   found

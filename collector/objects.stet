@@ -74,7 +74,7 @@ pub fn Objects.retain(edit self, survivors: Bits) -> List<Group> {
   if reclaimed.is_empty() { return reclaimed }
 
   for group in reclaimed {
-    group.each(slot => { @contents[slot] = :vacant })
+    for slot in group { @contents[slot] = :vacant }
   }
 
   @tables.retain(table => survivors.has(table.slot))

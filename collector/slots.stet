@@ -1,6 +1,6 @@
 // Hands out the numbered slots that objects live in, and knows which handles are still good. The
 // rest of the heap keeps its data in lists that are indexed by slot.
-import ./bits { Bits, Group, bit_of, group_of, group_size }
+import ./bits { Bits, Group, GroupIndex, group_of, group_size }
 import ./room { make_room }
 
 // A slot's generation goes up when it's occupied and again when it's vacated, so it's odd while the
@@ -22,7 +22,7 @@ pub type Slots {
 
   // The groups that have a slot in use. A collection walks this list, so it doesn't pay for the
   // empty slots of a heap that used to be large.
-  pub readonly groups: List<u32> = [],
+  pub readonly groups: List<GroupIndex> = [],
 }
   // A handle only stops working by expiring, and then it never works again.
   claim every method {
@@ -99,10 +99,10 @@ pub fn Slots.retain(edit self, survivors: Bits) -> List<Group> {
 
 fn Slots.vacate(edit self, group: Group) {
   var reusable = group
-  group.each(slot => {
+  for slot in group {
     @generations[slot] += 1
-    if @generations[slot] >= retired_generation { reusable.bits &= ~bit_of(slot) }
-  })
+    if @generations[slot] >= retired_generation { reusable.remove(slot) }
+  }
 
   if reusable.bits != 0 { @vacancies.push(reusable) }
   @occupied.remove_all(group)

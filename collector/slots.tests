@@ -1,3 +1,5 @@
+import ./bits { bit_of }
+
 test "a handle isn't mistaken for the one that takes its slot" {
   var slots = Slots.new()
   first = try slots.occupy()
