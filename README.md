@@ -85,7 +85,7 @@ test/working_day.stet runs 40 rounds of a toolkit with a million objects, and th
 | Without it | 3.1 s | 30 ms | 11 ms | 99 MB |
 | Before tuning | 9.8 s | 63 ms | 80 to 240 ms | 204 MB |
 
-test/million.stet times other shapes of a million objects, scattered at random over the heap, without `can_trace_on_any_core`.
+test/million.stet times other shapes of a million objects, scattered at random over the heap. These are without `can_trace_on_any_core`.
 
 | Shape | All alive | All dead |
 |-|-:|-:|
@@ -98,4 +98,5 @@ test/million.stet times other shapes of a million objects, scattered at random o
 ## What's proved and what's tested
 - **Proved:** a handle that has stopped working never works again, however its slot is reused.
 - **Checked on every call:** a finaliser that has started isn't started again, and collections don't nest. Indexes and arithmetic that aren't proved are checked too.
-- **Only tested:** which objects survive, when weak references clear, what finalisers find, their order, and revival. Random histories, with finalisers that change the heap or fail, are compared with a model that rescans until nothing changes (tests/model.tests). Histories with tens of thousands of objects, which reach the code that only runs at scale, are compared with the heap as it was before tuning (tests/plain/). Linear time is only measured.
+- **Only tested:** which objects survive, when weak references clear, what finalisers find, their order, and revival. Random histories, with finalisers that change the heap or fail, are compared with a model that rescans until nothing changes (tests/model.tests). Histories with tens of thousands of objects, which reach the code that only runs at scale, are compared with the heap as it was before tuning (tests/plain/). Their survivors, weak references and order are also checked against the rules themselves (tests/support/rules.stet). test/cores.sh plays such histories on real threads, and compares one core with several.
+- **Only measured:** linear time. test/linear.py counts the instructions for twelve shapes at two sizes, with and without `can_trace_on_any_core`, and is skipped if there's no valgrind. test/million.stet times them at a million objects.
