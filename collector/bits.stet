@@ -68,6 +68,10 @@ pub fn Group.without(self, set: Bits) -> Group {
   Group { index: @index, bits: @bits & ~set.word(@index) }
 }
 
+pub spec fn any_has(groups: [Group], slot: u32) -> Bool {
+  any group in groups { group.has(slot) }
+}
+
 pub fn group_of(slot: u32) -> GroupIndex { slot / group_size }
 
 pub fn bit_of(slot: u32) -> u64 { u64(1) << (slot % group_size) }

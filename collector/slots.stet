@@ -1,6 +1,6 @@
 // Hands out the numbered slots that objects live in, and knows which handles are still good. The
 // rest of the heap keeps its data in lists that are indexed by slot.
-import ./bits { Bits, Group, GroupIndex, group_of, group_size }
+import ./bits { Bits, Group, GroupIndex, any_has, group_of, group_size }
 import ./room { make_room }
 
 // A slot's generation goes up when it's occupied and again when it's vacated, so it's odd while the
@@ -24,6 +24,9 @@ pub type Slots {
   // empty slots of a heap that used to be large.
   pub readonly groups: List<GroupIndex> = [],
 }
+  claim are_odd_where_occupied(@generations, @occupied)
+  claim are_vacant(@vacancies, @generations)
+  claim lists_each_group_once(@groups, @occupied)
   // A handle only stops working by expiring, and then it never works again.
   claim every method {
     every handle: Handle {
@@ -36,7 +39,11 @@ pub type Slots {
     }
   }
 
-pub fn Slots.new() -> Slots { Slots {} }
+pub fn Slots.new() -> Slots {
+  claim result.count() == 0
+
+  Slots {}
+}
 
 // How many slots there are, whether or not they're in use.
 pub fn Slots.count(self) -> Size { @generations.size }
@@ -46,6 +53,8 @@ pub fn Slots.count(self) -> Size { @generations.size }
 pub fn Slots.price_of_a_pass(self) -> Size { max(256, @count() / 512) }
 
 pub fn Slots.has(self, handle: Handle) -> Bool {
+  claim if result { @occupied.has(handle.slot) }
+
   @generations.get(handle.slot) == handle.generation
 }
 
@@ -56,59 +65,240 @@ pub fn Slots.handle(self, slot: u32) -> Handle { Handle { slot, generation: @gen
 
 // Takes a vacant slot, or else the next new one. Returns none if all 2^32 are used up.
 pub fn Slots.occupy(edit self) -> Handle? {
-  slot = @take_vacancy() else { try @add_slot() }
+  // The handle is a new one, and all the others work just as they did.
+  claim if result is some(handle) {
+    not (old self).has(handle)
+      and not (old self).has_expired(handle)
+      and not (old @occupied).has(handle.slot)
+  }
+
+  claim every handle: Handle { @has(handle) == (handle == result or (old self).has(handle)) }
+  claim every slot: u32 {
+    @occupied.has(slot) == (slot == result?.slot or (old @occupied).has(slot))
+  }
+
+  claim if result is some(handle) {
+    @count() == max((old self).count(), handle.slot + 1)
+  } else {
+    @count() == (old self).count() >= 1 << 32
+  }
+
+  slot = take_vacancy(edit @vacancies, @generations) else {
+    try add_slot(edit @generations, edit @occupied)
+  }
+
   @generations[slot] += 1
-  if @occupied.word(group_of(slot)) == 0 { @groups.push(group_of(slot)) }
+  if @occupied.group(group_of(slot)).is_empty() { @groups.push(group_of(slot)) }
   @occupied.add(slot)
   @occupied_count += 1
   @handle(slot)
 }
 
-fn Slots.take_vacancy(edit self) -> u32? {
-  edit group = @vacancies.last() else return none
-  slot = group.index * group_size + u32(group.bits.trailing_zeros())
-  group.bits &= group.bits - 1
-  if group.bits == 0 { _ = @vacancies.pop() }
+fn take_vacancy(edit vacancies: List<Group>, _generations: [u32]) -> u32? {
+  proved require are_vacant(vacancies, _generations)
+  claim are_vacant(vacancies, _generations)
+  claim if result is some(slot) {
+    is_vacant(slot, _generations) and every group in vacancies { not group.has(slot) }
+  }
+
+  edit group = vacancies.last() else return none
+  slot = group.next()
+  if group.is_empty() { _ = vacancies.pop() }
   slot
 }
 
-fn Slots.add_slot(edit self) -> u32? {
-  slot = try u32.of(@generations.size)
-  make_room(edit @generations, @generations.size + 1)
-  @generations.push(0)
-  if slot % group_size == 0 { @occupied.words.push(0) }
+fn add_slot(edit generations: List<u32>, edit occupied: Bits) -> u32? {
+  claim every slot: u32 { occupied.has(slot) == (old occupied).has(slot) }
+  claim if result is some(slot) {
+    slot == old generations.size and generations == old generations + [0]
+  } else {
+    generations.size >= 1 << 32 and generations == old generations
+  }
+
+  slot = try u32.of(generations.size)
+  make_room(edit generations, generations.size + 1)
+  generations.push(0)
+  if slot % group_size == 0 { occupied.words.push(0) }
   slot
 }
 
 // Vacates the occupied slots that aren't survivors, and returns them.
 pub fn Slots.retain(edit self, survivors: Bits) -> List<Group> {
-  var vacated = List<Group>()
-  for index in @groups {
-    bits = @occupied.word(index) & ~survivors.word(index)
-    if bits != 0 { vacated.push(Group { index, bits }) }
+  // Each survivor's handle still works, and no other does.
+  claim every handle: Handle {
+    @has(handle) == ((old self).has(handle) and survivors.has(handle.slot))
   }
 
+  claim every slot: u32 {
+    @occupied.has(slot) == ((old @occupied).has(slot) and survivors.has(slot))
+  }
+
+  claim every slot: u32 {
+    any_has(result, slot) == ((old @occupied).has(slot) and not survivors.has(slot))
+  }
+
+  claim @count() == (old self).count()
+
+  vacated = @occupied_except(survivors)
   if vacated.is_empty() { return vacated }
 
   // Slots are reused in rising order, so that objects that are made together are traced together.
-  vacated.sort_by_int(group => group.index)
-  for group in reverse vacated { @vacate(group) }
-  @groups.retain(index => @occupied.word(index) != 0)
+  for at, group in reverse vacated {
+    invariant @generations.size == old @generations.size
+    invariant every slot: u32 {
+      if @occupied.has(slot) {
+        (old @occupied).has(slot)
+      } else if (old @occupied).has(slot) {
+        not survivors.has(slot)
+      }
+    }
+
+    invariant every i in 0..vacated.size {
+      every slot: u32 {
+        if vacated[i].has(slot) { @occupied.has(slot) == (i < at) }
+      }
+    }
+
+    invariant every slot: u32 {
+      if slot < @generations.size {
+        @generations[slot]
+          == (old @generations)[slot] + Int(@occupied.has(slot) != (old @occupied).has(slot))
+      }
+    }
+
+    invariant are_vacant(@vacancies, @generations)
+
+    reusable = expire(edit @generations, group)
+    if not reusable.is_empty() { @vacancies.push(reusable) }
+    @occupied.remove_all(group)
+    @occupied_count -= group.size()
+  }
+
+  forget_empty(edit @groups, @occupied)
   vacated
 }
 
-fn Slots.vacate(edit self, group: Group) {
-  var reusable = group
-  for slot in group {
-    @generations[slot] += 1
-    if @generations[slot] >= retired_generation { reusable.remove(slot) }
+// The groups are in rising order.
+fn Slots.occupied_except(self, survivors: Bits) -> List<Group> {
+  claim every slot: u32 {
+    any_has(result, slot) == (@occupied.has(slot) and not survivors.has(slot))
   }
 
-  if reusable.bits != 0 { @vacancies.push(reusable) }
-  @occupied.remove_all(group)
-  @occupied_count -= group.size()
+  claim every j in 0..result.size {
+    every i in 0..j { result[i].index != result[j].index }
+  }
+
+  var found = List<Group>()
+  for at, index in @groups {
+    invariant every group in found { @groups[..at].has(group.index) }
+    invariant every j in 0..found.size {
+      every i in 0..j { found[i].index != found[j].index }
+    }
+
+    invariant every slot: u32 {
+      any_has(found, slot)
+        == (@groups[..at].has(group_of(slot)) and @occupied.has(slot) and not survivors.has(slot))
+    }
+
+    group = @occupied.group(index).without(survivors)
+    if not group.is_empty() { found.push(group) }
+  }
+
+  if found.size > 1 { found.sort_by_int(group => group.index) }
+  found
 }
 
-spec fn Slots.has_expired(self, handle: Handle) -> Bool {
+// Moves these slots on to their next generation, and returns those that aren't retired.
+fn expire(edit generations: List<u32>, group: Group) -> Group {
+  claim generations.size == old generations.size
+  claim every slot: u32 {
+    if slot < generations.size {
+      generations[slot] == (old generations)[slot] + Int(group.has(slot))
+    }
+  }
+
+  claim every slot: u32 {
+    if result.has(slot) { group.has(slot) }
+  }
+
+  var reusable = group
+  for slot in group {
+    invariant generations.size == old generations.size
+    invariant every other: u32 {
+      if _rest.has(other) or reusable.has(other) { group.has(other) }
+    }
+
+    invariant every other: u32 {
+      if other < generations.size {
+        generations[other]
+          == (old generations)[other] + Int(group.has(other) and not _rest.has(other))
+      }
+    }
+
+    generations[slot] += 1
+    if generations[slot] >= retired_generation { reusable.remove(slot) }
+  }
+
+  reusable
+}
+
+fn forget_empty(edit groups: List<GroupIndex>, occupied: Bits) {
+  proved require every j in 0..groups.size {
+    every i in 0..j { groups[i] != groups[j] }
+  }
+
+  proved require every slot: u32 {
+    if occupied.has(slot) { groups.has(group_of(slot)) }
+  }
+
+  claim lists_each_group_once(groups, occupied)
+
+  groups.retain(index => not occupied.group(index).is_empty())
+}
+
+pub spec fn Slots.has_expired(self, handle: Handle) -> Bool {
   handle.slot < @generations.size and handle.generation < @generations[handle.slot]
+}
+
+spec fn are_odd_where_occupied(generations: [u32], occupied: Bits) -> Bool {
+  opaque
+  every slot: u32 {
+    occupied.has(slot) == (slot < generations.size and generations[slot] % 2 == 1)
+  }
+}
+
+// Whether none of their slots is occupied, or is among them twice.
+spec fn are_vacant(groups: [Group], generations: [u32]) -> Bool {
+  opaque
+  every j in 0..groups.size {
+    every slot: u32 {
+      if groups[j].has(slot) {
+        is_vacant(slot, generations) and every i in 0..j { not groups[i].has(slot) }
+      }
+    }
+  }
+}
+
+spec fn is_vacant(slot: u32, generations: [u32]) -> Bool {
+  slot < generations.size and generations[slot] % 2 == 0
+}
+
+spec fn lists_each_group_once(groups: [GroupIndex], occupied: Bits) -> Bool {
+  opaque
+  (every slot: u32 {
+    if occupied.has(slot) { groups.has(group_of(slot)) }
+  })
+    and (every index in groups {
+      any slot: u32 { occupied.has(slot) and group_of(slot) == index }
+    })
+    and every j in 0..groups.size {
+      every i in 0..j { groups[i] != groups[j] }
+    }
+}
+
+// A walk over `groups` misses no object.
+pub proof fn groups_are_complete(slots: Slots) {
+  claim every slot: u32 {
+    if slots.occupied.has(slot) { slot < slots.count() and slots.groups.has(group_of(slot)) }
+  }
 }
