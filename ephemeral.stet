@@ -70,6 +70,23 @@ pub fn TracedHeap.size(self) -> Size { @objects.slots.occupied_count }
 
 // Adds an object. It isn't a root, so root it or refer to it before the next collection.
 pub fn TracedHeap.allocate(edit self, take value: T) -> Handle fails Problem {
+  // The handle is a new one and leads to the value. All the others lead where they did.
+  claim if succeeds {
+    not (old self).has(result) and not (old @objects.slots).has_expired(result)
+  }
+
+  claim if succeeds {
+    identical(@get(result), some(old value))
+  } else {
+    @objects.slots.count() >= 1 << 32
+  }
+
+  claim every other: Handle {
+    if (old self).has(other) {
+      @has(other) and identical(@get(other), (old self).get(other))
+    }
+  }
+
   @objects.add_value(value) else fail Problem.full
 }
 
@@ -238,6 +255,19 @@ fn TracedHeap.stop_finalising(edit self) {
 
 // Reclaims the unmarked objects and their entries in tables, and returns how many objects that was.
 fn TracedHeap.sweep(edit self) -> Size {
+  // Just the marked objects survive, and their handles lead where they did.
+  claim every handle: Handle {
+    @has(handle) == ((old self).has(handle) and @marker.marks().has(handle.slot))
+  }
+
+  claim every handle: Handle {
+    if @has(handle) {
+      identical(@get(handle), (old self).get(handle))
+    } else {
+      @get(handle) is none
+    }
+  }
+
   size_before = @size()
   for group in @objects.retain(@marker.marks()) { @finalisers.reset(group) }
   size_before - @size()

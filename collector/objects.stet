@@ -1,5 +1,5 @@
 // Holds the heap's objects, which are the caller's values and the side tables.
-import ./bits { Bits, Group }
+import ./bits { Bits, Group, any_has }
 import ./entries { Entries, SideTable }
 import ./slots { Handle, Slots }
 import ./tracing { Traced, Tracer }
@@ -13,6 +13,10 @@ pub type Objects<T: Traced> {
   pub readonly tables: List<SideTable> = [],
   contents: List<Contents<T>> = [],  // By slot.
 }
+  claim @contents.size == @slots.count()
+  claim every table in @tables {
+    @slots.occupied.has(table.slot) and @contents.get(table.slot) is some(:table(_))
+  }
 
 pub fn Objects.new() -> Objects<T> { Objects {} }
 
@@ -20,12 +24,32 @@ pub fn Objects.new() -> Objects<T> { Objects {} }
 pub inline fn Objects.add_value(edit self, take value: T) -> Handle? { @add(:object(value)) }
 
 pub fn Objects.add_table(edit self) -> Handle? {
+  claim every other: Handle { identical(@get(other), (old self).get(other)) }
+
   handle = try @add(:table(try u32.of(@tables.size)))
   @tables.push(SideTable { slot: handle.slot })
   handle
 }
 
 inline fn Objects.add(edit self, take contents: Contents<T>) -> Handle? {
+  claim if result is some(handle) {
+    not (old @slots).has(handle) and not (old @slots).has_expired(handle)
+  }
+
+  claim if result is some(handle) {
+    identical(@contents[handle.slot], old contents)
+  } else {
+    @slots.count() >= 1 << 32
+  }
+
+  claim every other: Handle {
+    @slots.has(other) == (other == result or (old @slots).has(other))
+  }
+
+  claim every other: Handle {
+    other == result or identical(@get(other), (old self).get(other))
+  }
+
   handle = try @slots.occupy()
   if handle.slot == @contents.size {
     @contents.push(contents)
@@ -70,18 +94,61 @@ pub fn Objects.refit_tables(edit self) {
 
 // Reclaims the other objects and their entries in tables, and returns their slots.
 pub fn Objects.retain(edit self, survivors: Bits) -> List<Group> {
+  claim every handle: Handle {
+    @slots.has(handle) == ((old @slots).has(handle) and survivors.has(handle.slot))
+  }
+
+  claim every handle: Handle {
+    if survivors.has(handle.slot) { identical(@get(handle), (old self).get(handle)) }
+  }
+
+  claim every slot: u32 {
+    if any_has(result, slot) { not survivors.has(slot) }
+  }
+
   reclaimed = @slots.retain(survivors)
   if reclaimed.is_empty() { return reclaimed }
 
   for group in reclaimed {
-    for slot in group { @contents[slot] = :vacant }
+    invariant are_unchanged(survivors, old @contents, @contents)
+
+    for slot in group {
+      invariant every other: u32 {
+        if _rest.has(other) { not survivors.has(other) }
+      }
+
+      invariant are_unchanged(survivors, old @contents, @contents)
+
+      @contents[slot] = :vacant
+    }
   }
 
   @tables.retain(table => survivors.has(table.slot))
   for number, edit table in @tables {
+    invariant every kept in @tables {
+      survivors.has(kept.slot)
+        and @slots.occupied.has(kept.slot)
+        and (old @contents).get(kept.slot) is some(:table(_))
+    }
+
+    invariant are_unchanged(survivors, old @contents, @contents)
+
     @contents[table.slot] = :table(u32(number))
     table.entries.retain(survivors)
   }
 
   reclaimed
+}
+
+// A table counts as unchanged if it only has another number.
+spec fn are_unchanged<T: Traced>(slots: Bits, before: [Contents<T>], after: [Contents<T>]) -> Bool {
+  after.size == before.size and every slot: u32 {
+    if slots.has(slot) and slot < before.size {
+      if before[slot] is :table(_) {
+        after[slot] is :table(_)
+      } else {
+        identical(after[slot], before[slot])
+      }
+    }
+  }
 }
