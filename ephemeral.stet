@@ -62,6 +62,18 @@ pub unique type TracedHeap<T: Traced> {
   deaths: Deaths = Deaths.new(),
   marker: Marker = Marker.new(),  // It's kept between collections only to reuse its memory.
 }
+  // This leaves out the two methods that call a finaliser, since it could replace the whole heap.
+  claim every method except [get, collect, run_finalisers] {
+    every other: Handle {
+      if (old self).is_past_finalising(other) { @is_past_finalising(other) }
+    }
+  }
+
+// Whether the object's finaliser has started, or the object has been reclaimed.
+spec fn TracedHeap.is_past_finalising(self, handle: Handle) -> Bool {
+  @objects.slots.has_expired(handle)
+    or (@objects.slots.has(handle) and @finalisers.has_started(handle.slot))
+}
 
 pub fn TracedHeap.new() -> TracedHeap<T> { TracedHeap {} }
 
@@ -175,6 +187,12 @@ pub fn TracedHeap.attachments(self, table: Table) -> List<(Handle, Handle)> fail
 // Has `collect` pass this object to its `finalise` when the object dies. An object can be
 // registered only once in its life, even if it's revived.
 pub fn TracedHeap.register_finaliser(edit self, handle: Handle) fails Problem {
+  claim succeeds
+    == ((old self).has(handle)
+      and not (old self).is_past_finalising(handle)
+      and not (old @finalisers.pending).has(handle.slot))
+  claim if fails { identical(self, old self) }
+
   @check_present(handle)
   if not @finalisers.register(handle.slot) { fail :already_registered }
 }
@@ -238,14 +256,21 @@ fn TracedHeap.run_finalisers<T: Traced, E>(
   @is_finalising = true
   for at, slot in queue {
     if queue.get(at + finaliser_lookahead) is some(later) { @objects.prefetch_for_get(later) }
-    @finalisers.start(slot)
-    finalise(edit self, @objects.slots.handle(slot)) catch failure {
+    handle = @start_finaliser(slot)
+    finalise(edit self, handle) catch failure {
       @stop_finalising()
       fail failure
     }
   }
 
   @stop_finalising()
+}
+
+inline fn TracedHeap.start_finaliser(edit self, slot: u32) -> Handle {
+  claim @has(result) and not (old self).is_past_finalising(result) and @is_past_finalising(result)
+
+  @finalisers.start(slot)
+  @objects.slots.handle(slot)
 }
 
 fn TracedHeap.stop_finalising(edit self) {
@@ -269,6 +294,15 @@ fn TracedHeap.sweep(edit self) -> Size {
   }
 
   size_before = @size()
-  for group in @objects.retain(@marker.marks()) { @finalisers.reset(group) }
+  for group in @objects.retain(@marker.marks()) {
+    invariant every slot: u32 {
+      if @marker.marks().has(slot) and (old @finalisers).has_started(slot) {
+        @finalisers.has_started(slot)
+      }
+    }
+
+    @finalisers.reset(group)
+  }
+
   size_before - @size()
 }

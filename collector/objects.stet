@@ -17,6 +17,13 @@ pub type Objects<T: Traced> {
   claim every table in @tables {
     @slots.occupied.has(table.slot) and @contents.get(table.slot) is some(:table(_))
   }
+  claim every method except [get, entries] {
+    every other: Handle {
+      if (old @slots).has_expired(other) or ((old @slots).has(other) and not @slots.has(other)) {
+        @slots.has_expired(other)
+      }
+    }
+  }
 
 pub fn Objects.new() -> Objects<T> { Objects {} }
 
