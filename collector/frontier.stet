@@ -1,9 +1,9 @@
 // The inner loop of marking. Objects are traced in batches, and then their targets are marked and
 // prefetched, which lets the cache misses within each batch overlap.
-import ./bits { Bits, bit_of, group_of }
+import ./bits { Bits }
 import ./entries { SideTable }
 import ./objects { Objects }
-import ./slots { Slots }
+import ./slots { Handle, Slots }
 import ./tracing { Traced, Tracer }
 import ./waiting { Waiting }
 
@@ -20,8 +20,25 @@ pub data Frontier {
   woken: List<u32> = [],  // Scratch space.
 }
 
+// Whether it has kept all its marks and its work, and has queued just the objects that it marked.
+pub spec fn Frontier.has_grown_from(self, before: Frontier) -> Bool {
+  every slot: u32 {
+    if before.marks.has(slot) {
+      @marks.has(slot) and @untraced.has(slot) == before.untraced.has(slot)
+    } else {
+      @untraced.has(slot) == (before.untraced.has(slot) or @marks.has(slot))
+    }
+  }
+}
+
 // Marks an object and queues it, unless it's marked already. Returns whether it did.
 pub inline fn Frontier.mark(edit self, slot: u32) -> ignorable Bool {
+  claim every other: u32 {
+    @marks.has(other) == (other == slot or (old @marks).has(other))
+  }
+
+  claim @has_grown_from(old self)
+
   if @marks.has(slot) { return false }
   @marks.add(slot)
   @untraced.push(slot)
@@ -51,6 +68,8 @@ pub inline fn Frontier.step<T: Traced>(
 
 // Replaces the batch's objects with up to `limit` from the top of the stack.
 pub inline fn Frontier.refill(edit self, edit batch: Batch, limit: Size) {
+  claim @untraced + batch.slots == old @untraced and @marks == old @marks
+
   rest = max(0, @untraced.size - limit)
   batch.slots.clear()
   batch.slots.extend(@untraced[rest..])
@@ -78,23 +97,57 @@ pub fn Frontier.wake(
 }
 
 pub fn Frontier.mark_targets(edit self, edit batch: Batch, slots: Slots, prefetch: fn(u32)) {
-  for target in batch.tracer.references {
-    edit word = @marks.words.get(group_of(target.slot)) else continue
-    if word & bit_of(target.slot) == 0 and slots.has(target) {
-      word |= bit_of(target.slot)
+  // It marks every target that's in the heap, and nothing else.
+  claim every slot: u32 {
+    @marks.has(slot)
+      == ((old @marks).has(slot) or lead_to(old batch.tracer.references, slot, slots))
+  }
+
+  claim @has_grown_from(old self)
+
+  for at, target in batch.tracer.references {
+    invariant every slot: u32 {
+      @marks.has(slot)
+        == ((old @marks).has(slot) or lead_to(batch.tracer.references[..at], slot, slots))
+    }
+
+    invariant @has_grown_from(old self)
+
+    if not @marks.has(target.slot) and slots.has(target) {
       prefetch(target.slot)
-      @untraced.push(target.slot)
+      @mark(target.slot)
     }
   }
 
   batch.tracer.references.clear()
 }
 
+spec fn lead_to(references: [Handle], slot: u32, slots: Slots) -> Bool {
+  any target in references { target.slot == slot and slots.has(target) }
+}
+
 // Adds another's marks to these, and takes over the work that it has left.
 pub simd fn Frontier.absorb(edit self, edit other: Frontier) {
   require other.marks.words.size == @marks.words.size
+  claim every slot: u32 {
+    @marks.has(slot) == ((old @marks).has(slot) or (old other.marks).has(slot))
+  }
 
-  for index, edit word in @marks.words { word |= other.marks.words[index] }
+  claim @untraced == old @untraced + old other.untraced and other.untraced.is_empty()
+
+  for index, edit word in @marks.words {
+    invariant every i in 0..@marks.words.size {
+      @marks.words[i]
+        == if i < index {
+          (old @marks.words)[i] | other.marks.words[i]
+        } else {
+          (old @marks.words)[i]
+        }
+    }
+
+    word |= other.marks.words[index]
+  }
+
   @untraced.extend(other.untraced)
   other.untraced.clear()
 }
