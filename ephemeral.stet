@@ -62,12 +62,34 @@ pub unique type TracedHeap<T: Traced> {
   deaths: Deaths = Deaths.new(),
   marker: Marker = Marker.new(),  // It's kept between collections only to reuse its memory.
 }
-  // This leaves out the two methods that call a finaliser, since it could replace the whole heap.
+  // These leave out `get`, which only lends a value, and the two methods that call a finaliser,
+  // since that could replace the whole heap. So those two should make their changes through other
+  // methods.
   claim every method except [get, collect, run_finalisers] {
     every other: Handle {
       if (old self).is_past_finalising(other) { @is_past_finalising(other) }
     }
   }
+  claim every method except [get, collect, run_finalisers] {
+    every other: Weak {
+      if (old self).has_cleared(other) { @has_cleared(other) }
+    }
+  }
+  claim every method except [get, collect, run_finalisers] {
+    every other: Weak {
+      if (old self).is_intact(other) { @is_intact(other) or @has_cleared(other) }
+    }
+  }
+
+spec fn TracedHeap.is_intact(self, weak: Weak) -> Bool {
+  @objects.slots.has(weak.target) and @deaths.total(weak.target.slot) == weak.deaths_before
+}
+
+// Whether the target has been reclaimed or found dead since the reference was made.
+spec fn TracedHeap.has_cleared(self, weak: Weak) -> Bool {
+  @objects.slots.has_expired(weak.target)
+    or (@objects.slots.has(weak.target) and @deaths.total(weak.target.slot) > weak.deaths_before)
+}
 
 // Whether the object's finaliser has started, or the object has been reclaimed.
 spec fn TracedHeap.is_past_finalising(self, handle: Handle) -> Bool {
@@ -128,12 +150,18 @@ pub fn TracedHeap.unroot(edit self, handle: Handle) fails Problem {
 
 // A weak reference can be copied and kept anywhere, in the heap or outside it, and isn't traced.
 pub fn TracedHeap.weak(self, target: Handle) -> Weak fails Problem {
+  claim succeeds == @has(target)
+  claim if succeeds { result.target == target and @is_intact(result) }
+
   @check_present(target)
   Weak { target, deaths_before: @deaths.count(target.slot) }
 }
 
 // The target, or none if a collection has found it dead since the reference was made.
 pub fn TracedHeap.upgrade(self, weak: Weak) -> Handle? {
+  claim if @is_intact(weak) { result == weak.target } else { result is none }
+  claim if @has_cleared(weak) { result is none }
+
   if @has(weak.target) and @deaths.count(weak.target.slot) == weak.deaths_before {
     weak.target
   } else {
@@ -216,13 +244,29 @@ pub fn TracedHeap.collect<T: Traced, E>(
   var due = @finalisers.due(@marker.alive)
   ordering.referrers_first(edit due, @marker, @objects)
 
-  // This covers all of the dead, since a finaliser may revive any object that it has a handle to.
-  @deaths.add_all_but(@marker.alive, @objects.slots)
+  @clear_weak_references()
   @run_finalisers(due, finalise) catch failure {
-    @deaths.settle(@objects.slots.occupied, @objects.slots)
+    @abandon_collection()
     fail failure
   }
 
+  @finish_collection(finalised: due.size)
+}
+
+// This covers all of the dead, since a finaliser may revive any object that it has a handle to.
+fn TracedHeap.clear_weak_references(edit self) {
+  claim every weak: Weak {
+    if @marker.alive.has(weak.target.slot) { @is_intact(weak) == (old self).is_intact(weak) }
+  }
+
+  @deaths.add_all_but(@marker.alive, @objects.slots)
+}
+
+fn TracedHeap.abandon_collection(edit self) {
+  @deaths.settle(@objects.slots.occupied, @objects.slots)
+}
+
+fn TracedHeap.finish_collection(edit self, finalised: Size) -> Collection {
   // The finalisers may have changed any root or reference, so the marks are out of date.
   postponed = @mark()
   @deaths.settle(@marker.marks(), @objects.slots)
@@ -232,7 +276,7 @@ pub fn TracedHeap.collect<T: Traced, E>(
     @deaths.settle(@marker.marks(), @objects.slots)
   }
 
-  Collection { reclaimed: @sweep(), finalised: due.size, postponed }
+  Collection { reclaimed: @sweep(), finalised, postponed }
 }
 
 // Marks what the roots lead to, and then what the finalisers that are due will need. Returns how

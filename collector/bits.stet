@@ -115,13 +115,10 @@ pub fn Bits.remove_all(edit self, group: Group) {
   if edit @words.get(group.index) is some(word) { word &= ~group.bits }
 }
 
-// Replaces all the members of one group.
-pub fn Bits.set_group(edit self, group: Group) {
-  claim every slot: u32 {
-    @has(slot) == if group_of(slot) == group.index { group.has(slot) } else { (old self).has(slot) }
-  }
+pub fn Bits.add_all(edit self, group: Group) {
+  claim every slot: u32 { @has(slot) == ((old self).has(slot) or group.has(slot)) }
 
-  @words[group.index] = group.bits
+  @words[group.index] |= group.bits
 }
 
 pub fn Bits.clear_group(edit self, index: GroupIndex) {
