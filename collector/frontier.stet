@@ -1,7 +1,6 @@
 // The inner loop of marking. Objects are traced in batches, and then their targets are marked and
 // prefetched, which lets the cache misses within each batch overlap.
 import ./bits { Bits }
-import ./entries { SideTable }
 import ./objects { Objects }
 import ./slots { Handle, Slots }
 import ./tracing { Traced, Tracer }
@@ -11,13 +10,11 @@ const batch_size = 128
 
 // Some objects to trace, and what they've reported. Its references are cleared as they're marked,
 // but the ephemerons and tables are left for the marker to deal with.
-pub data Batch { slots: List<u32> = [], tracer: Tracer = Tracer.new() }
+pub data Batch { slots: List<u32> = [], tracer: Tracer = Tracer.new(), scratch: List<u32> = [] }
 
 pub data Frontier {
   marks: Bits = Bits {},
   untraced: List<u32> = [],  // A stack of the marked objects that have yet to be traced.
-
-  woken: List<u32> = [],  // Scratch space.
 }
 
 // Whether it has kept all its marks and its work, and has queued just the objects that it marked.
@@ -58,7 +55,13 @@ pub inline fn Frontier.step<T: Traced>(
 ) -> Size {
   @refill(edit batch, batch_size)
   if not waiting.is_empty() {
-    @wake(batch.slots, waiting, objects.tables, slot => objects.prefetch(slot))
+    waiting.wake(
+      batch.slots,
+      objects.tables,
+      edit self,
+      edit batch.scratch,
+      slot => objects.prefetch(slot),
+    )
   }
 
   trace_all(batch.slots, objects, edit batch.tracer)
@@ -78,22 +81,6 @@ pub inline fn Frontier.refill(edit self, edit batch: Batch, limit: Size) {
 
 fn trace_all<T: Traced>(slots: [u32], objects: Objects<T>, edit tracer: Tracer) {
   for slot in reverse slots { objects.trace(slot, edit tracer) }
-}
-
-// Marks the values of the ephemerons that wait on these keys.
-pub fn Frontier.wake(
-  edit self,
-  keys: [u32],
-  waiting: Waiting,
-  tables: [SideTable],
-  prefetch: fn(u32),
-) {
-  waiting.wake(keys, tables, edit @woken, value => {
-    if @marks.has(value) { return }
-    @marks.add(value)
-    @untraced.push(value)
-    prefetch(value)
-  })
 }
 
 pub fn Frontier.mark_targets(edit self, edit batch: Batch, slots: Slots, prefetch: fn(u32)) {

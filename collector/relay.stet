@@ -35,7 +35,7 @@ pub fn advance<T: Traced>(
       if small_in_a_row > batch_count { return false }
 
       frontier.refill(edit batch, batch_size)
-      frontier.wake(batch.slots, waiting, tables, _ => {})
+      waiting.wake(batch.slots, tables, edit frontier, edit batch.scratch, _ => {})
       true
     },
     (_, edit batch) => trace_all(batch.slots, objects, edit batch.tracer),

@@ -2,8 +2,9 @@
 //
 // One that's met before its key joins a list on that key. A column's entries are already stored by
 // key, so they all start waiting at once, when their table is traced.
-import ./bits { Bits, group_of }
+import ./bits { Bits, GroupIndex, group_of }
 import ./entries { Column, SideTable }
+import ./frontier { Frontier }
 import ./shortcuts { Chains }
 import ./slots { Slots }
 
@@ -11,7 +12,7 @@ import ./slots { Slots }
 const end_of_list: u32 = 0
 
 // An ephemeron's value, and the link to the next that waits on the same key.
-data Waiter { value: u32, next: u32 }
+data Waiter { key: ProofOnly<u32>, value: u32, next: u32 }
 
 // A column whose table has been traced, and how many waiters there were by then.
 pub data OpenColumn { table: u32, waiters_before: u32 }
@@ -19,26 +20,94 @@ pub data OpenColumn { table: u32, waiters_before: u32 }
 pub type Waiting {
   waiters: List<Waiter> = [],
   keys: Bits = Bits {},
-  key_groups: List<u32> = [],   // The groups that have any keys.
-  first_links: List<u32> = [],  // By slot, for the keys.
+  key_groups: List<GroupIndex> = [],  // The groups that have any keys.
+  first_links: List<u32> = [],        // By slot, for the keys.
   pub readonly columns: List<OpenColumn> = [],
+}
+  // A key's list has all of its waiters, and no others.
+  claim every key: u32 {
+    if @keys.has(key) {
+      key < @first_links.size and is_latest(@first_links[key], key, @waiters, @waiters.size)
+    }
+  }
+  claim every waiter in @waiters { @keys.has(waiter.key) }
+  claim are_linked(@waiters)
+  claim every key: u32 {
+    if @keys.has(key) { @key_groups.has(group_of(key)) }
+  }
+
+// Whether the link is to the last of the first `count` waiters that has this key, if there is one.
+spec fn is_latest(link: u32, key: u32, waiters: [Waiter], count: Int) -> Bool {
+  link <= count <= waiters.size
+    and (link == end_of_list or waiters[link - 1].key == key)
+    and every at in Int(link)..count { waiters[at].key != key }
+}
+
+spec fn are_linked(waiters: [Waiter]) -> Bool {
+  opaque
+  every at, waiter in waiters { is_latest(waiter.next, waiter.key, waiters, at) }
+}
+
+// Whether an ephemeron with this key and value is in a list.
+pub spec fn Waiting.lists(self, key: u32, value: u32) -> Bool {
+  opaque
+  any waiter in @waiters { waiter.key == key and waiter.value == value }
+}
+
+// Whether an ephemeron with this value waits on any of these keys, in a list or in a column.
+pub spec fn Waiting.wakes(self, keys: [u32], value: u32, tables: [SideTable]) -> Bool {
+  @lists_any(keys, value) or any open in @columns { attaches(tables, open.table, keys, value) }
+}
+
+spec fn Waiting.lists_any(self, keys: [u32], value: u32) -> Bool {
+  opaque
+  any key in keys { @lists(key, value) }
+}
+
+spec fn attaches(tables: [SideTable], table: u32, keys: [u32], value: u32) -> Bool {
+  opaque
+  table < tables.size
+    and tables[table].entries is :column(column)
+    and maps_to(keys, column.owners, column.attachments, value)
+}
+
+spec fn maps_to(keys: [u32], present: Bits, items: [u32], item: u32) -> Bool {
+  opaque
+  any key in keys { present.has(key) and items.get(key) == item }
 }
 
 pub fn Waiting.new() -> Waiting { Waiting {} }
 
 pub fn Waiting.clear(edit self, slots: Slots) {
+  claim @is_empty()
+
   @keys.cover(slots.count())
-  for index in @key_groups { @keys.words[index] = 0 }
+  for at, index in @key_groups {
+    invariant every key: u32 {
+      if @keys.has(key) {
+        (old @keys).has(key) and not @key_groups[..at].has(group_of(key))
+      }
+    }
+
+    @keys.clear_group(index)
+  }
+
   @key_groups.clear()
   @waiters.clear()
   @columns.clear()
 }
 
 pub fn Waiting.add(edit self, key: u32, value: u32) {
-  @waiters.push(Waiter { value, next: @first_link(key) })
+  claim every k: u32 {
+    every v: u32 {
+      @lists(k, v) == ((k == key and v == value) or (old self).lists(k, v))
+    }
+  }
+
+  @waiters.push(Waiter { key: proof_only(key), value, next: @first_link(key) })
   if key >= @first_links.size { @first_links.grow_to(Int(key) + 1, end_of_list) }
   @first_links[key] = u32(@waiters.size)
-  if @keys.word(group_of(key)) == 0 { @key_groups.push(group_of(key)) }
+  if @keys.group(group_of(key)).is_empty() { @key_groups.push(group_of(key)) }
   @keys.add(key)
 }
 
@@ -48,37 +117,167 @@ pub fn Waiting.add_column(edit self, table: u32) {
 
 pub fn Waiting.is_empty(self) -> Bool { @waiters.is_empty() and @columns.is_empty() }
 
-// Visits the value of each ephemeron that waits on any of these keys.
-pub inline fn Waiting.wake(
+// Marks the value of each ephemeron that waits on any of these keys, and nothing else.
+pub fn Waiting.wake(
   self,
   keys: [u32],
   tables: [SideTable],
+  edit frontier: Frontier,
   edit scratch: List<u32>,
-  visit: fn(u32),
+  prefetch: fn(u32),
 ) {
-  if scratch.size < keys.size { scratch.grow_to(keys.size, 0) }
-  if not @waiters.is_empty() {
-    count = look_up(keys, @keys, @first_links, edit scratch)
-    for link in scratch[..count] { _ = @follow(link, end_of_list, visit) }
+  claim every slot: u32 {
+    frontier.marks.has(slot) == ((old frontier.marks).has(slot) or @wakes(keys, slot, tables))
   }
 
-  for open in @columns {
-    column = tables[open.table].column()
-    count = look_up(keys, column.owners, column.attachments, edit scratch)
-    for value in scratch[..count] { visit(value) }
+  claim frontier.has_grown_from(old frontier)
+
+  if scratch.size < keys.size { scratch.grow_to(keys.size, 0) }
+  @wake_lists(keys, edit frontier, edit scratch, prefetch)
+  for at, open in @columns {
+    invariant every slot: u32 {
+      frontier.marks.has(slot)
+        == ((old frontier.marks).has(slot)
+          or @lists_any(keys, slot)
+          or any i in 0..at { attaches(tables, @columns[i].table, keys, slot) })
+    }
+
+    invariant frontier.has_grown_from(old frontier)
+
+    wake_column(tables, open.table, keys, edit frontier, edit scratch, prefetch)
+  }
+}
+
+inline fn Waiting.wake_lists(
+  self,
+  keys: [u32],
+  edit frontier: Frontier,
+  edit scratch: [u32],
+  prefetch: fn(u32),
+) {
+  claim every slot: u32 {
+    frontier.marks.has(slot) == ((old frontier.marks).has(slot) or @lists_any(keys, slot))
+  }
+
+  claim frontier.has_grown_from(old frontier)
+
+  if @waiters.is_empty() { return }
+  count = select(keys, @keys, edit scratch)
+  present = scratch[..count]
+  for key in present { @first_links.prefetch(key) }
+  for at, key in present {
+    invariant every slot: u32 {
+      frontier.marks.has(slot)
+        == ((old frontier.marks).has(slot) or any i in 0..at { @lists(present[i], slot) })
+    }
+
+    invariant frontier.has_grown_from(old frontier)
+
+    @wake_list(key, edit frontier, prefetch)
+  }
+}
+
+inline fn Waiting.wake_list(self, key: u32, edit frontier: Frontier, prefetch: fn(u32)) {
+  claim every slot: u32 {
+    frontier.marks.has(slot) == ((old frontier.marks).has(slot) or @lists(key, slot))
+  }
+
+  claim frontier.has_grown_from(old frontier)
+
+  var link = @first_link(key)
+  while link != end_of_list {
+    invariant link <= @waiters.size and (link == end_of_list or @waiters[link - 1].key == key)
+    invariant every slot: u32 {
+      if frontier.marks.has(slot) { (old frontier.marks).has(slot) or @lists(key, slot) }
+    }
+
+    invariant every at in Int(link)..@waiters.size {
+      if @waiters[at].key == key { frontier.marks.has(@waiters[at].value) }
+    }
+
+    invariant frontier.has_grown_from(old frontier)
+
+    waiter = @waiters[link - 1]
+    if frontier.mark(waiter.value) { prefetch(waiter.value) }
+    link = waiter.next
+  }
+}
+
+inline fn wake_column(
+  tables: [SideTable],
+  table: u32,
+  keys: [u32],
+  edit frontier: Frontier,
+  edit scratch: [u32],
+  prefetch: fn(u32),
+) {
+  claim every slot: u32 {
+    frontier.marks.has(slot)
+      == ((old frontier.marks).has(slot) or attaches(tables, table, keys, slot))
+  }
+
+  claim frontier.has_grown_from(old frontier)
+
+  column = tables[table].column()
+  count = look_up(keys, column.owners, column.attachments, edit scratch)
+  values = scratch[..count]
+  for at, value in values {
+    invariant every slot: u32 {
+      frontier.marks.has(slot) == ((old frontier.marks).has(slot) or values[..at].has(slot))
+    }
+
+    invariant frontier.has_grown_from(old frontier)
+
+    if frontier.mark(value) { prefetch(value) }
   }
 }
 
 // Finds the items of the keys that are present, and returns how many there are. Nothing here
 // branches on what it finds, so the cache misses all overlap.
 fn look_up(keys: [u32], present: Bits, items: [u32], edit found: [u32]) -> Size {
+  claim result <= found.size
+  claim every item: u32 {
+    found[..result].has(item) == maps_to(keys, present, items, item)
+  }
+
+  count = select(keys, present, edit found)
+  spec selected = found[..count]
+  for at in 0..count {
+    invariant every i in 0..count {
+      if i < at { items.get(selected[i]) == found[i] } else { found[i] == selected[i] }
+    }
+
+    found[at] = items[found[at]]
+  }
+
+  prove every i in 0..count {
+    selected.has(selected[i]) and maps_to(keys, present, items, found[i])
+  }
+
+  prove every key in keys {
+    if present.has(key) {
+      selected.has(key) and key < items.size and found[..count].has(items[key])
+    }
+  }
+
+  count
+}
+
+// Finds the keys that are present, and returns how many there are.
+inline fn select(keys: [u32], present: Bits, edit found: [u32]) -> Size {
+  claim result <= found.size
+  claim every key: u32 {
+    found[..result].has(key) == (keys.has(key) and present.has(key))
+  }
+
   var count: Size = 0
-  for key in keys {
+  for at, key in keys {
+    invariant count <= found.size and found[..count] == keys[..at].filter(each => present.has(each))
+
     found[count] = key
     count += Int(present.has(key))
   }
 
-  for edit key in found[..count] { key = items[key] }
   count
 }
 
