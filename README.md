@@ -96,7 +96,16 @@ test/million.stet times other shapes of a million objects, scattered at random o
 | The strong chain, with a finaliser on every object | 0.14 s | 0.23 s |
 
 ## What's proved and what's tested
-- **Proved:** a handle that has stopped working never works again, however its slot is reused.
-- **Checked on every call:** a finaliser that has started isn't started again, and collections don't nest. Indexes and arithmetic that aren't proved are checked too.
-- **Only tested:** which objects survive, when weak references clear, what finalisers find, their order, and revival. Random histories, with finalisers that change the heap or fail, are compared with a model that rescans until nothing changes (tests/model.tests). Histories with tens of thousands of objects, which reach the code that only runs at scale, are compared with the heap as it was before tuning (tests/plain/). Their survivors, weak references and order are also checked against the rules themselves (tests/support/rules.stet). test/cores.sh plays such histories on real threads, and compares one core with several.
+**Proved,** for calls that return:
+- **Handles.** `allocate` gives a handle that's neither in use nor expired. It leads to the value that was given, and the other objects' handles lead where they did. A handle that has stopped working never works again, however its slot is reused.
+- **Sweeping.** Just the marked objects survive, and `get` gives each the value that it had. What happens to tables' entries is only tested.
+- **Steps of marking.** Marking a batch's references marks just their targets that are in the heap. Waking some keys marks just the values that wait on them. Each queues what it newly marks. Merging a helper's marks and work loses none and adds none. That these steps add up to all that's reachable, and no more, is only tested.
+- **Finalisers.** An object whose finaliser has started stays recorded as such until it's reclaimed, and can't be registered again.
+- **Weak references.** A new one works, `upgrade` gives its own target or none, and one that has cleared stays clear. When they clear is only tested.
+
+The last two are proved of each method that changes the heap, including each phase of a collection, but not of `collect` as a whole, since a finaliser could replace the heap.
+
+The rest isn't proved:
+- **Checked on every call:** a finaliser that has started isn't started again, an object isn't reclaimed while its finaliser is pending, and collections don't nest. Indexes and arithmetic that aren't proved are checked too.
+- **Only tested:** which objects are found reachable, when weak references clear, what finalisers find, their order, and revival. Random histories, with finalisers that change the heap or fail, are compared with a model that rescans until nothing changes (tests/model.tests). Histories with tens of thousands of objects, which reach the code that only runs at scale, are compared with the heap as it was before tuning (tests/plain/). Their survivors, weak references and order are also checked against the rules themselves (tests/support/rules.stet). test/cores.sh plays such histories on real threads, and compares one core with several.
 - **Only measured:** linear time. test/linear.py counts the instructions for twelve shapes at two sizes, with and without `can_trace_on_any_core`, and is skipped if there's no valgrind. test/million.stet times them at a million objects.
