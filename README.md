@@ -99,7 +99,7 @@ test/million.stet times other shapes of a million objects, scattered at random o
 **Proved,** for calls that return:
 - **Handles.** `allocate` gives a handle that's neither in use nor expired. It leads to the value that was given, and the other objects' handles lead where they did. A handle that has stopped working never works again, however its slot is reused.
 - **Sweeping.** Just the marked objects survive, and `get` gives each the value that it had. What happens to tables' entries is only tested.
-- **Steps of marking.** Marking a batch's references marks just their targets that are in the heap. Waking some keys marks just the values that wait on them. Each queues what it newly marks. Merging a helper's marks and work loses none and adds none. That these steps add up to all that's reachable, and no more, is only tested.
+- **Steps of marking.** Marking a batch's references marks just their targets that are in the heap. Waking some keys marks just the values that wait on them. Each queues what it newly marks. Merging a helper's marks and work loses none and adds none. Each shortcut that's found leads only where its chain does. That these steps add up to all that's reachable, and no more, is only tested.
 - **Finalisers.** An object whose finaliser has started stays recorded as such until it's reclaimed, and can't be registered again.
 - **Weak references.** A new one works, `upgrade` gives its own target or none, and one that has cleared stays clear. When they clear is only tested.
 

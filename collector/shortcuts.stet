@@ -4,7 +4,7 @@
 // *milestone*, and the stretches from every milestone to the next are walked side by side, before
 // it's known which will be needed. Then whoever follows a chain can hop from one milestone to the
 // next, and work on all of those stretches at once.
-import ./bits { group_of, group_size }
+import ./bits { Bits, group_of, group_size }
 
 pub trait Chains {
   // Every link is less than this.
@@ -29,32 +29,81 @@ fn milestone(group: u32) -> u32 { group * group_size + ((group *% 0x9e37_79b1) >
 
 fn is_milestone(link: u32) -> Bool { link == milestone(group_of(link)) }
 
+// Whether no chain leads out of the set.
+spec fn is_closed<C: Chains>(set: Bits, chains: C) -> Bool {
+  opaque
+  every link: u32 {
+    if set.has(link) and chains.next(link) returns some(next) { set.has(next) }
+  }
+}
+
+// Whether following the chain from one link gets to the other, in no steps or more.
+spec fn leads_to<C: Chains>(from: u32, to: u32, chains: C) -> Bool {
+  opaque
+
+  claim if from == to { result }
+
+  every set: Bits {
+    if is_closed(set, chains) and set.has(from) { set.has(to) }
+  }
+}
+
+inline fn follow<C: Chains>(link: u32, chains: C) -> u32? {
+  claim if result is some(next) {
+    every from: u32 {
+      if leads_to(from, link, chains) { leads_to(from, next, chains) }
+    }
+  }
+
+  chains.next(link)
+}
+
 // Takes time for each group, and for each milestone that leads somewhere.
 pub fn Shortcuts.find<C: Chains>(chains: C) -> Shortcuts {
+  require chains.link_count() <= 1 << 32
+  claim every group, end in result.ends {
+    group < 1 << 26 and leads_to(milestone(u32(group)), end, chains)
+  }
+
   var ends =
     List.filled_by(chains.link_count().ceil_div(group_size), group => milestone(u32(group)))
-  ends.parallel_chunks(groups_per_job, (_, edit chunk) => walk(edit chunk, chains, _ => {}))
+  spec starts = ends
+  ends.parallel_chunks(groups_per_job, (_, edit chunk) => {
+    invariant ends.size == starts.size
+      and every i in 0..ends.size { leads_to(starts[i], ends[i], chains) }
+
+    walk(edit chunk, chains, _ => {})
+  })
+
   Shortcuts { ends }
 }
 
 // Moves each of these milestones along its chain to the next one, a step at a time for them all,
 // and visits the links on the way.
 inline fn walk<C: Chains>(edit places: [u32], chains: C, visit: fn(u32)) {
+  claim every i in 0..places.size { leads_to((old places)[i], places[i], chains) }
+
   var walkers = List<u32>()
   for walker, edit place in places {
+    invariant every i in 0..places.size { leads_to((old places)[i], places[i], chains) }
+
     if place >= chains.link_count() { continue }
-    place = chains.next(place) else continue
+    place = follow(place, chains) else continue
     walkers.push(u32(walker))
   }
 
   var steps_left = walkers.size * steps_per_milestone
   while steps_left > 0 and not walkers.is_empty() {
+    invariant every i in 0..places.size { leads_to((old places)[i], places[i], chains) }
+
     steps_left -= walkers.size
     walkers.retain(walker => {
+      invariant every i in 0..places.size { leads_to((old places)[i], places[i], chains) }
+
       edit place = places[walker]
       visit(place)
       if is_milestone(place) { return false }
-      place = chains.next(place) else return false
+      place = follow(place, chains) else return false
       chains.prefetch(place)
       true
     })
