@@ -103,7 +103,7 @@ test/million.stet times other shapes of a million objects, scattered at random o
 - **Finalisers.** An object whose finaliser has started stays recorded as such until it's reclaimed, and can't be registered again.
 - **Weak references.** A new one works, `upgrade` gives its own target or none, and one that has cleared stays clear. When they clear is only tested.
 
-The last two are proved of each method that changes the heap, including each phase of a collection, but not of `collect` as a whole, since a finaliser could replace the heap.
+The last two are proved of each method that changes the heap, including each phase of a collection, but not of `collect` as a whole, since a finaliser could replace the heap. Generic code is proved for the object types and closures that this project gives it.
 
 The rest isn't proved:
 - **Checked on every call:** a finaliser that has started isn't started again, an object isn't reclaimed while its finaliser is pending, and collections don't nest. Indexes and arithmetic that aren't proved are checked too.

@@ -338,15 +338,7 @@ fn TracedHeap.sweep(edit self) -> Size {
   }
 
   size_before = @size()
-  for group in @objects.retain(@marker.marks()) {
-    invariant every slot: u32 {
-      if @marker.marks().has(slot) and (old @finalisers).has_started(slot) {
-        @finalisers.has_started(slot)
-      }
-    }
-
-    @finalisers.reset(group)
-  }
+  for group in @objects.retain(@marker.marks()) { @finalisers.reset(group) }
 
   size_before - @size()
 }

@@ -4,7 +4,7 @@
 // Reclaiming an object clears them too. So a death is only a bit while finalisers run, and is
 // written down only if the object outlasts them.
 import ./bits { Bits, Group, group_of }
-import ./slots { Slots, groups_are_complete }
+import ./slots { Slots }
 
 pub type Deaths {
   recorded: List<Int> = [],  // By slot, as far as the last that has had a death recorded.
@@ -35,7 +35,6 @@ pub fn Deaths.add_all_but(edit self, alive: Bits, slots: Slots) {
         + Int(slots.occupied.has(slot) and not alive.has(slot) and not (old @unsettled).has(slot))
   }
 
-  proof groups_are_complete(slots)
   @unsettled.cover(slots.count())
   for at, index in slots.groups {
     invariant every slot: u32 {
@@ -58,10 +57,6 @@ pub fn Deaths.settle(edit self, survivors: Bits, slots: Slots) {
 
   @unsettled.cover(slots.count())
   for index in slots.groups {
-    invariant every slot: u32 {
-      if survivors.has(slot) { @total(slot) == (old self).total(slot) }
-    }
-
     record(edit @recorded, @unsettled.group(index).within(survivors))
     @unsettled.clear_group(index)
   }

@@ -98,8 +98,6 @@ pub fn Frontier.mark_targets(edit self, edit batch: Batch, slots: Slots, prefetc
         == ((old @marks).has(slot) or lead_to(batch.tracer.references[..at], slot, slots))
     }
 
-    invariant @has_grown_from(old self)
-
     if not @marks.has(target.slot) and slots.has(target) {
       prefetch(target.slot)
       @mark(target.slot)
@@ -122,18 +120,7 @@ pub simd fn Frontier.absorb(edit self, edit other: Frontier) {
 
   claim @untraced == old @untraced + old other.untraced and other.untraced.is_empty()
 
-  for index, edit word in @marks.words {
-    invariant every i in 0..@marks.words.size {
-      @marks.words[i]
-        == if i < index {
-          (old @marks.words)[i] | other.marks.words[i]
-        } else {
-          (old @marks.words)[i]
-        }
-    }
-
-    word |= other.marks.words[index]
-  }
+  for index, edit word in @marks.words { word |= other.marks.words[index] }
 
   @untraced.extend(other.untraced)
   other.untraced.clear()

@@ -117,8 +117,6 @@ pub fn Objects.retain(edit self, survivors: Bits) -> List<Group> {
   if reclaimed.is_empty() { return reclaimed }
 
   for group in reclaimed {
-    invariant are_unchanged(survivors, old @contents, @contents)
-
     for slot in group {
       invariant every other: u32 {
         if _rest.has(other) { not survivors.has(other) }
@@ -132,14 +130,6 @@ pub fn Objects.retain(edit self, survivors: Bits) -> List<Group> {
 
   @tables.retain(table => survivors.has(table.slot))
   for number, edit table in @tables {
-    invariant every kept in @tables {
-      survivors.has(kept.slot)
-        and @slots.occupied.has(kept.slot)
-        and (old @contents).get(kept.slot) is some(:table(_))
-    }
-
-    invariant are_unchanged(survivors, old @contents, @contents)
-
     @contents[table.slot] = :table(u32(number))
     table.entries.retain(survivors)
   }

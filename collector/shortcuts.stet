@@ -67,11 +67,7 @@ pub fn Shortcuts.find<C: Chains>(chains: C) -> Shortcuts {
 
   var ends =
     List.filled_by(chains.link_count().ceil_div(group_size), group => milestone(u32(group)))
-  spec starts = ends
   ends.parallel_chunks(groups_per_job, (_, edit chunk) => {
-    invariant ends.size == starts.size
-      and every i in 0..ends.size { leads_to(starts[i], ends[i], chains) }
-
     walk(edit chunk, chains, _ => {})
   })
 
@@ -85,8 +81,6 @@ inline fn walk<C: Chains>(edit places: [u32], chains: C, visit: fn(u32)) {
 
   var walkers = List<u32>()
   for walker, edit place in places {
-    invariant every i in 0..places.size { leads_to((old places)[i], places[i], chains) }
-
     if place >= chains.link_count() { continue }
     place = follow(place, chains) else continue
     walkers.push(u32(walker))
@@ -94,12 +88,8 @@ inline fn walk<C: Chains>(edit places: [u32], chains: C, visit: fn(u32)) {
 
   var steps_left = walkers.size * steps_per_milestone
   while steps_left > 0 and not walkers.is_empty() {
-    invariant every i in 0..places.size { leads_to((old places)[i], places[i], chains) }
-
     steps_left -= walkers.size
     walkers.retain(walker => {
-      invariant every i in 0..places.size { leads_to((old places)[i], places[i], chains) }
-
       edit place = places[walker]
       visit(place)
       if is_milestone(place) { return false }

@@ -144,7 +144,6 @@ pub fn Slots.retain(edit self, survivors: Bits) -> List<Group> {
 
   // Slots are reused in rising order, so that objects that are made together are traced together.
   for at, group in reverse vacated {
-    invariant @generations.size == old @generations.size
     invariant every slot: u32 {
       if @occupied.has(slot) {
         (old @occupied).has(slot)
@@ -165,8 +164,6 @@ pub fn Slots.retain(edit self, survivors: Bits) -> List<Group> {
           == (old @generations)[slot] + Int(@occupied.has(slot) != (old @occupied).has(slot))
       }
     }
-
-    invariant are_vacant(@vacancies, @generations)
 
     reusable = expire(edit @generations, group)
     if not reusable.is_empty() { @vacancies.push(reusable) }
@@ -191,9 +188,6 @@ fn Slots.occupied_except(self, survivors: Bits) -> List<Group> {
   var found = List<Group>()
   for at, index in @groups {
     invariant every group in found { @groups[..at].has(group.index) }
-    invariant every j in 0..found.size {
-      every i in 0..j { found[i].index != found[j].index }
-    }
 
     invariant every slot: u32 {
       any_has(found, slot)
@@ -223,7 +217,6 @@ fn expire(edit generations: List<u32>, group: Group) -> Group {
 
   var reusable = group
   for slot in group {
-    invariant generations.size == old generations.size
     invariant every other: u32 {
       if _rest.has(other) or reusable.has(other) { group.has(other) }
     }
@@ -294,11 +287,4 @@ spec fn lists_each_group_once(groups: [GroupIndex], occupied: Bits) -> Bool {
     and every j in 0..groups.size {
       every i in 0..j { groups[i] != groups[j] }
     }
-}
-
-// A walk over `groups` misses no object.
-pub proof fn groups_are_complete(slots: Slots) {
-  claim every slot: u32 {
-    if slots.occupied.has(slot) { slot < slots.count() and slots.groups.has(group_of(slot)) }
-  }
 }

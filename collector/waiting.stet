@@ -142,8 +142,6 @@ pub fn Waiting.wake(
           or any i in 0..at { attaches(tables, @columns[i].table, keys, slot) })
     }
 
-    invariant frontier.has_grown_from(old frontier)
-
     wake_column(tables, open.table, keys, edit frontier, edit scratch, prefetch)
   }
 }
@@ -171,8 +169,6 @@ inline fn Waiting.wake_lists(
         == ((old frontier.marks).has(slot) or any i in 0..at { @lists(present[i], slot) })
     }
 
-    invariant frontier.has_grown_from(old frontier)
-
     @wake_list(key, edit frontier, prefetch)
   }
 }
@@ -194,8 +190,6 @@ inline fn Waiting.wake_list(self, key: u32, edit frontier: Frontier, prefetch: f
     invariant every at in Int(link)..@waiters.size {
       if @waiters[at].key == key { frontier.marks.has(@waiters[at].value) }
     }
-
-    invariant frontier.has_grown_from(old frontier)
 
     waiter = @waiters[link - 1]
     if frontier.mark(waiter.value) { prefetch(waiter.value) }
@@ -225,8 +219,6 @@ inline fn wake_column(
     invariant every slot: u32 {
       frontier.marks.has(slot) == ((old frontier.marks).has(slot) or values[..at].has(slot))
     }
-
-    invariant frontier.has_grown_from(old frontier)
 
     if frontier.mark(value) { prefetch(value) }
   }
@@ -271,9 +263,7 @@ inline fn select(keys: [u32], present: Bits, edit found: [u32]) -> Size {
   }
 
   var count: Size = 0
-  for at, key in keys {
-    invariant count <= found.size and found[..count] == keys[..at].filter(each => present.has(each))
-
+  for key in keys {
     found[count] = key
     count += Int(present.has(key))
   }
