@@ -1,7 +1,9 @@
 // A finaliser is lent the whole heap, so nothing stops it from putting another in its place.
+import random
+import runtime
 import sim
 import tasks
-import ./nodes { Nodes, add_finalisable, node }
+import ./nodes { Nodes, add_finalisable, collect, node }
 
 test "a finaliser that swaps in another heap can't have a rooted object finalised" {
   sim.allow_panics(1)
@@ -20,4 +22,58 @@ test "a finaliser that swaps in another heap can't have a rooted object finalise
 
     finalised
   }) fails tasks.StopReport { .. }
+}
+
+data Jammed {}
+
+// Returns a heap of nodes with finalisers, some of them rooted, and the ids of the dead ones. The
+// first node is always dead.
+fn partly_dead(edit rng: random.Rng, first_id: Int) -> (Nodes, List<Int>) {
+  var heap = Nodes.new(), dead = List<Int>()
+  for at, handle in add_finalisable(edit heap, rng.between(1, 8)) {
+    node(edit heap, handle).id = first_id + at
+    if at > 0 and rng.chance(0.5) { heap.root(handle) } else { dead.push(first_id + at) }
+  }
+
+  (heap, dead)
+}
+
+test "a collection panics as soon as its heap has been replaced" (seed: u32) {
+  is_new = each(false, true)
+  should_fail = each(false, true)
+  sim.allow_panics(1)
+  expect tasks.isolated(() => {
+    var rng = random.new(seed)
+    var (heap, dead) = partly_dead(edit rng, 0)
+    var other = if is_new { Nodes.new() } else { partly_dead(edit rng, 100).0 }
+    var turns_left = rng.between(1, dead.size)
+    _ = heap.collect((edit inner, _) => {
+      if turns_left == 0 { panic("the collection went on") }
+      turns_left -= 1
+      if turns_left > 0 { return }
+      swap(edit inner, edit other)
+      if should_fail { fail Jammed {} }
+    })
+  }) fails tasks.StopReport { .. }
+
+  expect runtime.last_stop()?.message == "a finaliser can't replace the heap"
+}
+
+// Neither collection can tell that this has happened.
+test "heaps that are swapped while both are finalising each finalise just their dead" (seed: u32) {
+  var rng = random.new(seed), order = List<Int>()
+  var (first, first_dead) = partly_dead(edit rng, 0)
+  var (second, second_dead) = partly_dead(edit rng, 100)
+  outcome = first.collect((edit outer, outer_handle) => {
+    order.push(node(outer, outer_handle).id)
+    if order.size > 1 { return }
+    _ = second.collect((edit inner, inner_handle) => {
+      order.push(node(inner, inner_handle).id)
+      if order.size == 2 { swap(edit inner, edit outer) }
+    })
+  })
+
+  expect order.filter(id => id < 100) == first_dead and order.filter(id => id >= 100) == second_dead
+  expect outcome.reclaimed == second_dead.size
+  expect collect(edit first) == 0 and collect(edit second) == 0
 }
