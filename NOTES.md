@@ -18,6 +18,7 @@
 - A table can be a key, an attachment or a weak reference's target, and can have a finaliser. `get` gives none for it.
 - Tracing a handle whose object has been reclaimed is allowed, and keeps nothing alive.
 - A weak reference that's made to a dead object, as in a finaliser, works until that object is next found dead.
+- Swapping two heaps that are both running finalisers doesn't panic. Each goes on with its own finalisers, under the other's call of `collect`.
 - If none of the objects being finalised leads to another, they go in the order they were registered.
 - Beyond that and README.md's rules, the order of finalisers isn't promised. It's the same from run to run, on any number of cores.
 - `trace` is only called on objects that a root or a finaliser that's due can reach, but may be called more than once in a collection.

@@ -63,7 +63,7 @@ Your type's `trace` reports each handle that should keep an object alive, with `
 Use a handle only with the heap that it came from, since a mix-up isn't detected. Slots and waiting ephemerons are numbered in 32 bits, and one collection can order finalisers among 2^30 dead objects and references.
 
 ## Finalisers
-A collection finds the dead, clears their weak references, runs their finalisers, marks again, and only then reclaims anything. So a finaliser finds every object and table entry still there. It may use the heap freely, but mustn't replace it, and starting another collection panics.
+A collection finds the dead, clears their weak references, runs their finalisers, marks again, and only then reclaims anything. So a finaliser finds every object and table entry still there. It may use the heap freely, but collecting it again or replacing it panics.
 
 **Order.** It's fixed before the first finaliser runs.
 1. An object goes ahead of those it leads to, directly or through other dead objects. An ephemeron leads to its value from both its key and its holder, provided that each of those can be reached from the roots or the objects being finalised.

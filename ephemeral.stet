@@ -61,6 +61,10 @@ pub unique type TracedHeap<T: Traced> {
   pub readonly is_finalising: Bool = false,
   deaths: Deaths = Deaths.new(),
   marker: Marker = Marker.new(),  // It's kept between collections only to reuse its memory.
+
+  // The slots that this collection has yet to finalise, with the next one last. They're kept here
+  // so that they can't be taken for another heap's, even if a finaliser swaps the two.
+  queue: List<u32> = [],
 }
   // These leave out `get`, which only lends a value, and the two methods that call a finaliser,
   // since that could replace the whole heap. So those two should make their changes through other
@@ -245,12 +249,14 @@ pub fn TracedHeap.collect<T: Traced, E>(
   ordering.referrers_first(edit due, @marker, @objects)
 
   @clear_weak_references()
-  @run_finalisers(due, finalise) catch failure {
+  finalised = due.size
+  @start_finalising(due)
+  @run_finalisers(finalise) catch failure {
     @abandon_collection()
     fail failure
   }
 
-  @finish_collection(finalised: due.size)
+  @finish_collection(finalised)
 }
 
 // This covers all of the dead, since a finaliser may revive any object that it has a handle to.
@@ -289,18 +295,18 @@ fn TracedHeap.mark(edit self) -> Size {
   @marker.condemn(@finalisers.pending, @objects)
 }
 
-// How far ahead the objects to be finalised are prefetched.
-const finaliser_lookahead = 16
+fn TracedHeap.start_finalising(edit self, take due: List<u32>) {
+  @is_finalising = true
+  @queue = due
+  @queue.reverse()
+}
 
 fn TracedHeap.run_finalisers<T: Traced, E>(
   edit self,
-  queue: [u32],
   finalise: fn(edit TracedHeap<T>, Handle) fails E,
 ) fails E {
-  @is_finalising = true
-  for at, slot in queue {
-    if queue.get(at + finaliser_lookahead) is some(later) { @objects.prefetch_for_get(later) }
-    handle = @start_finaliser(slot)
+  while not @queue.is_empty() {
+    handle = @start_next_finaliser()
     finalise(edit self, handle) catch failure {
       @stop_finalising()
       fail failure
@@ -310,15 +316,25 @@ fn TracedHeap.run_finalisers<T: Traced, E>(
   @stop_finalising()
 }
 
-inline fn TracedHeap.start_finaliser(edit self, slot: u32) -> Handle {
+// How far ahead the objects to be finalised are prefetched.
+const finaliser_lookahead = 16
+
+inline fn TracedHeap.start_next_finaliser(edit self) -> Handle {
   claim @has(result) and not (old self).is_past_finalising(result) and @is_past_finalising(result)
+
+  slot = @queue.pop() else panic("a finaliser is due")
+  if @queue.get(@queue.size - finaliser_lookahead) is some(later) {
+    @objects.prefetch_for_get(later)
+  }
 
   @finalisers.start(slot)
   @objects.slots.handle(slot)
 }
 
 fn TracedHeap.stop_finalising(edit self) {
+  if not @is_finalising { panic("a finaliser can't replace the heap") }
   @finalisers.forget_started()
+  @queue = []
   @is_finalising = false
 }
 
