@@ -22,4 +22,4 @@
 - If none of the objects being finalised leads to another, they go in the order they were registered.
 - Beyond that and README.md's rules, the order of finalisers isn't promised. It's the same from run to run, on any number of cores.
 - `trace` is only called on objects that a root or a finaliser that's due can reach, but may be called more than once in a collection.
-- The values that one collection reclaims are dropped in no particular order.
+- The values that one collection reclaims are dropped after its last finaliser, in no particular order. That's when their cleanups run.

@@ -46,7 +46,7 @@ demo/main.stet is a small toolkit to start from: `stet build demo/main.stet -o t
 ## Using it
 Your type's `trace` reports each handle that should keep an object alive, with `strong`, `strong_all` or `ephemeron(key, value)`. A handle that it leaves out, or that's held outside the heap, keeps nothing alive. Nothing is reclaimed until you call `collect`.
 
-`can_trace_on_any_core = true` lets several cores trace a large heap, which is quicker and keeps the same rules. Leave it out if your objects hold something that has to stay on its thread, such as a host's window. The compiler tells you if they do. Finalisers always run on the thread that calls `collect`.
+`can_trace_on_any_core = true` lets several cores trace a large heap, which is quicker and keeps the same rules. Leave it out if your objects hold something that has to stay on its thread, such as a host's window, or that has a `cleanup`. The compiler tells you if they do. Finalisers and cleanups always run on the thread that calls `collect`. `collect` doesn't compile if a cleanup can wait, so do that work in a finaliser.
 
 | Call | What it does |
 |-|-|

@@ -4,7 +4,7 @@ import parallel
 import ./marking { Marker }
 import ./objects { Objects }
 import ./shortcuts { Chains }
-import ./tracing { Traced, Tracer }
+import ./tracing { Trace, Traced, Tracer }
 
 // Which references a search follows.
 pub type Edges = strong | all
@@ -30,27 +30,42 @@ pub type Graph {
 pub fn Graph.of<T: Traced>(marker: Marker, objects: Objects<T>) -> Graph {
   var heads = marker.condemned_slots(objects.slots)
   var records = List.filled(heads.size.ceil_div(part_size), List<u32>())
-  if T.can_trace_on_any_core {
-    parallel.each_index(records.size, part => {
-      edit slots = heads.chunk_up_to(part, part_size)
-      records[part] = trace_part(edit slots, marker, objects)
-    })
+  if T.can_trace_on_any_core and T.any_core_trace is some(trace_value) {
+    trace_parts_at_once(edit heads, edit records, marker, objects, trace_value)
   } else {
     for part in 0..records.size {
-      records[part] = trace_part(edit heads.chunk_up_to(part, part_size), marker, objects)
+      records[part] = trace_part(edit heads.chunk_up_to(part, part_size), marker, objects, T.trace)
     }
   }
 
   Graph { heads, records }
 }
 
+fn trace_parts_at_once<T: Owned + Any>(
+  edit slots: [u32],
+  edit records: [List<u32>],
+  marker: Marker,
+  objects: Objects<T>,
+  take trace_value: Trace<T>,
+) {
+  parallel.each_index(records.size, part => {
+    records[part] =
+      trace_part(edit slots.chunk_up_to(part, part_size), marker, objects, trace_value)
+  })
+}
+
 // Replaces each slot with its head, and returns the records.
-fn trace_part<T: Traced>(edit slots: [u32], marker: Marker, objects: Objects<T>) -> List<u32> {
+fn trace_part<T: Owned + Any>(
+  edit slots: [u32],
+  marker: Marker,
+  objects: Objects<T>,
+  trace_value: fn(T, edit Tracer),
+) -> List<u32> {
   var records = List<u32>(), tracer = Tracer.new()
   for edit slot in slots {
     start = records.size
     records.extend([0, 0])
-    objects.trace(slot, edit tracer)
+    objects.trace(slot, edit tracer, trace_value)
     for target in tracer.references {
       if objects.slots.has(target) { add_edge(edit records, target.slot, marker) }
     }
@@ -91,7 +106,7 @@ fn head(kind: Int, number: Size) -> u32 {
 
 // Visits the values of the ephemerons that this object holds, which are in the tracer, and then of
 // those that it's the key of.
-inline fn each_ephemeron_value<T: Traced>(
+inline fn each_ephemeron_value<T: Owned + Any>(
   slot: u32,
   tracer: Tracer,
   marker: Marker,

@@ -3,7 +3,7 @@
 import ./bits { Bits }
 import ./objects { Objects }
 import ./slots { Handle, Slots }
-import ./tracing { Traced, Tracer }
+import ./tracing { Tracer }
 import ./waiting { Waiting }
 
 const batch_size = 128
@@ -47,11 +47,12 @@ pub fn Frontier.is_narrow(self) -> Bool { @untraced.size < 16 }
 
 // Traces the objects at the top of the stack, wakes the ephemerons that wait on them, and returns
 // how many objects that was.
-pub inline fn Frontier.step<T: Traced>(
+pub inline fn Frontier.step<T: Owned + Any>(
   edit self,
   edit batch: Batch,
   objects: Objects<T>,
   waiting: Waiting,
+  trace_value: fn(T, edit Tracer),
 ) -> Size {
   @refill(edit batch, batch_size)
   if not waiting.is_empty() {
@@ -64,7 +65,7 @@ pub inline fn Frontier.step<T: Traced>(
     )
   }
 
-  trace_all(batch.slots, objects, edit batch.tracer)
+  trace_all(batch.slots, objects, edit batch.tracer, trace_value)
   @mark_targets(edit batch, objects.slots, slot => objects.prefetch(slot))
   batch.slots.size
 }
@@ -79,8 +80,13 @@ pub inline fn Frontier.refill(edit self, edit batch: Batch, limit: Size) {
   @untraced.truncate(rest)
 }
 
-fn trace_all<T: Traced>(slots: [u32], objects: Objects<T>, edit tracer: Tracer) {
-  for slot in reverse slots { objects.trace(slot, edit tracer) }
+fn trace_all<T: Owned + Any>(
+  slots: [u32],
+  objects: Objects<T>,
+  edit tracer: Tracer,
+  trace_value: fn(T, edit Tracer),
+) {
+  for slot in reverse slots { objects.trace(slot, edit tracer, trace_value) }
 }
 
 pub fn Frontier.mark_targets(edit self, edit batch: Batch, slots: Slots, prefetch: fn(u32)) {

@@ -60,7 +60,7 @@ pub fn Marker.spread<T: Traced>(edit self, objects: Objects<T>) {
   var traced = 0, shortcuts: Shortcuts? = none
   while not @frontier.untraced.is_empty() {
     if traced < objects.slots.price_of_a_pass() {
-      traced += @frontier.step(edit @batch, objects, @waiting)
+      traced += @frontier.step(edit @batch, objects, @waiting, T.trace)
     } else {
       if @frontier.is_narrow() { @leap(edit shortcuts, objects) }
       if not @frontier.is_narrow() { @share(objects) }
@@ -76,8 +76,8 @@ fn Marker.share<T: Traced>(edit self, objects: Objects<T>) {
   marked = objects.slots.groups.sum(index => @marks().word(index).count_ones())
   most_left = objects.slots.occupied_count - marked + @frontier.untraced.size
   if most_left < least_to_share { return }
-  if T.can_trace_on_any_core {
-    @team.advance(edit @frontier, edit @batch.tracer, objects, @waiting, most_left)
+  if T.can_trace_on_any_core and T.any_core_trace is some(trace_value) {
+    @team.advance(edit @frontier, edit @batch.tracer, objects, @waiting, most_left, trace_value)
   } else {
     relay.advance(edit @frontier, edit @batch.tracer, objects, @waiting)
   }

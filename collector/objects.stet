@@ -2,13 +2,14 @@
 import ./bits { Bits, Group, any_has }
 import ./entries { Entries, SideTable }
 import ./slots { Handle, Slots }
-import ./tracing { Traced, Tracer }
+import ./tracing { Tracer }
 
 // A table's slot has its number in `Objects.tables`. Keeping the tables apart from the caller's
 // values lets another core read them, whatever those values hold.
-type Contents<T: Traced> = vacant | object(T) | table(u32)
+type Contents<T: Any> = vacant | object(T) | table(u32)
 
-pub type Objects<T: Traced> {
+// `Any` lets other cores read these. The methods that may drop a value list T again, without it.
+pub type Objects<T: Owned + Any> {
   pub readonly slots: Slots = Slots.new(),
   pub readonly tables: List<SideTable> = [],
   contents: List<Contents<T>> = [],  // By slot.
@@ -28,9 +29,9 @@ pub type Objects<T: Traced> {
 pub fn Objects.new() -> Objects<T> { Objects {} }
 
 // These return none if there are no slots left.
-pub inline fn Objects.add_value(edit self, take value: T) -> Handle? { @add(:object(value)) }
+pub inline fn Objects.add_value<T>(edit self, take value: T) -> Handle? { @add(:object(value)) }
 
-pub fn Objects.add_table(edit self) -> Handle? {
+pub fn Objects.add_table<T>(edit self) -> Handle? {
   claim every other: Handle { identical(@get(other), (old self).get(other)) }
 
   handle = try @add(:table(try u32.of(@tables.size)))
@@ -38,7 +39,7 @@ pub fn Objects.add_table(edit self) -> Handle? {
   handle
 }
 
-inline fn Objects.add(edit self, take contents: Contents<T>) -> Handle? {
+inline fn Objects.add<T>(edit self, take contents: Contents<T>) -> Handle? {
   claim if result is some(handle) {
     not (old @slots).has(handle) and not (old @slots).has_expired(handle)
   }
@@ -77,9 +78,9 @@ pub fn Objects.entries(self, table: Handle) -> edit Entries {
   @tables[number].entries
 }
 
-pub inline fn Objects.trace(self, slot: u32, edit tracer: Tracer) {
+pub inline fn Objects.trace(self, slot: u32, edit tracer: Tracer, trace_value: fn(T, edit Tracer)) {
   match @contents[slot] {
-    :object(value) => value.trace(edit tracer)
+    :object(value) => trace_value(value, edit tracer)
     :table(number) => tracer.tables.push(number)
     :vacant => panic("only occupied slots are marked")
   }
@@ -100,7 +101,7 @@ pub fn Objects.refit_tables(edit self) {
 }
 
 // Reclaims the other objects and their entries in tables, and returns their slots.
-pub fn Objects.retain(edit self, survivors: Bits) -> List<Group> {
+pub fn Objects.retain<T>(edit self, survivors: Bits) -> List<Group> {
   claim every handle: Handle {
     @slots.has(handle) == ((old @slots).has(handle) and survivors.has(handle.slot))
   }
@@ -138,7 +139,7 @@ pub fn Objects.retain(edit self, survivors: Bits) -> List<Group> {
 }
 
 // A table counts as unchanged if it only has another number.
-spec fn are_unchanged<T: Traced>(slots: Bits, before: [Contents<T>], after: [Contents<T>]) -> Bool {
+spec fn are_unchanged<T>(slots: Bits, before: [Contents<T>], after: [Contents<T>]) -> Bool {
   after.size == before.size and every slot: u32 {
     if slots.has(slot) and slot < before.size {
       if before[slot] is :table(_) {

@@ -50,6 +50,6 @@ pub fn advance<T: Traced>(
 fn trace_all<T: Traced>(batch: [u32], objects: Objects<T>, edit tracer: Tracer) {
   for at, slot in batch {
     if batch.get(at + lookahead) is some(later) { objects.prefetch(later) }
-    objects.trace(slot, edit tracer)
+    objects.trace(slot, edit tracer, T.trace)
   }
 }

@@ -5,7 +5,7 @@
 // Helpers may trace the same object, but that takes no longer than one of them would have alone.
 import ./frontier { Batch, Frontier }
 import ./objects { Objects }
-import ./tracing { Traced, Tracer }
+import ./tracing { Trace, Tracer }
 import ./waiting { Waiting }
 
 const helper_count = 4
@@ -23,13 +23,14 @@ pub fn Team.new() -> Team { Team {} }
 // Traces some of the frontier, and leaves the rest on it. The ephemerons and tables that were met
 // are added to `met`. `most_left` is how many objects there could still be to trace. This also
 // takes time for each group of slots in the heap.
-pub fn Team.advance<T: Traced>(
+pub fn Team.advance<T: Owned + Any>(
   edit self,
   edit frontier: Frontier,
   edit met: Tracer,
   objects: Objects<T>,
   waiting: Waiting,
   most_left: Size,
+  take trace_value: Trace<T>,
 ) {
   @deal(edit frontier)
   @helpers.parallel_each((_, edit helper) => {
@@ -39,7 +40,7 @@ pub fn Team.advance<T: Traced>(
     // Stopping at a fair share limits both the wait for one helper and the work that's repeated.
     var traced = 0
     while traced < most_left / helper_count and not helper.frontier.untraced.is_empty() {
-      traced += helper.frontier.step(edit helper.batch, objects, waiting)
+      traced += helper.frontier.step(edit helper.batch, objects, waiting, trace_value)
     }
   })
 

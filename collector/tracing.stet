@@ -6,9 +6,17 @@ pub trait Traced: Owned {
   trace(self, edit tracer: Tracer) uses nothing
 
   // Set this to true to have large heaps traced on several cores, which is quicker. That won't
-  // compile if the type holds something that has to stay on its thread, such as a host's window.
+  // compile if the type holds something that has to stay on its thread, such as a host's window, or
+  // that has a cleanup.
   const can_trace_on_any_core: Bool = false
+
+  // What other cores call, which you needn't set. Stet won't let generic code call a trait's method
+  // in a parallel loop if the type has a cleanup, even in a branch that's never taken. So the test
+  // is inside this constant.
+  const any_core_trace: Trace<Self>? = if Self.can_trace_on_any_core { Self.trace } else { none }
 }
+
+pub type Trace<T: Any> = fn(T, edit Tracer)
 
 pub data Ephemeron { key: Handle, value: Handle }
 

@@ -2,7 +2,9 @@
 import ephemeral { Handle, Traced, TracedHeap, Tracer }
 import random
 
-port Windows { close(id: Int) }
+port Windows {
+  close(id: Int)
+}
 
 type FakeWindows { closed: List<Int> = [] }
 

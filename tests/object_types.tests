@@ -9,7 +9,6 @@ import ./nodes { Nodes }
 foreign type Window
 shared type Counter { count: Int = 0 }
 unique type Notice { id: Int } cleanup Log.line("dropped {id}")
-unique type Fade { time: Duration } cleanup tasks.sleep(time)
 
 unique type Widget {
   child: Handle? = none,
@@ -19,9 +18,8 @@ unique type Widget {
   counter: Counter = Counter {},
   file: io.File? = none,
 
-  // These have cleanups, one of which waits.
+  // These have cleanups.
   notices: List<Box<Notice>> = [],
-  fade: Fade? = none,
 
   // These can't be compared, and the last can't be copied.
   password: settings.Secret? = none,
@@ -35,7 +33,7 @@ Widget is Traced {
   }
 }
 
-test "objects can hold any value that can be dropped" {
+test "objects can hold restricted values, and finalisers can wait" {
   var heap = TracedHeap<Widget>.new()
   for number in 0..20_000 {
     child = heap.allocate(Widget {})
@@ -44,5 +42,6 @@ test "objects can hold any value that can be dropped" {
     if number % 2 == 0 { heap.root(parent) }
   }
 
-  expect heap.collect((edit _, _) => {}) == Collection { reclaimed: 20_000, finalised: 10_000 }
+  collection = heap.collect((edit _, _) => { _ = tasks.sleep(1ms) })
+  expect collection == Collection { reclaimed: 20_000, finalised: 10_000 }
 }
