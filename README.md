@@ -97,15 +97,15 @@ test/million.stet times other shapes of a million objects, scattered at random o
 
 ## What's proved and what's tested
 **Proved,** for calls that return:
-- **Handles.** `allocate` gives a handle that's neither in use nor expired. It leads to the value that was given, and the other objects' handles lead where they did. A handle that has stopped working never works again, however its slot is reused.
+- **Handles.** `allocate` gives a handle that's neither in use nor expired. It leads to the value that was given, and the other objects' handles lead where they did. A handle that has stopped working never works again, however its slot is reused. Only `collect` removes an object, and a value changes only through `get`.
 - **Sweeping.** Just the marked objects survive, and `get` gives each the value that it had. What happens to tables' entries is only tested.
 - **Steps of marking.** Marking a batch's references marks just their targets that are in the heap. Waking some keys marks just the values that wait on them. Each queues what it newly marks. Merging a helper's marks and work loses none and adds none. Each shortcut that's found leads only where its chain does. That these steps add up to all that's reachable, and no more, is only tested.
 - **Finalisers.** An object whose finaliser has started stays recorded as such until it's reclaimed, and can't be registered again.
 - **Weak references.** A new one works, `upgrade` gives its own target or none, and one that has cleared stays clear. When they clear is only tested.
 
-The last two are proved of each method that changes the heap, including each phase of a collection, but not of `collect` as a whole, since a finaliser could replace the heap. Generic code is proved for the object types and closures that this project gives it.
+The rules about handles, finalisers and weak references are proved of each method that changes the heap, including each phase of a collection. They aren't proved of `collect` as a whole, since it lends the heap to your finalisers. Generic code is proved for the object types and closures that this project gives it.
 
 The rest isn't proved:
-- **Checked on every call:** a finaliser that has started isn't started again, an object isn't reclaimed while its finaliser is pending, and collections don't nest. Indexes and arithmetic that aren't proved are checked too.
+- **Checked on every call:** a finaliser that has started isn't started again, an object isn't reclaimed while its finaliser is pending, collections don't nest, and a finaliser doesn't put an idle heap in place of its own. Indexes and arithmetic that aren't proved are checked too.
 - **Only tested:** which objects are found reachable, when weak references clear, what finalisers find, their order, and revival. Random histories, with finalisers that change the heap or fail, are compared with a model that rescans until nothing changes (tests/model.tests). Histories with tens of thousands of objects, which reach the code that only runs at scale, are compared with the heap as it was before tuning (tests/plain/). Their survivors, weak references and order are also checked against the rules themselves (tests/support/rules.stet). test/cores.sh plays such histories on real threads, and compares one core with several.
 - **Only measured:** linear time. test/linear.py counts the instructions for twelve shapes at two sizes, with and without `can_trace_on_any_core`, and is skipped if there's no valgrind. test/million.stet times them at a million objects.

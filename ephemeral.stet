@@ -84,6 +84,19 @@ pub unique type TracedHeap<T: Traced> {
       if (old self).is_intact(other) { @is_intact(other) or @has_cleared(other) }
     }
   }
+  claim every method except [get, collect, run_finalisers] {
+    every other: Handle {
+      if (old @objects.slots).has_expired(other) { @objects.slots.has_expired(other) }
+    }
+  }
+  // Only the end of a collection can take an object away, and nothing else changes its value.
+  claim every method except [get, collect, run_finalisers, finish_collection, sweep] {
+    every other: Handle {
+      if (old self).has(other) {
+        @has(other) and identical(@get(other), (old self).get(other))
+      }
+    }
+  }
 
 spec fn TracedHeap.is_intact(self, weak: Weak) -> Bool {
   @objects.slots.has(weak.target) and @deaths.total(weak.target.slot) == weak.deaths_before
@@ -262,7 +275,7 @@ pub fn TracedHeap.collect<T: Traced, E>(
 // This covers all of the dead, since a finaliser may revive any object that it has a handle to.
 fn TracedHeap.clear_weak_references(edit self) {
   claim every weak: Weak {
-    if @marker.alive.has(weak.target.slot) { @is_intact(weak) == (old self).is_intact(weak) }
+    if (old @marker.alive).has(weak.target.slot) { @is_intact(weak) == (old self).is_intact(weak) }
   }
 
   @deaths.add_all_but(@marker.alive, @objects.slots)
@@ -342,7 +355,7 @@ fn TracedHeap.stop_finalising(edit self) {
 fn TracedHeap.sweep(edit self) -> Size {
   // Just the marked objects survive, and their handles lead where they did.
   claim every handle: Handle {
-    @has(handle) == ((old self).has(handle) and @marker.marks().has(handle.slot))
+    @has(handle) == ((old self).has(handle) and (old @marker).marks().has(handle.slot))
   }
 
   claim every handle: Handle {

@@ -53,6 +53,10 @@ internal fn Tracer.clear(edit self) {
 
 // Moves all that the other has gathered into this one.
 internal fn Tracer.take_over(edit self, edit other: Tracer) {
+  claim @references == old @references + old other.references and other.references.is_empty()
+  claim @ephemerons == old @ephemerons + old other.ephemerons and other.ephemerons.is_empty()
+  claim @tables == old @tables + old other.tables and other.tables.is_empty()
+
   @references.extend(other.references)
   @ephemerons.extend(other.ephemerons)
   @tables.extend(other.tables)
