@@ -3,6 +3,8 @@
 ## Open questions
 - **Does an ephemeron count as "referring to" its value, when finalisers are ordered?** Taken as yes, for both its key and its holder. If that makes a cycle, as it does when a tooltip points back at its owner, strong references decide, so the tooltip goes first.
 - **Is "at most once" for each object, or for each registration?** Taken as for each object: a revived object can't be given a second finaliser.
+- **Should objects be able to hold a `cleanup` that waits?** Taken as no: `collect` doesn't compile for them. Allowing it means giving up marking on a second core, which made collections about 1.5 times as fast for types without `can_trace_on_any_core`.
+- **Should a handle from another heap be refused?** Taken as no, so it can silently read or change an unrelated object. Refusing it needs an id for each heap, which would make every handle larger.
 
 ## Rules that must always hold
 1. Nothing that I can reach from a root is ever reclaimed.

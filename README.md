@@ -63,7 +63,7 @@ Your type's `trace` reports each handle that should keep an object alive, with `
 Use a handle only with the heap that it came from, since a mix-up isn't detected. Slots and waiting ephemerons are numbered in 32 bits, and one collection can order finalisers among 2^30 dead objects and references.
 
 ## Finalisers
-A collection finds the dead, clears their weak references, runs their finalisers, marks again, and only then reclaims anything. So a finaliser finds every object and table entry still there. It may use the heap freely, but collecting it again or replacing it panics.
+A collection finds the dead, clears their weak references, runs their finalisers, marks again, and only then reclaims anything. So a finaliser finds every object and table entry still there. It may use the heap freely, but collecting it again or replacing it panics. What it allocates is reclaimed by the same collection, unless something keeps it.
 
 **Order.** It's fixed before the first finaliser runs.
 1. An object goes ahead of those it leads to, directly or through other dead objects. An ephemeron leads to its value from both its key and its holder, provided that each of those can be reached from the roots or the objects being finalised.
@@ -72,7 +72,7 @@ A collection finds the dead, clears their weak references, runs their finalisers
 
 **Revival.** What a finaliser makes reachable again survives, with its references and attachments. Its old weak references stay clear, and its finaliser still runs if it was due. An object is never finalised twice, and can't be registered again.
 
-A finaliser that falls due while others are running waits for the next collection, and what it can reach is kept until then. The result's `postponed` counts those. If a finaliser fails, `collect` passes that on and reclaims nothing, and the finalisers that hadn't started are left for the next collection.
+A finaliser that falls due while others are running waits for the next collection, and what it can reach is kept until then. The result's `postponed` counts those. If a finaliser fails, `collect` passes that on and reclaims nothing, and the finalisers that hadn't started are left for the next collection. One that's postponed or left over runs only when its object is next found dead, so reviving the object puts it off.
 
 ## Speed
 A collection takes time linear in the objects and references that the heap has now. Once there are thousands of objects, it uses other cores too. A heap of a few objects takes about 0.3 µs.

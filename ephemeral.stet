@@ -119,7 +119,8 @@ pub fn TracedHeap.new() -> TracedHeap<T> { TracedHeap {} }
 // The number of objects that haven't been reclaimed, including tables.
 pub fn TracedHeap.size(self) -> Size { @objects.slots.occupied_count }
 
-// Adds an object. It isn't a root, so root it or refer to it before the next collection.
+// Adds an object. It isn't a root, so root it or refer to it before the next collection, or
+// in a finaliser, before this one ends.
 pub fn TracedHeap.allocate(edit self, take value: T) -> Handle fails Problem {
   // The handle is a new one and leads to the value. All the others lead where they did.
   claim if succeeds {

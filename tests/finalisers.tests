@@ -1,4 +1,4 @@
-import ephemeral { Collection }
+import ephemeral { Collection, Handle }
 import sim
 import tasks
 import ./nodes {
@@ -91,6 +91,31 @@ test "a finaliser that fails isn't run again, and the later ones aren't lost" {
 
   expect survivors(heap, n) == [0, 1] and not heap.is_finalising
   expect finalised(edit heap) == [1] and heap.size() == 0
+}
+
+test "a finaliser that's left over waits until its object is dead again" {
+  var heap = Nodes.new()
+  n = add_finalisable(edit heap, 2)
+  expect heap.collect((edit inner, _) => {
+    inner.root(n[1])
+    fail Jammed { id: 0 }
+  }) fails Jammed { .. }
+
+  expect finalised(edit heap).is_empty() and survivors(heap, n) == [1]
+
+  heap.unroot(n[1])
+  expect finalised(edit heap) == [1]
+}
+
+test "what a finaliser allocates has to be reachable by the end of that collection" {
+  var heap = Nodes.new(), made = List<Handle>()
+  _ = add_finalisable(edit heap, 1)
+  _ = heap.collect((edit inner, _) => {
+    made = add_nodes(edit inner, 2)
+    inner.root(made[1])
+  })
+
+  expect survivors(heap, made) == [1]
 }
 
 test "a finaliser can't start a collection" {
