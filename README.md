@@ -51,7 +51,8 @@ Your type's `trace` reports each handle that should keep an object alive, with `
 | Call | What it does |
 |-|-|
 | `allocate(value)` | Adds an object and returns its handle. |
-| `get(handle)`, `has(handle)`, `size()` | `get` gives the value, to read or change in place, or none once it's reclaimed. |
+| `get(handle)`, `has(handle)`, `size()` | `get` gives the value to read, or none once it's reclaimed. |
+| `get_to_edit(handle)` | Gives the value to change in place. |
 | `root(handle)`, `unroot(handle)` | Keeps an object alive, or lets it go. Roots are counted. |
 | `allocate_table()` | Adds a side table. It's an object too, so root or trace its `handle`. |
 | `attach(table, owner, attachment)` | Adds an ephemeron, which keeps the attachment alive while the table and the owner are reachable by other means. |
@@ -97,7 +98,7 @@ test/million.stet times other shapes of a million objects, scattered at random o
 
 ## What's proved and what's tested
 **Proved,** for calls that return:
-- **Handles.** `allocate` gives a handle that's neither in use nor expired. It leads to the value that was given, and the other objects' handles lead where they did. A handle that has stopped working never works again, however its slot is reused. Only `collect` removes an object, and a value changes only through `get`.
+- **Handles.** `allocate` gives a handle that's neither in use nor expired. It leads to the value that was given, and the other objects' handles lead where they did. A handle that has stopped working never works again, however its slot is reused. Only `collect` removes an object, and a value changes only through `get_to_edit`.
 - **Sweeping.** Just the marked objects survive, and `get` gives each the value that it had. What happens to tables' entries is only tested.
 - **Steps of marking.** Marking a batch's references marks just their targets that are in the heap. Waking some keys marks just the values that wait on them. Each queues what it newly marks. Merging a helper's marks and work loses none and adds none. Each shortcut that's found leads only where its chain does. That these steps add up to all that's reachable, and no more, is only tested.
 - **Finalisers.** An object whose finaliser has started stays recorded as such until it's reclaimed, and can't be registered again.

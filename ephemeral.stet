@@ -66,31 +66,31 @@ pub unique type TracedHeap<T: Traced> {
   // so that they can't be taken for another heap's, even if a finaliser swaps the two.
   queue: List<u32> = [],
 }
-  // These leave out `get`, which only lends a value, and the two methods that call a finaliser,
-  // since that could replace the whole heap. So those two should make their changes through other
-  // methods.
-  claim every method except [get, collect, run_finalisers] {
+  // These leave out `get_to_edit`, which only lends a value, and the two methods that call a
+  // finaliser, since that could replace the whole heap. So those two should make their changes
+  // through other methods.
+  claim every method except [get_to_edit, collect, run_finalisers] {
     every other: Handle {
       if (old self).is_past_finalising(other) { @is_past_finalising(other) }
     }
   }
-  claim every method except [get, collect, run_finalisers] {
+  claim every method except [get_to_edit, collect, run_finalisers] {
     every other: Weak {
       if (old self).has_cleared(other) { @has_cleared(other) }
     }
   }
-  claim every method except [get, collect, run_finalisers] {
+  claim every method except [get_to_edit, collect, run_finalisers] {
     every other: Weak {
       if (old self).is_intact(other) { @is_intact(other) or @has_cleared(other) }
     }
   }
-  claim every method except [get, collect, run_finalisers] {
+  claim every method except [get_to_edit, collect, run_finalisers] {
     every other: Handle {
       if (old @objects.slots).has_expired(other) { @objects.slots.has_expired(other) }
     }
   }
   // Only the end of a collection can take an object away, and nothing else changes its value.
-  claim every method except [get, collect, run_finalisers, finish_collection, sweep] {
+  claim every method except [get_to_edit, collect, run_finalisers, finish_collection, sweep] {
     every other: Handle {
       if (old self).has(other) {
         @has(other) and identical(@get(other), (old self).get(other))
@@ -149,9 +149,11 @@ fn TracedHeap.check_present(self, handle: Handle) {
   if not @has(handle) { fail Problem.reclaimed }
 }
 
-// The object's value, or none if it has been reclaimed or is a table. This isn't a copy, so
-// `edit widget = heap.get(handle) else …` changes it in place.
-pub fn TracedHeap.get(self, handle: Handle) -> edit T? { @objects.get(handle) }
+// The object's value, to read, or none if it has been reclaimed or is a table.
+pub fn TracedHeap.get(self, handle: Handle) -> read T? { @objects.get(handle) }
+
+// Like `get`, but `edit widget = heap.get_to_edit(handle) else …` changes the value in place.
+pub fn TracedHeap.get_to_edit(edit self, handle: Handle) -> edit T? { @objects.get(handle) }
 
 // Keeps an object alive until it has been unrooted as many times as it was rooted.
 pub fn TracedHeap.root(edit self, handle: Handle) fails Problem {

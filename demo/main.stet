@@ -37,6 +37,11 @@ fn Toolkit.add(edit self, name: Str, take role: Role) -> Handle {
   handle
 }
 
+fn Toolkit.set_children(edit self, widget: Handle, take children: List<Handle>) {
+  edit part = @heap.get_to_edit(widget) else panic("the toolkit only uses parts that it can reach")
+  part.role = :widget(children)
+}
+
 fn Toolkit.set_tooltip(edit self, widget: Handle, text: Str) {
   tooltip = @add("tooltip \"{text}\"", :tooltip(widget))
   @heap.attach(@tooltips, widget, tooltip)
@@ -67,7 +72,7 @@ fn farewell(heap: Parts, handle: Handle) -> Text {
   }
 }
 
-fn part_at(heap: Parts, handle: Handle) -> edit Part {
+fn part_at(heap: Parts, handle: Handle) -> read Part {
   heap.get(handle) else panic("the toolkit only uses parts that it can reach")
 }
 
@@ -93,7 +98,7 @@ fn main() {
   ui.tidy()
 
   Console.print("After closing the dialog:")
-  part_at(edit ui.heap, window).role = :widget([play])
+  ui.set_children(window, [play])
   ui.tidy()
 
   Console.print("After closing the window:")

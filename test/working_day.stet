@@ -61,8 +61,12 @@ data Digest { hash: u64 = 0 }
 
 fn Digest.add(edit self, id: u32) { @hash = @hash *% 1_000_003 +% u64(id) }
 
-fn part_at(heap: Parts, handle: Handle) -> edit Part {
+fn part_at(heap: Parts, handle: Handle) -> read Part {
   heap.get(handle) else panic("a reachable part was reclaimed")
+}
+
+fn part_to_edit(edit heap: Parts, handle: Handle) -> edit Part {
+  heap.get_to_edit(handle) else panic("a reachable part was reclaimed")
 }
 
 fn rooted_table(edit heap: Parts) -> Table {
@@ -102,7 +106,7 @@ fn Toolkit.open_dialog(edit self) {
     parent = if at == 0 { none } else { widgets[(at - 1) / children_per_widget] }
     widget = @add(:widget(Widget { parent }))
     widgets.push(widget)
-    if parent is some(handle) and edit part_at(edit @heap, handle).role is :widget(above) {
+    if parent is some(handle) and edit part_to_edit(edit @heap, handle).role is :widget(above) {
       above.children.push(widget)
     }
 

@@ -2,7 +2,7 @@
 import ephemeral { Handle, Table, Weak }
 import random
 import ./model { Model, Object }
-import ./nodes { Node, Nodes, add_ephemeron, node }
+import ./nodes { Node, Nodes, add_ephemeron, node_to_edit }
 
 type Action =
   | allocate
@@ -126,12 +126,12 @@ fn Mirror.apply(edit self, edit heap: Nodes, change: Change) {
     :link => {
       from = pick(nodes, change.first) else return
       to = pick(@targets(), change.second) else return
-      node(edit heap, @handles[from]).strong.push(@handles[to])
+      node_to_edit(edit heap, @handles[from]).strong.push(@handles[to])
       @model.objects[from].strong.push(to)
     }
     :unlink => {
       from = pick(nodes, change.first) else return
-      _ = node(edit heap, @handles[from]).strong.pop()
+      _ = node_to_edit(edit heap, @handles[from]).strong.pop()
       _ = @model.objects[from].strong.pop()
     }
     :add_ephemeron => {

@@ -19,14 +19,20 @@ pub fn add_nodes(edit heap: Nodes, count: Size) -> List<Handle> {
   handles
 }
 
-pub fn node(heap: Nodes, handle: Handle) -> edit Node {
+pub fn node(heap: Nodes, handle: Handle) -> read Node {
   heap.get(handle) else panic("the node was reclaimed")
 }
 
-pub fn link(edit heap: Nodes, from: Handle, to: Handle) { node(edit heap, from).strong.push(to) }
+pub fn node_to_edit(edit heap: Nodes, handle: Handle) -> edit Node {
+  heap.get_to_edit(handle) else panic("the node was reclaimed")
+}
+
+pub fn link(edit heap: Nodes, from: Handle, to: Handle) {
+  node_to_edit(edit heap, from).strong.push(to)
+}
 
 pub fn add_ephemeron(edit heap: Nodes, holder: Handle, key: Handle, value: Handle) {
-  node(edit heap, holder).ephemerons.push((key, value))
+  node_to_edit(edit heap, holder).ephemerons.push((key, value))
 }
 
 // The ids of those that are still in the heap.

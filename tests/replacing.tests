@@ -3,7 +3,7 @@ import random
 import runtime
 import sim
 import tasks
-import ./nodes { Nodes, add_finalisable, collect, node }
+import ./nodes { Nodes, add_finalisable, collect, node, node_to_edit }
 
 test "a finaliser that swaps in another heap can't have a rooted object finalised" {
   sim.allow_panics(1)
@@ -12,7 +12,7 @@ test "a finaliser that swaps in another heap can't have a rooted object finalise
     _ = add_finalisable(edit heap, 2)
     for handle in add_finalisable(edit other, 2) {
       other.root(handle)
-      node(edit other, handle).id += 100
+      node_to_edit(edit other, handle).id += 100
     }
 
     _ = heap.collect((edit inner, handle) => {
@@ -31,7 +31,7 @@ data Jammed {}
 fn partly_dead(edit rng: random.Rng, first_id: Int) -> (Nodes, List<Int>) {
   var heap = Nodes.new(), dead = List<Int>()
   for at, handle in add_finalisable(edit heap, rng.between(1, 8)) {
-    node(edit heap, handle).id = first_id + at
+    node_to_edit(edit heap, handle).id = first_id + at
     if at > 0 and rng.chance(0.5) { heap.root(handle) } else { dead.push(first_id + at) }
   }
 

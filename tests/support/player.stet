@@ -166,11 +166,13 @@ fn Tuned.apply<cores>(edit self, edit heap: Nodes<cores>, step: Step) {
       heap.unroot(@handles[id])
       @root_counts[id] -= 1
     }
-    :link(from, to) => if edit heap.get(@handles[from]) is some(node) {
+    :link(from, to) => if edit heap.get_to_edit(@handles[from]) is some(node) {
       node.strong.push(@handles[to])
     }
-    :unlink(from) => if edit heap.get(@handles[from]) is some(node) { _ = node.strong.pop() }
-    :add_ephemeron(holder, key, value) => if edit heap.get(@handles[holder]) is some(node) {
+    :unlink(from) => if edit heap.get_to_edit(@handles[from]) is some(node) {
+      _ = node.strong.pop()
+    }
+    :add_ephemeron(holder, key, value) => if edit heap.get_to_edit(@handles[holder]) is some(node) {
       node.ephemerons.push((@handles[key], @handles[value]))
     }
     :attach(table, owner, value) => heap.attach(@tables[table], @handles[owner], @handles[value])

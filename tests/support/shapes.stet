@@ -33,12 +33,14 @@ pub table Shape             | has_finalisers: Bool {
   finaliser_ephemeron_chain | true
 }
 
-fn node<cores>(heap: Nodes<cores>, handle: Handle) -> edit Node<cores> {
-  heap.get(handle) else panic("a reachable node was reclaimed")
+fn node_to_edit<cores>(edit heap: Nodes<cores>, handle: Handle) -> edit Node<cores> {
+  heap.get_to_edit(handle) else panic("a reachable node was reclaimed")
 }
 
 fn link_in_turn<cores>(edit heap: Nodes<cores>, nodes: [Handle]) {
-  for at in 1..nodes.size { node(edit heap, nodes[at - 1]).strong.push(nodes[at]) }
+  for at in 1..nodes.size {
+    node_to_edit(edit heap, nodes[at - 1]).strong.push(nodes[at])
+  }
 }
 
 fn rooted_table<cores>(edit heap: Nodes<cores>) -> Table {
@@ -53,13 +55,13 @@ fn connect<cores>(edit heap: Nodes<cores>, shape: Shape, nodes: [Handle], edit r
     :strong_chain | :finaliser_chain => link_in_turn(edit heap, nodes)
     :finaliser_ring => link_in_turn(edit heap, nodes + [nodes[0]])
     :wide_tree => for at in 1..nodes.size {
-      node(edit heap, nodes[(at - 1) / 5]).strong.push(nodes[at])
+      node_to_edit(edit heap, nodes[(at - 1) / 5]).strong.push(nodes[at])
     }
     :random_graph => {
       link_in_turn(edit heap, nodes)
       for from in nodes {
         for _ in 0..3 {
-          node(edit heap, from).strong.push(nodes[rng.below(nodes.size)])
+          node_to_edit(edit heap, from).strong.push(nodes[rng.below(nodes.size)])
         }
       }
     }
@@ -83,7 +85,7 @@ fn connect<cores>(edit heap: Nodes<cores>, shape: Shape, nodes: [Handle], edit r
       half = nodes.size / 2
       link_in_turn(edit heap, nodes[..half] + [last])
       for at in 0..half {
-        node(edit heap, nodes[at]).ephemeron = (last, nodes[half + at])
+        node_to_edit(edit heap, nodes[at]).ephemeron = (last, nodes[half + at])
       }
     }
   }
