@@ -1,7 +1,8 @@
 // A tracing heap with ephemerons, weak references and ordered finalisers.
 //
 // Objects are reached by handles. Holding a handle doesn't keep an object alive: it survives a
-// collection only if a root leads to it. Nothing is reclaimed until you call `collect`.
+// collection only if a root leads to it. Nothing is reclaimed until you call `collect`, or
+// `collect_step` ends a collection.
 
 pub module
 
@@ -11,6 +12,7 @@ import ./collector/marking { Marker }
 import ./collector/objects { Objects }
 import ./collector/ordering
 import ./collector/slots
+import ./collector/stepping { Stepper }
 import ./collector/tracing
 
 pub type Handle = slots.Handle
@@ -53,6 +55,15 @@ pub data Collection {
   postponed: Size = 0,
 }
 
+// Whether a collection in steps has more to do, or else its totals.
+pub type Progress = more | done(Collection)
+
+// Marking goes on through all of these, since the dead can be revived until the last step.
+type Stage = finding_the_dead | finalising | finishing
+
+// A collection in steps that's under way.
+data Cycle { stage: Stage = :finding_the_dead, due_count: Size = 0 }
+
 // A heap can't be copied, since the copy would run the same finalisers again.
 pub unique type TracedHeap<T: Traced> {
   objects: Objects<T> = Objects.new(),
@@ -65,32 +76,43 @@ pub unique type TracedHeap<T: Traced> {
   // The slots that this collection has yet to finalise, with the next one last. They're kept here
   // so that they can't be taken for another heap's, even if a finaliser swaps the two.
   queue: List<u32> = [],
+
+  cycle: Cycle? = none,
+  stepper: Stepper = Stepper.new(),  // While there's a cycle, it has to be told of every change.
 }
-  // These leave out `get_to_edit`, which only lends a value, and the two methods that call a
-  // finaliser, since that could replace the whole heap. So those two should make their changes
+  // These leave out `get_to_edit`, which only lends a value, and the methods that call a
+  // finaliser, since that could replace the whole heap. So those should make their changes
   // through other methods.
-  claim every method except [get_to_edit, collect, run_finalisers] {
+  claim every method except [get_to_edit, collect, collect_step, run_finalisers] {
     every other: Handle {
       if (old self).is_past_finalising(other) { @is_past_finalising(other) }
     }
   }
-  claim every method except [get_to_edit, collect, run_finalisers] {
+  claim every method except [get_to_edit, collect, collect_step, run_finalisers] {
     every other: Weak {
       if (old self).has_cleared(other) { @has_cleared(other) }
     }
   }
-  claim every method except [get_to_edit, collect, run_finalisers] {
+  claim every method except [get_to_edit, collect, collect_step, run_finalisers] {
     every other: Weak {
       if (old self).is_intact(other) { @is_intact(other) or @has_cleared(other) }
     }
   }
-  claim every method except [get_to_edit, collect, run_finalisers] {
+  claim every method except [get_to_edit, collect, collect_step, run_finalisers] {
     every other: Handle {
       if (old @objects.slots).has_expired(other) { @objects.slots.has_expired(other) }
     }
   }
   // Only the end of a collection can take an object away, and nothing else changes its value.
-  claim every method except [get_to_edit, collect, run_finalisers, finish_collection, sweep] {
+  claim every method except [
+    get_to_edit,
+    collect,
+    collect_step,
+    run_finalisers,
+    finish_collection,
+    finish_cycle,
+    sweep,
+  ] {
     every other: Handle {
       if (old self).has(other) {
         @has(other) and identical(@get(other), (old self).get(other))
@@ -119,8 +141,8 @@ pub fn TracedHeap.new() -> TracedHeap<T> { TracedHeap {} }
 // The number of objects that haven't been reclaimed, including tables.
 pub fn TracedHeap.size(self) -> Size { @objects.slots.occupied_count }
 
-// Adds an object. It isn't a root, so root it or refer to it before the next collection, or
-// in a finaliser, before this one ends.
+// Adds an object. It isn't a root, so root it or refer to it before the next collection or step,
+// or in a finaliser, before this one ends.
 pub fn TracedHeap.allocate(edit self, take value: T) -> Handle fails Problem {
   // The handle is a new one and leads to the value. All the others lead where they did.
   claim if succeeds {
@@ -139,7 +161,9 @@ pub fn TracedHeap.allocate(edit self, take value: T) -> Handle fails Problem {
     }
   }
 
-  @objects.add_value(value) else fail Problem.full
+  handle = @objects.add_value(value) else fail Problem.full
+  if @cycle is not none { @stepper.note_new(handle.slot) }
+  handle
 }
 
 // Whether the object is still in the heap. Once this is false, it stays false.
@@ -153,12 +177,16 @@ fn TracedHeap.check_present(self, handle: Handle) {
 pub fn TracedHeap.get(self, handle: Handle) -> read T? { @objects.get(handle) }
 
 // Like `get`, but `edit widget = heap.get_to_edit(handle) else …` changes the value in place.
-pub fn TracedHeap.get_to_edit(edit self, handle: Handle) -> edit T? { @objects.get(handle) }
+pub fn TracedHeap.get_to_edit(edit self, handle: Handle) -> edit T? {
+  if @cycle is not none and @has(handle) { @stepper.note_edit(handle.slot) }
+  @objects.get(handle)
+}
 
 // Keeps an object alive until it has been unrooted as many times as it was rooted.
 pub fn TracedHeap.root(edit self, handle: Handle) fails Problem {
   @check_present(handle)
   @roots.increment(handle)
+  if @cycle is not none { @stepper.note_root(handle.slot) }
 }
 
 pub fn TracedHeap.unroot(edit self, handle: Handle) fails Problem {
@@ -191,7 +219,9 @@ pub fn TracedHeap.upgrade(self, weak: Weak) -> Handle? {
 
 // Adds an empty side table. Like any new object, it isn't a root.
 pub fn TracedHeap.allocate_table(edit self) -> Table fails Problem {
-  Table { handle: @objects.add_table() else fail Problem.full }
+  handle = @objects.add_table() else fail Problem.full
+  if @cycle is not none { @stepper.note_new(handle.slot) }
+  Table { handle }
 }
 
 // Gives the owner an attachment, in place of any that it had in this table. The entry keeps the
@@ -202,7 +232,15 @@ pub fn TracedHeap.attach(edit self, table: Table, owner: Handle, attachment: Han
   @check_present(owner)
   @check_present(attachment)
   slot_count = @objects.slots.count()
-  @objects.entries(table.handle).put(owner.slot, attachment.slot, slot_count)
+  if @stepper.is_scanning(table.handle.slot) {
+    @objects.entries(table.handle).put_in_form(owner.slot, attachment.slot)
+  } else {
+    @objects.entries(table.handle).put(owner.slot, attachment.slot, slot_count)
+  }
+
+  if @cycle is not none {
+    @stepper.note_entry(table.handle.slot, owner.slot, attachment.slot)
+  }
 }
 
 // The owner's attachment, if it has one. It fails if the table has been reclaimed, so that a table
@@ -253,26 +291,108 @@ pub fn TracedHeap.register_finaliser(edit self, handle: Handle) fails Problem {
 // `finalise` may do anything with the heap but collect it or replace it. What it makes reachable
 // again survives, though the finalisers that were due still run. If it fails, the collection stops
 // with nothing reclaimed, and the finalisers that hadn't started are left for the next one.
+//
+// If a collection in steps is under way, it's first ended in the same way, but with no failure.
 pub fn TracedHeap.collect<T: Traced, E>(
   edit self,
   finalise: fn(edit TracedHeap<T>, Handle) fails E,
 ) -> Collection fails E {
   if @is_finalising { panic("a finaliser can't start a collection") }
 
-  if @mark() == 0 { return Collection { reclaimed: @sweep() } }
+  if @cycle is not none { @abandon_collection() }
+  finalised = @mark()
+  if finalised == 0 { return Collection { reclaimed: @sweep() } }
 
-  var due = @finalisers.due(@marker.alive)
-  ordering.referrers_first(edit due, @marker, @objects)
+  @queue_finalisers()
+  @run_finalisers(Int.max_value(), finalise)
 
-  @clear_weak_references()
-  finalised = due.size
-  @start_finalising(due)
-  @run_finalisers(finalise) catch failure {
-    @abandon_collection()
-    fail failure
+  // The finalisers may have changed any root or reference, so the marks are out of date.
+  postponed = @mark()
+  @finish_collection(finalised, postponed)
+}
+
+// Does one step of a collection, and starts one if none is under way. The heap can be used freely
+// between steps. The rules are those of `collect`, except that what dies meanwhile may be left for
+// the next collection. Nothing is reclaimed before the last step.
+//
+// Tracing an object, following a table's entry and running a finaliser each cost one, and a budget
+// under 1 counts as 1. A step only goes over to catch up with what has changed since the last, or
+// to find, order or reclaim the dead. Finalisers always keep to the budget.
+pub fn TracedHeap.collect_step<T: Traced, E>(
+  edit self,
+  budget: Int,
+  finalise: fn(edit TracedHeap<T>, Handle) fails E,
+) -> Progress fails E {
+  if @is_finalising { panic("a finaliser can't take a step of a collection") }
+
+  var left = max(budget, 1)
+  if @cycle is none { @start_cycle() }
+  if @current_cycle().stage is :finding_the_dead {
+    @advance(edit left)
+    if left == 0 { return :more }
+    @find_the_dead()
   }
 
-  @finish_collection(finalised)
+  if @current_cycle().stage is :finalising {
+    count = min(left, @queue.size)
+    @run_finalisers(count, finalise)
+    left -= count
+    if left > 0 and @queue.is_empty() { @start_finishing() }
+  }
+
+  @advance(edit left)
+  if left > 0 and @current_cycle().stage is :finishing { :done(@finish_cycle()) } else { :more }
+}
+
+// Whether a collection has started and has yet to end.
+pub fn TracedHeap.is_collecting(self) -> Bool { @cycle is not none or @is_finalising }
+
+fn TracedHeap.current_cycle(self) -> Cycle { @cycle else panic("a collection is under way") }
+
+fn TracedHeap.start_cycle(edit self) {
+  @cycle = Cycle {}
+  @stepper.start(@roots.size, @objects.slots)
+}
+
+fn TracedHeap.advance(edit self, edit budget: Int) {
+  @stepper.advance(edit budget, @roots, @objects)
+}
+
+fn TracedHeap.find_the_dead(edit self) {
+  due_count = @adopt_marks()
+  if due_count > 0 { @queue_finalisers() }
+  @cycle = Cycle { stage: :finalising, due_count }
+}
+
+fn TracedHeap.start_finishing(edit self) {
+  @cycle = Cycle { ..@current_cycle(), stage: :finishing }
+}
+
+fn TracedHeap.finish_cycle(edit self) -> Collection {
+  // If no finaliser was due, the dead were found in this same step.
+  finalised = @current_cycle().due_count
+  postponed = if finalised == 0 { 0 } else { @adopt_marks() }
+  @end_cycle()
+  collection = if finalised == 0 {
+    Collection { reclaimed: @sweep() }
+  } else {
+    @finish_collection(finalised, postponed)
+  }
+
+  // A whole collection does this as it starts, which a first step can't afford.
+  if collection.reclaimed > 0 { @objects.refit_tables() }
+  collection
+}
+
+fn TracedHeap.end_cycle(edit self) {
+  @stepper.clear(@objects.slots)
+  @cycle = none
+}
+
+// Like `mark`, once the stepper has marked all that the roots lead to.
+fn TracedHeap.adopt_marks(edit self) -> Size {
+  @stepper.hand_over(edit @marker, @finalisers.pending, @roots, @objects)
+  @marker.condemn(@finalisers.pending, @objects)
 }
 
 // This covers all of the dead, since a finaliser may revive any object that it has a handle to.
@@ -285,12 +405,13 @@ fn TracedHeap.clear_weak_references(edit self) {
 }
 
 fn TracedHeap.abandon_collection(edit self) {
+  if @cycle is not none { @end_cycle() }
+  @forget_queue()
   @deaths.settle(@objects.slots.occupied, @objects.slots)
 }
 
-fn TracedHeap.finish_collection(edit self, finalised: Size) -> Collection {
-  // The finalisers may have changed any root or reference, so the marks are out of date.
-  postponed = @mark()
+fn TracedHeap.finish_collection(edit self, finalised: Size, postponed: Size) -> Collection {
+  @forget_queue()
   @deaths.settle(@marker.marks(), @objects.slots)
   if postponed > 0 {
     // These objects have been found dead again, and are kept all the same.
@@ -311,25 +432,36 @@ fn TracedHeap.mark(edit self) -> Size {
   @marker.condemn(@finalisers.pending, @objects)
 }
 
-fn TracedHeap.start_finalising(edit self, take due: List<u32>) {
-  @is_finalising = true
+fn TracedHeap.queue_finalisers(edit self) {
+  var due = @finalisers.due(@marker.alive)
+  ordering.referrers_first(edit due, @marker, @objects)
+  @clear_weak_references()
   @queue = due
   @queue.reverse()
 }
 
+// Runs the next finalisers, up to the limit. If one fails, that ends the collection.
 fn TracedHeap.run_finalisers<T: Traced, E>(
   edit self,
+  limit: Int,
   finalise: fn(edit TracedHeap<T>, Handle) fails E,
 ) fails E {
-  while not @queue.is_empty() {
+  is_in_steps = @cycle is not none
+  @set_finalising(true)
+  for _ in 0..limit {
+    if @queue.is_empty() { break }
     handle = @start_next_finaliser()
     finalise(edit self, handle) catch failure {
-      @stop_finalising()
+      @check_not_replaced(is_in_steps)
+      @set_finalising(false)
+      @abandon_collection()
       fail failure
     }
+
+    @check_not_replaced(is_in_steps)
   }
 
-  @stop_finalising()
+  @set_finalising(false)
 }
 
 // How far ahead the objects to be finalised are prefetched.
@@ -347,11 +479,17 @@ inline fn TracedHeap.start_next_finaliser(edit self) -> Handle {
   @objects.slots.handle(slot)
 }
 
-fn TracedHeap.stop_finalising(edit self) {
-  if not @is_finalising { panic("a finaliser can't replace the heap") }
+fn TracedHeap.set_finalising(edit self, is_finalising: Bool) { @is_finalising = is_finalising }
+
+fn TracedHeap.check_not_replaced(self, is_in_steps: Bool) {
+  if not @is_finalising or (@cycle is not none) != is_in_steps {
+    panic("a finaliser can't replace the heap")
+  }
+}
+
+fn TracedHeap.forget_queue(edit self) {
   @finalisers.forget_started()
   @queue = []
-  @is_finalising = false
 }
 
 // Reclaims the unmarked objects and their entries in tables, and returns how many objects that was.

@@ -3,7 +3,7 @@
 //
 // A table that covers much of the heap is a *column*, which is indexed by the owner's slot. That
 // needs no hashing, and has every entry already waiting on its key.
-import ./bits { Bits, group_size }
+import ./bits { Bits, group_of, group_size }
 import ./room { make_room }
 
 // A table becomes a column once it has an entry for one slot in 16, and stops being one at one in
@@ -47,6 +47,14 @@ pub fn Entries.put(edit self, owner: u32, attachment: u32, slot_count: Size) {
   }
 }
 
+// Like `put`, but it never changes to the other form.
+pub fn Entries.put_in_form(edit self, owner: u32, attachment: u32) {
+  match edit self {
+    :column(column) => column.put(owner, attachment)
+    :sparse(map) => map[owner] = attachment
+  }
+}
+
 pub fn Entries.remove(edit self, owner: u32) -> u32? {
   match edit self {
     :sparse(map) => map.swap_remove(owner)
@@ -65,6 +73,35 @@ pub fn Entries.each(self, visit: fn(u32, u32)) {
     :sparse(map) => for owner, attachment in map { visit(owner, attachment) }
     :column(column) => for index in 0..column.owners.words.size {
       for owner in column.owners.group(u32(index)) { visit(owner, column.attachments[owner]) }
+    }
+  }
+}
+
+// Each entry has a *place* below this, which is its position in a map or its owner in a column.
+pub fn Entries.place_count(self) -> Size {
+  match self {
+    :sparse(map) => map.size
+    :column(column) => if column.size == 0 { 0 } else { column.attachments.size }
+  }
+}
+
+// Moves back to the entry before this place, and returns its owner and attachment. While the form
+// stays the same, no entry moves to a later place, so a walk misses none that's there throughout.
+pub inline fn Entries.previous(self, edit place: Size) -> (u32, u32)? {
+  match self {
+    :sparse(map) => {
+      place = try Size.of(min(place, map.size) - 1)
+      (map.key_at(place), map.value_at(place))
+    }
+    :column(column) => {
+      while place > 0 {
+        place -= 1
+        owner = u32(place)
+        if column.get(owner) is some(attachment) { return (owner, attachment) }
+        if column.owners.word(group_of(owner)) == 0 { place -= place % group_size }
+      }
+
+      none
     }
   }
 }

@@ -51,6 +51,32 @@ pub fn Marker.reset(edit self, slots: Slots) {
   @is_condemning = false
 }
 
+// Starts from the marks that a marking in steps has made, with no ephemerons waiting.
+pub fn Marker.adopt(edit self, marks: Bits, slots: Slots) {
+  @reset(slots)
+  for index in slots.groups { @frontier.marks.add_all(marks.group(index)) }
+}
+
+// Has a marked holder's ephemerons wait again. `keys` has all of their keys that are unmarked.
+pub fn Marker.restore_waiters<T: Traced>(edit self, holder: u32, keys: [u32], objects: Objects<T>) {
+  objects.trace(holder, edit @batch.tracer, T.trace)
+  table = @batch.tracer.tables.pop() else {
+    @place_ephemerons(objects)
+    return
+  }
+
+  match objects.tables[table].entries {
+    :sparse(map) => for key in keys {
+      if map.get(key) is some(value) { @waiting.add(key, value) }
+    }
+    :column(_) => @waiting.add_column(table)
+  }
+}
+
+pub fn Marker.has_marked_all(self, set: Bits, slots: Slots) -> Bool {
+  slots.groups.all(index => set.word(index) & ~@marks().word(index) == 0)
+}
+
 // Marks an object, and queues it for `spread`.
 pub fn Marker.mark(edit self, slot: u32) { _ = @frontier.mark(slot) }
 
@@ -138,7 +164,7 @@ fn Marker.mark_or_wait(edit self, key: u32, value: u32) {
 // returns how many those are. The ephemerons that are waiting carry over to it.
 pub fn Marker.condemn<T: Traced>(edit self, pending: Bits, objects: Objects<T>) -> Size {
   slots = objects.slots
-  if slots.groups.all(index => pending.word(index) & ~@marks().word(index) == 0) { return 0 }
+  if @has_marked_all(pending, slots) { return 0 }
 
   @is_condemning = true
   @alive.cover(slots.count())

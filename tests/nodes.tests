@@ -1,5 +1,5 @@
 // The object that the tests fill their heaps with.
-import ephemeral { Handle, Traced, TracedHeap, Tracer }
+import ephemeral { Collection, Handle, Progress, Traced, TracedHeap, Tracer }
 
 pub data Node { id: Int, strong: List<Handle> = [], ephemerons: List<(Handle, Handle)> = [] }
 
@@ -57,4 +57,24 @@ pub fn add_finalisable(edit heap: Nodes, count: Size) -> List<Handle> {
   handles = add_nodes(edit heap, count)
   for handle in handles { heap.register_finaliser(handle) }
   handles
+}
+
+// Adds a chain of strong references, and roots its first node.
+pub fn add_chain(edit heap: Nodes, count: Size) -> List<Handle> {
+  handles = add_nodes(edit heap, count)
+  for at in 1..count { link(edit heap, handles[at - 1], handles[at]) }
+  heap.root(handles[0])
+  handles
+}
+
+// Takes one step, and adds the ids of the nodes that it finalises.
+pub fn step(edit heap: Nodes, edit ids: List<Int>, budget: Int = 1) -> Progress {
+  heap.collect_step(budget, (edit inner, handle) => ids.push(node(inner, handle).id))
+}
+
+// Takes steps until the collection ends.
+pub fn step_to_end(edit heap: Nodes, edit ids: List<Int>, budget: Int = 1) -> Collection {
+  loop {
+    if step(edit heap, edit ids, budget) is :done(collection) { return collection }
+  }
 }
