@@ -1,6 +1,7 @@
 // A large toolkit's working day, and then the spec's worst case: a chain of a million ephemerons.
-// It checks the results and prints the times. An argument of `day` or `chains` runs just that half.
-import ephemeral { Collection, Handle, Table, Traced, TracedHeap, Tracer, Weak }
+// It checks the results and prints the times. An argument of `day`, `steps` or `chains` runs just
+// that part.
+import ephemeral { Collection, Handle, Progress, Table, Traced, TracedHeap, Tracer, Weak }
 import random
 
 const setting_count = 1000
@@ -11,6 +12,7 @@ const rounds = 40
 const turnover = 50
 const lookups = 100_000
 const chain_length = 1_000_000
+const budget = 10_000
 
 // These are what the first, untuned collector gave.
 const day_digest: u64 = 6_163_480_005_040_800_916
@@ -127,13 +129,13 @@ fn Toolkit.open_dialog(edit self) {
   @dialogs.push(Dialog { widgets, focus })
 }
 
-fn Toolkit.replace_dialogs(edit self) {
-  for _ in 0..turnover {
+fn Toolkit.replace_dialogs(edit self, count: Size) {
+  for _ in 0..count {
     dialog = @dialogs.swap_remove(@rng.below(@dialogs.size))
     @heap.unroot(dialog.widgets[0])
   }
 
-  for _ in 0..turnover { @open_dialog() }
+  for _ in 0..count { @open_dialog() }
 }
 
 fn Toolkit.look_up(edit self) {
@@ -158,17 +160,20 @@ fn print_times(times: [(Str, Duration)]) {
   Console.print("  " + times.map(((part, time)) => "{part} {time.ms()} ms").join(", "))
 }
 
+fn garbage_of(dialogs: Size) -> Collection {
+  Collection {
+    reclaimed: dialogs * widgets_per_dialog * 2,
+    finalised: dialogs * (widgets_per_dialog / 2 + widgets_per_dialog / 10),
+  }
+}
+
 fn working_day() {
   start = Clock.monotonic()
   var ui = Toolkit.new(), replacing = 0s, looking = 0s, collecting = 0s
   building = Clock.monotonic() - start
-  expected = Collection {
-    reclaimed: turnover * widgets_per_dialog * 2,
-    finalised: turnover * (widgets_per_dialog / 2 + widgets_per_dialog / 10),
-  }
-
+  expected = garbage_of(turnover)
   for _ in 0..rounds {
-    timed(edit replacing, () => ui.replace_dialogs())
+    timed(edit replacing, () => ui.replace_dialogs(turnover))
     timed(edit looking, () => ui.look_up())
     timed(edit collecting, () => collect(edit ui.heap, edit ui.digest, expected))
   }
@@ -182,6 +187,71 @@ fn working_day() {
   ])
 
   if ui.digest.hash != day_digest { panic("wrong tooltips or order") }
+}
+
+// Takes one step, and adds its time to the list.
+fn Toolkit.step(edit self, edit times: List<Duration>) -> Progress {
+  start = Clock.monotonic()
+  progress =
+    @heap.collect_step(budget, (edit intact, handle) => @digest.add(part_at(intact, handle).id))
+  times.push(Clock.monotonic() - start)
+  progress
+}
+
+fn print_steps(title: Str, times: [Duration]) {
+  sorted = times.sorted()
+  median = sorted[sorted.size / 2].micros()
+  longest = sorted[sorted.size - 1].micros()
+  total = times.sum(time => time.micros()) / 1000
+  Console.print(title)
+  Console.print("  {times.size} steps in {total} ms, median {median} µs, longest {longest} µs")
+}
+
+// The same day, which has to give the same results.
+fn day_in_steps() {
+  var ui = Toolkit.new(), times = List<Duration>()
+  for _ in 0..rounds {
+    ui.replace_dialogs(turnover)
+    ui.look_up()
+    loop {
+      :done(collection) = ui.step(edit times) else continue
+      if collection != garbage_of(turnover) { panic("wrong survivors") }
+      break
+    }
+  }
+
+  print_steps("working day in steps", times)
+  if ui.digest.hash != day_digest { panic("wrong tooltips or order") }
+}
+
+// The dialogs are replaced between steps, so some are left for the next collection.
+fn busy_day_in_steps() {
+  var ui = Toolkit.new(), times = List<Duration>(), total = Collection { reclaimed: 0 }
+  for round in 0..=rounds {
+    var dialogs_left = if round < rounds { turnover } else { 0 }
+    loop {
+      if ui.step(edit times) is :done(collection) {
+        total.reclaimed += collection.reclaimed
+        total.finalised += collection.finalised
+        break
+      }
+
+      if dialogs_left > 0 {
+        ui.replace_dialogs(1)
+        dialogs_left -= 1
+      }
+    }
+
+    ui.look_up()
+  }
+
+  print_steps("working day, with changes between steps", times)
+  if total != garbage_of(rounds * turnover) { panic("wrong survivors") }
+}
+
+fn days_in_steps() {
+  day_in_steps()
+  busy_day_in_steps()
 }
 
 // Returns the head of a rooted chain, in which each link is the attachment of the one before.
@@ -232,12 +302,14 @@ fn main() -> u8 {
   match Env.args() {
     [] => {
       working_day()
+      days_in_steps()
       chains()
     }
     ["day"] => working_day()
+    ["steps"] => days_in_steps()
     ["chains"] => chains()
     else => {
-      Log.line("usage: working_day [day | chains]")
+      Log.line("usage: working_day [day | steps | chains]")
       return 2
     }
   }
