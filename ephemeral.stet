@@ -143,7 +143,7 @@ pub fn TracedHeap.size(self) -> Size { @objects.slots.occupied_count }
 
 // Adds an object. It isn't a root, so root it or refer to it before the next collection or step,
 // or in a finaliser, before this one ends.
-pub fn TracedHeap.allocate(edit self, take value: T) -> Handle fails Problem {
+pub inline fn TracedHeap.allocate(edit self, take value: T) -> Handle fails Problem {
   // The handle is a new one and leads to the value. All the others lead where they did.
   claim if succeeds {
     not (old self).has(result) and not (old @objects.slots).has_expired(result)
@@ -231,16 +231,16 @@ pub fn TracedHeap.attach(edit self, table: Table, owner: Handle, attachment: Han
   @check_present(table.handle)
   @check_present(owner)
   @check_present(attachment)
-  slot_count = @objects.slots.count()
-  if @stepper.is_scanning(table.handle.slot) {
-    @objects.entries(table.handle).put_in_form(owner.slot, attachment.slot)
-  } else {
-    @objects.entries(table.handle).put(owner.slot, attachment.slot, slot_count)
-  }
-
   if @cycle is not none {
     @stepper.note_entry(table.handle.slot, owner.slot, attachment.slot)
+    if @stepper.is_scanning(table.handle.slot) {
+      @objects.entries(table.handle).put_in_form(owner.slot, attachment.slot)
+      return
+    }
   }
+
+  slot_count = @objects.slots.count()
+  @objects.entries(table.handle).put(owner.slot, attachment.slot, slot_count)
 }
 
 // The owner's attachment, if it has one. It fails if the table has been reclaimed, so that a table
