@@ -1,5 +1,5 @@
 // Takes the same steps in the real heap and in the model, and compares all that can be seen.
-import ephemeral { Handle, Table, Weak }
+import ephemeral { Collection, Handle, Table, Weak }
 import random
 import ./model { Model, Object }
 import ./nodes { Node, Nodes, add_ephemeron, node_to_edit }
@@ -11,6 +11,7 @@ type Action =
   | link
   | unlink
   | add_ephemeron
+  | remove_ephemeron
   | allocate_table
   | attach
   | detach
@@ -27,12 +28,28 @@ data Jammed {}
 // Each round ends with a collection, whose first few finalisers follow the scripts.
 data Round { changes: List<Change>, scripts: List<Script> }
 
+// One step of a collection, and the changes that come before it.
+data Frame { changes: List<Change>, budget: Budget }
+type Budget = Int where -1 <= it <= 6
+
+// A round whose collection is in steps. If the frames run out, it goes on with no more changes, or
+// else a whole collection interrupts it.
+data SteppedRound { round: Round, frames: List<Frame>, is_interrupted: Bool }
+
+// The finalisers of one collection.
+data Turns { due: List<Int>, required_order: List<(Int, Int)>, taken: List<Int> = [] }
+
 // The model, and what stands for each of its ids in the real heap.
 type Mirror {
   model: Model = Model {},
   handles: List<Handle> = [],
   tables: Map<Int, Table> = Map(),
   weaks: List<Weak> = [],
+
+  // These are for a collection in steps. The probes are weak references to all the objects, which
+  // show which ones it has found dead.
+  history: Model? = none,
+  probes: List<(Int, Weak)> = [],
 }
 
 test "the heap agrees with the model" (rounds: List<Round>) { play(rounds) }
@@ -46,13 +63,24 @@ test "the heap agrees with the model over long histories" (seed: u32) {
 // Most of these objects die together, with finalisers, so there's a lot to put in order.
 test "the heap agrees with the model on tangles of finalisers" (seed: u32) {
   var rng = random.new(seed)
-  for _ in 0..10 {
-    var changes = List<Change>()
-    for (action, limit) in tangle {
-      for _ in 0..rng.below(limit + 1) { changes.push(random_change(edit rng, action)) }
-    }
+  for _ in 0..10 { play([random_tangle(edit rng)]) }
+}
 
-    play([Round { changes, scripts: [] }])
+test "collections in steps keep to the model" (rounds: List<SteppedRound>) { play_in_steps(rounds) }
+
+test "collections in steps keep to the model over long histories" (seed: u32) {
+  var rng = random.new(seed)
+  play_in_steps(List.filled_by(6, _ => {
+    round = random_round(edit rng)
+    with_random_frames(edit rng, round)
+  }))
+}
+
+test "collections in steps keep to the model on tangles of finalisers" (seed: u32) {
+  var rng = random.new(seed)
+  for _ in 0..10 {
+    round = random_tangle(edit rng)
+    play_in_steps([with_random_frames(edit rng, round)])
   }
 }
 
@@ -67,6 +95,26 @@ const tangle: List<(Action, Int)> = [
   (:add_ephemeron, 5),
   (:attach, 6),
 ]
+
+fn random_tangle(edit rng: random.Rng) -> Round {
+  var changes = List<Change>()
+  for (action, limit) in tangle {
+    for _ in 0..rng.below(limit + 1) { changes.push(random_change(edit rng, action)) }
+  }
+
+  Round { changes, scripts: [] }
+}
+
+// Some of these have no changes between steps, which leaves the collection no choice of survivors.
+fn with_random_frames(edit rng: random.Rng, round: Round) -> SteppedRound {
+  limit = rng.between(1, 8)
+  frames = List.filled_by(rng.below(30), _ => {
+    changes = random_changes(edit rng, limit)
+    Frame { changes, budget: rng.between(-1, 6) }
+  })
+
+  SteppedRound { round, frames, is_interrupted: rng.chance(0.2) }
+}
 
 fn random_round(edit rng: random.Rng) -> Round {
   changes = random_changes(edit rng, 60)
@@ -94,14 +142,34 @@ fn random_change(edit rng: random.Rng, action: Action) -> Change {
 fn play(rounds: [Round]) {
   var heap = Nodes.new(), mirror = Mirror {}
   for round in rounds {
-    for change in round.changes { mirror.apply(edit heap, change) }
+    mirror.apply_all(edit heap, round.changes)
     mirror.collect(edit heap, round.scripts)
+    mirror.compare(heap)
+  }
+}
+
+fn play_in_steps(rounds: [SteppedRound]) {
+  var heap = Nodes.new(), mirror = Mirror {}
+  for stepped in rounds {
+    mirror.apply_all(edit heap, stepped.round.changes)
+    mirror.collect_in_steps(edit heap, stepped) catch Jammed(_) {}
+    mirror.history = none
+    mirror.model.spared = []
+    if stepped.is_interrupted { mirror.collect(edit heap, stepped.round.scripts) }
+    expect not heap.is_collecting()
     mirror.compare(heap)
   }
 }
 
 fn pick(ids: [Int], number: u8) -> Int? {
   if ids.is_empty() { none } else { ids[Int(number) % ids.size] }
+}
+
+fn Mirror.apply_all(edit self, edit heap: Nodes, changes: [Change]) {
+  for change in changes {
+    @apply(edit heap, change)
+    if edit @history is some(history) { history.take_in(@model) }
+  }
 }
 
 fn Mirror.apply(edit self, edit heap: Nodes, change: Change) {
@@ -140,6 +208,12 @@ fn Mirror.apply(edit self, edit heap: Nodes, change: Change) {
       value = pick(@targets(), change.third) else return
       add_ephemeron(edit heap, @handles[holder], @handles[key], @handles[value])
       @model.objects[holder].ephemerons.push((key, value))
+    }
+    :remove_ephemeron => {
+      holders = nodes.filter(id => not @model.objects[id].ephemerons.is_empty())
+      holder = pick(holders, change.first) else return
+      _ = node_to_edit(edit heap, @handles[holder]).ephemerons.pop()
+      _ = @model.objects[holder].ephemerons.pop()
     }
     :allocate_table => {
       table = heap.allocate_table()
@@ -190,29 +264,91 @@ fn Mirror.targets(self) -> List<Int> {
 }
 
 fn Mirror.collect(edit self, edit heap: Nodes, scripts: [Script]) {
-  @model.clear_weak_references()
-  due = @model.due()
-  required_order = @model.required_order()
-  var order = List<Int>()
-  collection = heap.collect((edit inner, handle) => {
-    id = @handles.find(handle) else panic("an unknown object was finalised")
-    expect due.has(id) and @model.objects[id].finaliser is :waiting
-    expect required_order.all(((earlier, later)) => later != id or order.has(earlier))
-    @model.objects[id].finaliser = :done
-    order.push(id)
-
-    // The model hasn't reclaimed anything yet, so this shows that everything is intact.
-    @compare(inner)
-
-    script = scripts.get(order.size - 1) else return
-    for change in script.changes { @apply(edit inner, change) }
-    if script.should_fail { fail Jammed {} }
-  }) catch Jammed(_) {
+  var turns = @find_the_dead()
+  collection = heap.collect(
+    (edit inner, handle) => @finalise(edit inner, handle, edit turns, scripts)
+  ) catch Jammed(_) {
     return
   }
 
-  expect not scripts.first_items(order.size).any(script => script.should_fail)
-  expect order.sorted() == due and collection.finalised == due.size
+  @finish(heap, collection, turns, scripts)
+}
+
+fn Mirror.collect_in_steps(edit self, edit heap: Nodes, stepped: SteppedRound) {
+  scripts = stepped.round.scripts
+  var turns: Turns? = none, frames = stepped.frames.reversed()
+  while not (frames.is_empty() and stepped.is_interrupted) {
+    frame = frames.pop() else Frame { changes: [], budget: 3 }
+    @apply_all(edit heap, frame.changes)
+    if @history is none { @history = @model }
+    @probe(heap)
+    var finalisers_left = max(frame.budget, 1)
+    progress = heap.collect_step(frame.budget, (edit inner, handle) => {
+      finalisers_left -= 1
+      expect finalisers_left >= 0
+      if turns is none {
+        @spare(inner)
+        turns = @find_the_dead()
+      }
+
+      edit current = turns else panic("the dead have been found")
+      @finalise(edit inner, handle, edit current, scripts)
+      @probe(inner)
+    })
+
+    if progress is :done(collection) {
+      @spare(heap)
+      @finish(heap, collection, turns else @find_the_dead(), scripts)
+      return
+    }
+
+    // Nothing has been reclaimed, and no weak reference has cleared since the first finaliser.
+    expect heap.is_collecting() and @probes.all(((_, weak)) => heap.upgrade(weak) is not none)
+    @compare(heap)
+  }
+}
+
+fn Mirror.probe(edit self, heap: Nodes) {
+  @probes.clear()
+  for id in @model.ids_where(_ => true) { @probes.push((id, heap.weak(@handles[id]))) }
+}
+
+// Has the model spare the objects that the heap has, provided that the rules allow it.
+fn Mirror.spare(edit self, heap: Nodes) {
+  ids = @probes.filter_map(((id, weak)) => heap.upgrade(weak).map(_ => id))
+  expect @history is some(history) and @model.may_spare(ids, history)
+  @model.spared = ids
+}
+
+fn Mirror.find_the_dead(edit self) -> Turns {
+  @model.clear_weak_references()
+  Turns { due: @model.due(), required_order: @model.required_order() }
+}
+
+fn Mirror.finalise(
+  edit self,
+  edit heap: Nodes,
+  handle: Handle,
+  edit turns: Turns,
+  scripts: [Script],
+) {
+  id = @handles.find(handle) else panic("an unknown object was finalised")
+  expect turns.due.has(id) and @model.objects[id].finaliser is :waiting
+  expect turns.required_order.all(((earlier, later)) => later != id or turns.taken.has(earlier))
+  @model.objects[id].finaliser = :done
+  turns.taken.push(id)
+
+  // The model hasn't reclaimed anything yet, so this shows that everything is intact.
+  @compare(heap)
+
+  script = scripts.get(turns.taken.size - 1) else return
+  @apply_all(edit heap, script.changes)
+  if script.should_fail { fail Jammed {} }
+}
+
+fn Mirror.finish(edit self, heap: Nodes, collection: Collection, turns: Turns, scripts: [Script]) {
+  expect not scripts.first_items(turns.taken.size).any(script => script.should_fail)
+  expect turns.taken.sorted() == turns.due and collection.finalised == turns.due.size
   expect collection.postponed == @model.due().size
   size_before = @model.objects.count(object => object.is_present)
   @model.reclaim()

@@ -18,6 +18,7 @@ pub data Model {
   objects: List<Object> = [],
   registered: List<Int> = [],
   weak_targets: List<Int?> = [],
+  spared: List<Int> = [],  // What a collection in steps takes to be alive, even if it isn't.
 }
 
 pub fn Model.ids_where(self, matches: fn(Object) -> Bool) -> List<Int> {
@@ -30,6 +31,8 @@ pub fn Model.ids_where(self, matches: fn(Object) -> Bool) -> List<Int> {
 }
 
 pub fn Model.roots(self) -> List<Int> { @ids_where(object => object.root_count > 0) }
+
+fn Model.sources(self) -> List<Int> { @roots() + @spared }
 
 // Says which objects the starts keep alive, by rescanning until nothing changes.
 pub fn Model.rescan(self, starts: [Int]) -> List<Bool> {
@@ -50,12 +53,12 @@ pub fn Model.rescan(self, starts: [Int]) -> List<Bool> {
 
 // The objects that are dead and have yet to be finalised.
 pub fn Model.due(self) -> List<Int> {
-  is_alive = @rescan(@roots())
+  is_alive = @rescan(@sources())
   @ids_where(object => object.finaliser is :waiting).filter(id => not is_alive[id])
 }
 
 pub fn Model.clear_weak_references(edit self) {
-  is_alive = @rescan(@roots())
+  is_alive = @rescan(@sources())
   for edit target in @weak_targets {
     if target is some(id) and not is_alive[id] { target = none }
   }
@@ -63,11 +66,30 @@ pub fn Model.clear_weak_references(edit self) {
 
 pub fn Model.reclaim(edit self) {
   @clear_weak_references()
-  survives = @rescan(@roots() + @due())
+  survives = @rescan(@sources() + @due())
   for id, edit object in @objects {
     object.is_present = survives[id]
     if object.is_table { object.ephemerons.retain(((key, _)) => survives[key]) }
   }
+}
+
+// Adds the roots and references of a later moment to these, and roots the objects that are new. So
+// a model that takes in every moment of a collection in steps says what that may spare.
+pub fn Model.take_in(edit self, later: Model) {
+  for id, object in later.objects {
+    if id == @objects.size { @objects.push(Object { root_count: 1 }) }
+    edit known = @objects[id]
+    known.root_count = max(known.root_count, object.root_count)
+    for target in object.strong { known.strong.push_unique(target) }
+    for ephemeron in object.ephemerons { known.ephemerons.push_unique(ephemeron) }
+  }
+}
+
+// Whether a collection in steps may find just these objects alive, given all its moments so far.
+pub fn Model.may_spare(self, ids: [Int], history: Model) -> Bool {
+  is_allowed = history.rescan(history.roots())
+  is_needed = @rescan(@roots() + ids)
+  ids.all(id => is_allowed[id]) and is_needed.count(found => found) == ids.size
 }
 
 pub fn Object.attachment(self, owner: Int) -> Int? {
@@ -97,8 +119,8 @@ pub fn Model.required_order(self) -> List<(Int, Int)> {
 
 // An ephemeron counts if the roots and the finalisers between them can reach its holder and key.
 fn Model.edges_among_the_dead(self) -> (List<(Int, Int)>, List<(Int, Int)>) {
-  is_alive = @rescan(@roots())
-  is_needed = @rescan(@roots() + @due())
+  is_alive = @rescan(@sources())
+  is_needed = @rescan(@sources() + @due())
   var strong = List<(Int, Int)>(), ephemerons = List<(Int, Int)>()
   for id, object in @objects {
     if not is_needed[id] { continue }
