@@ -6,6 +6,7 @@ import ./nodes { Node, Nodes, add_ephemeron, node_to_edit }
 
 type Action =
   | allocate
+  | allocate_referrer
   | root
   | unroot
   | link
@@ -63,7 +64,7 @@ test "the heap agrees with the model over long histories" (seed: u32) {
 // Most of these objects die together, with finalisers, so there's a lot to put in order.
 test "the heap agrees with the model on tangles of finalisers" (seed: u32) {
   var rng = random.new(seed)
-  for _ in 0..10 { play([random_tangle(edit rng)]) }
+  for _ in 0..10 { play([random_heap(edit rng, tangle)]) }
 }
 
 test "collections in steps keep to the model" (rounds: List<SteppedRound>) { play_in_steps(rounds) }
@@ -79,9 +80,18 @@ test "collections in steps keep to the model over long histories" (seed: u32) {
 test "collections in steps keep to the model on tangles of finalisers" (seed: u32) {
   var rng = random.new(seed)
   for _ in 0..10 {
-    round = random_tangle(edit rng)
+    round = random_heap(edit rng, tangle)
     play_in_steps([with_random_frames(edit rng, round)])
   }
+}
+
+// These tables are large enough to be stored in either form.
+test "collections in steps keep to the model on crowded tables" (seed: u32) {
+  var rng = random.new(seed)
+  play_in_steps(List.filled_by(2, _ => {
+    round = random_heap(edit rng, crowd)
+    with_random_frames(edit rng, round)
+  }))
 }
 
 // The actions that build a tangle, and the most times that each is taken.
@@ -96,9 +106,19 @@ const tangle: List<(Action, Int)> = [
   (:attach, 6),
 ]
 
-fn random_tangle(edit rng: random.Rng) -> Round {
+const crowd: List<(Action, Int)> = [
+  (:allocate_table, 2),
+  (:root, 3),
+  (:allocate, 80),
+  (:root, 8),
+  (:register_finaliser, 12),
+  (:link, 20),
+  (:attach, 120),
+]
+
+fn random_heap(edit rng: random.Rng, recipe: [(Action, Int)]) -> Round {
   var changes = List<Change>()
-  for (action, limit) in tangle {
+  for (action, limit) in recipe {
     for _ in 0..rng.below(limit + 1) { changes.push(random_change(edit rng, action)) }
   }
 
@@ -180,6 +200,15 @@ fn Mirror.apply(edit self, edit heap: Nodes, change: Change) {
     :allocate => {
       @handles.push(heap.allocate(Node { id: @handles.size }))
       @model.objects.push(Object {})
+    }
+    :allocate_referrer => {
+      target = pick(@targets(), change.first) else return
+      key = pick(@targets(), change.second) else return
+      value = pick(@targets(), change.third) else return
+      ephemerons: List<(Handle, Handle)> = [(@handles[key], @handles[value])]
+      node = Node { id: @handles.size, strong: [@handles[target]], ephemerons }
+      @handles.push(heap.allocate(node))
+      @model.objects.push(Object { strong: [target], ephemerons: [(key, value)] })
     }
     :root => {
       id = pick(present, change.first) else return

@@ -18,18 +18,39 @@ test "the heap agrees with the plain one on very large heaps" {
   compare(each(0..2), each(false, true), rounds: 3, clump_size: 12_000)
 }
 
-fn compare(seed: Int, has_other_holders: Bool, rounds: Size, clump_size: Size) {
+test "undisturbed steps agree with the plain heap" (seed: u32, has_other_holders: Bool) {
+  compare(seed, has_other_holders, rounds: 8, clump_size: 30, budget: Int(seed % 20))
+}
+
+test "undisturbed steps agree with the plain heap on larger heaps" {
+  set_time_limit(120s)
+  compare(each(0..3), each(false, true), rounds: 6, clump_size: 600, budget: each(1, 200))
+}
+
+test "undisturbed steps agree with the plain heap on very large heaps" {
+  set_time_limit(120s)
+  compare(2, each(false, true), rounds: 3, clump_size: 12_000, budget: 1000)
+}
+
+fn compare(
+  seed: Int,
+  has_other_holders: Bool,
+  rounds: Size,
+  clump_size: Size,
+  budget: Int? = none,
+) {
   var author = Author.new(seed, has_other_holders)
   var plain_heap = PlainNodes.new(), untuned = Untuned.new()
   var heap = Nodes<1>.new(), tuned = Tuned.new()
   var shared_heap = Nodes<4>.new(), shared_tuned = Tuned.new()
   for _ in 0..rounds {
     steps = author.round(clump_size)
-    script = author.script(may_fail: not has_other_holders)
+    var script = author.script(may_fail: not has_other_holders)
+    if budget is not none { script.steps.clear() }
     var expected = untuned.play(edit plain_heap, steps, script)
     var sights = [
-      tuned.play(edit heap, steps, script),
-      shared_tuned.play(edit shared_heap, steps, script),
+      tuned.play(edit heap, steps, script, budget),
+      shared_tuned.play(edit shared_heap, steps, script, budget),
     ]
 
     // `play` has already checked the real heaps' orders against the rules.

@@ -1,6 +1,6 @@
 // Takes a history's steps in the real heap, for a test or a script. Objects go by ids, which count
 // up from 0 in the order of allocation.
-import ephemeral { Handle, Table, Traced, TracedHeap, Tracer, Weak }
+import ephemeral { Collection, Handle, Table, Traced, TracedHeap, Tracer, Weak }
 import ./rules { Snapshot, Verdict }
 
 pub type Step =
@@ -59,12 +59,14 @@ pub type Tuned {
 
 pub fn Tuned.new() -> Tuned { Tuned {} }
 
-// Takes the steps, and then collects. It panics if the collection breaks one of the rules.
+// Takes the steps, and then collects. It panics if the collection breaks one of the rules. These
+// are a whole collection's rules, so if there's a budget, the script mustn't change the heap.
 pub fn Tuned.play<cores>(
   edit self,
   edit heap: Nodes<cores>,
   steps: [Step],
   script: Script,
+  budget: Int? = none,
 ) -> Sight {
   @apply_all(edit heap, steps)
   before = @snapshot(heap)
@@ -72,7 +74,7 @@ pub fn Tuned.play<cores>(
   @clear_weak_targets(verdict)
   var latest = copy before, present = @present(heap)
   {
-    collection = heap.collect((edit inner, handle) => {
+    collection = collect(edit heap, budget, (edit inner, handle) => {
       @started.add(@ids[handle])
       @sight.finalised.push(@ids[handle])
       if @sight.finalised.size == 1 {
@@ -101,6 +103,18 @@ pub fn Tuned.play<cores>(
 
   @look(heap)
   replace(edit @sight, Sight {})
+}
+
+// Collects in steps if there's a budget, and otherwise all at once.
+fn collect<cores, E>(
+  edit heap: Nodes<cores>,
+  budget: Int?,
+  finalise: fn(edit Nodes<cores>, Handle) fails E,
+) -> Collection fails E {
+  each_step = budget else return heap.collect(finalise)
+  loop {
+    if heap.collect_step(each_step, finalise) is :done(collection) { return collection }
+  }
 }
 
 // By id, whether each object is still in the heap.
