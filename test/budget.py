@@ -1,0 +1,42 @@
+#!/usr/bin/env python3
+# Checks that no step traces more objects than it may, by counting the calls of a caller's `trace`.
+import re
+import subprocess
+import sys
+import tempfile
+from collections import Counter
+from pathlib import Path
+
+
+def main():
+    # A debug print is the only effect that `trace` can have, and a release would reject one.
+    source = Path("tests/support/counted.stet").read_text()
+    source = source.replace("// The script puts a debug print here.", "trace(0)")
+
+    Path("tmp").mkdir(exist_ok=True)
+    with tempfile.TemporaryDirectory(dir="tmp") as folder:
+        program = f"{folder}/counted"
+        Path(f"{program}.stet").write_text(source)
+        subprocess.run(["stet", "build", f"{program}.stet", "-o", program], check=True)
+        run = subprocess.run([program], stderr=subprocess.PIPE, text=True)
+
+    if run.returncode != 0:
+        sys.exit(run.stderr[-1000:])
+
+    traced, totals = 0, Counter()
+    for line in run.stderr.splitlines():
+        step = re.fullmatch(r"(\d+) allowed in (.*)", line)
+        if not step:
+            traced += 1
+            continue
+
+        if traced > int(step[1]):
+            sys.exit(f"a step traced {traced} objects, with {line}")
+        totals[step[2]] += traced
+        traced = 0
+
+    # This shows that the calls are being counted.
+    assert totals['"a live chain"'] == 1_000_001, totals
+
+
+main()

@@ -1,0 +1,90 @@
+// Collects in steps, and logs how many objects each step was allowed to trace. test/budget.py
+// counts how many it did.
+import ephemeral { Collection, Handle, Traced, TracedHeap, Tracer }
+
+data Node { strong: List<Handle> = [], ephemerons: List<(Handle, Handle)> = [] }
+
+Node is Traced {
+  fn trace(self, edit tracer: Tracer) {
+    // The script puts a debug print here.
+    tracer.strong_all(@strong)
+    for (key, value) in @ephemerons { tracer.ephemeron(key, value) }
+  }
+}
+
+type Nodes = TracedHeap<Node>
+
+fn add_nodes(edit heap: Nodes, count: Size) -> List<Handle> {
+  List.filled_by(count, _ => heap.allocate(Node {}))
+}
+
+// Takes a step that may go over its budget by `extra`, and returns the totals if it's the last.
+fn step(edit heap: Nodes, title: Str, budget: Int, extra: Size = 0) -> Collection? {
+  progress = heap.collect_step(budget, (edit _, _) => {})
+  Log.line("{budget + extra} allowed in {title}")
+  if progress is :done(collection) { collection } else { none }
+}
+
+fn step_to_end(edit heap: Nodes, title: Str, budget: Int, reclaimed: Size, extra: Size = 0) {
+  loop {
+    collection = step(edit heap, title, budget, extra) else continue
+    if collection.reclaimed != reclaimed { panic("wrong survivors") }
+    return
+  }
+}
+
+fn chain_of_a_million_entries() {
+  var heap = Nodes.new()
+  table = heap.allocate_table()
+  heap.root(table.handle)
+  nodes = add_nodes(edit heap, 1_000_001)
+  for at in reverse 1..nodes.size { heap.attach(table, nodes[at - 1], nodes[at]) }
+  heap.root(nodes[0])
+  step_to_end(edit heap, "a live chain", 10_000, reclaimed: 0)
+
+  heap.unroot(nodes[0])
+  step_to_end(edit heap, "a dead chain", 10_000, reclaimed: 1_000_001)
+}
+
+fn wide_heap() {
+  var heap = Nodes.new()
+  for _ in 0..300 {
+    children = add_nodes(edit heap, 300)
+    heap.root(heap.allocate(Node { strong: children }))
+  }
+
+  step_to_end(edit heap, "a wide heap", 7, reclaimed: 0)
+}
+
+// Each step may trace the one object that was edited, and the one that's new.
+fn changing_heap() {
+  var heap = Nodes.new()
+  nodes = add_nodes(edit heap, 1000)
+  for node in nodes { heap.root(node) }
+  while step(edit heap, "a changing heap", 5, extra: 2) is none {
+    added = heap.allocate(Node {})
+    for _ in 0..100 {
+      edit node = heap.get_to_edit(nodes[999]) else panic("it's a root")
+      node.strong.push(added)
+    }
+  }
+}
+
+// The root of a dead structure is much like any other, once it's revived.
+fn revived_heap() {
+  var heap = Nodes.new()
+  children = add_nodes(edit heap, 1000)
+  parent = heap.allocate(Node { strong: children })
+  for node in add_nodes(edit heap, 10) { heap.register_finaliser(node) }
+  _ = step(edit heap, "a revived heap", 5, extra: 20)
+
+  heap.root(parent)
+  step_to_end(edit heap, "a revived heap", 5, reclaimed: 10)
+}
+
+fn main() {
+  chain_of_a_million_entries()
+  wide_heap()
+  changing_heap()
+  revived_heap()
+}
