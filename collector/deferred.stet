@@ -61,15 +61,16 @@ pub fn Deferred.wake_one(edit self, key: u32) -> u32 {
   waiter.value
 }
 
-// The keys of the ephemerons that are still waiting, by their holders.
-pub fn Deferred.keys_by_holder(self, slots: Slots) -> Map<u32, List<u32>> {
-  var found = Map<u32, List<u32>>()
+// The keys and values of the ephemerons that are still waiting, by their holders.
+pub fn Deferred.by_holder(self, slots: Slots) -> Map<u32, List<(u32, u32)>> {
+  var found = Map<u32, List<(u32, u32)>>()
   for index in slots.groups {
     for key in @keys.group(index) {
       var link = @first_links[key]
       while link != end_of_list {
-        found.get_or_insert(@waiters[link - 1].holder, []).push(key)
-        link = @waiters[link - 1].next
+        waiter = @waiters[link - 1]
+        found.get_or_insert(waiter.holder, []).push((key, waiter.value))
+        link = waiter.next
       }
     }
   }

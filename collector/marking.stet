@@ -57,19 +57,28 @@ pub fn Marker.adopt(edit self, marks: Bits, slots: Slots) {
   for index in slots.groups { @frontier.marks.add_all(marks.group(index)) }
 }
 
-// Has a marked holder's ephemerons wait again. `keys` has all of their keys that are unmarked.
-pub fn Marker.restore_waiters<T: Traced>(edit self, holder: u32, keys: [u32], objects: Objects<T>) {
-  objects.trace(holder, edit @batch.tracer, T.trace)
-  table = @batch.tracer.tables.pop() else {
-    @place_ephemerons(objects)
-    return
-  }
-
-  match objects.tables[table].entries {
-    :sparse(map) => for key in keys {
-      if map.get(key) is some(value) { @waiting.add(key, value) }
+// Has a marked holder's ephemerons wait again. `waiters` has all of those whose keys and values are
+// unmarked. One that has been removed mustn't order any finalisers, so a table is asked which it
+// still has, and so is an object that has been edited.
+pub fn Marker.restore_waiters<T: Traced>(
+  edit self,
+  holder: u32,
+  waiters: [(u32, u32)],
+  is_edited: Bool,
+  objects: Objects<T>,
+) {
+  if objects.table_number(holder) is some(table) {
+    match objects.tables[table].entries {
+      :sparse(map) => for (key, _) in waiters {
+        if map.get(key) is some(value) { @waiting.add(key, value) }
+      }
+      :column(_) => @waiting.add_column(table)
     }
-    :column(_) => @waiting.add_column(table)
+  } else if is_edited {
+    objects.trace(holder, edit @batch.tracer, T.trace)
+    @place_ephemerons(objects)
+  } else {
+    for (key, value) in waiters { @waiting.add(key, value) }
   }
 }
 

@@ -78,6 +78,10 @@ pub fn Objects.entries(self, table: Handle) -> edit Entries {
   @tables[number].entries
 }
 
+pub fn Objects.table_number(self, slot: u32) -> u32? {
+  if @contents[slot] is :table(number) { number } else { none }
+}
+
 pub inline fn Objects.trace(self, slot: u32, edit tracer: Tracer, trace_value: fn(T, edit Tracer)) {
   match @contents[slot] {
     :object(value) => trace_value(value, edit tracer)

@@ -34,6 +34,7 @@ pub type Stepper {
 
   // The marked objects that are new or have been edited, and so have to be traced in the next step.
   changed: Frontier = Frontier {},
+  edited: Bits = Bits {},  // Those that have been edited at any time since they were marked.
 
   // Work that the next step does beyond its budget, to make up for what changes add to later ones.
   credit: Int = 0,
@@ -52,6 +53,7 @@ pub fn Stepper.start(edit self, root_count: Size, slots: Slots) {
 fn Stepper.cover(edit self, slot_count: Size) {
   @frontier.marks.cover(slot_count)
   @changed.marks.cover(slot_count)
+  @edited.cover(slot_count)
 }
 
 // Forgets its marks and its work. Call this before any slot is vacated.
@@ -59,6 +61,7 @@ pub fn Stepper.clear(edit self, slots: Slots) {
   for index in slots.groups {
     @frontier.marks.clear_group(index)
     @changed.marks.clear_group(index)
+    @edited.clear_group(index)
   }
 
   @frontier.untraced.clear()
@@ -79,7 +82,9 @@ pub fn Stepper.note_new(edit self, slot: u32) {
 }
 
 pub fn Stepper.note_edit(edit self, slot: u32) {
-  if @marks().has(slot) { @changed.mark(slot) }
+  if not @marks().has(slot) { return }
+  @changed.mark(slot)
+  @edited.add(slot)
 }
 
 pub fn Stepper.note_root(edit self, slot: u32) { @frontier.mark(slot) }
@@ -216,10 +221,11 @@ pub fn Stepper.hand_over<T: Traced>(
   marker.adopt(@marks(), objects.slots)
   if marker.has_marked_all(pending, objects.slots) { return }
 
-  // An ephemeron that has been removed mustn't order any finalisers, so each holder is asked again.
-  // The rooted ones go first, as they would in a whole collection.
-  keys = @deferred.keys_by_holder(objects.slots)
-  var holders = keys.keys()
+  // The rooted holders go first, as they would in a whole collection.
+  waiters = @deferred.by_holder(objects.slots)
+  var holders = waiters.keys()
   holders.sort_by_int(holder => roots.position(objects.slots.handle(holder)) else roots.size)
-  for holder in holders { marker.restore_waiters(holder, keys[holder], objects) }
+  for holder in holders {
+    marker.restore_waiters(holder, waiters[holder], @edited.has(holder), objects)
+  }
 }

@@ -4,8 +4,8 @@ import runtime
 import sim
 import tasks
 import ./nodes {
-  Nodes, add_chain, add_finalisable, add_nodes, collect, link, node_to_edit, step, step_to_end,
-  survivors,
+  Nodes, add_chain, add_ephemeron, add_finalisable, add_nodes, collect, link, node_to_edit, step,
+  step_to_end, survivors,
 }
 
 data Jammed {}
@@ -76,6 +76,19 @@ test "an object that's revived between steps survives, and its finaliser still r
   heap.root(n[1])
   expect step_to_end(edit heap, edit ids) == Collection { reclaimed: 1, finalised: 2 }
   expect ids == [0, 1] and survivors(heap, n) == [1, 2] and heap.upgrade(weak) is none
+}
+
+test "an ephemeron that's removed between steps doesn't order the finalisers, and its twin does" {
+  var heap = Nodes.new(), ids = List<Int>()
+  chain = add_chain(edit heap, 10)
+  n = add_finalisable(edit heap, 2)
+  for holder in chain[..2] { add_ephemeron(edit heap, holder, n[1], n[0]) }
+  for _ in 0..5 { expect step(edit heap, edit ids) is :more }
+
+  (first, last) = each((0, 1), (0, 0), (1, 1))
+  for holder in chain[first..=last] { node_to_edit(edit heap, holder).ephemerons.clear() }
+  expect step_to_end(edit heap, edit ids) == Collection { reclaimed: 2, finalised: 2 }
+  expect ids == if first != last { [0, 1] } else { [1, 0] }
 }
 
 test "a whole collection ends one in steps, and starts afresh" {

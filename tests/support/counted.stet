@@ -82,9 +82,22 @@ fn revived_heap() {
   step_to_end(edit heap, "a revived heap", 5, reclaimed: 10)
 }
 
+// Ordering the finalisers needs the ephemerons whose keys have died, but not their live holders.
+fn holders_of_a_dead_key() {
+  var heap = Nodes.new()
+  dead = add_nodes(edit heap, 2)
+  for node in dead { heap.register_finaliser(node) }
+  for _ in 0..1000 {
+    heap.root(heap.allocate(Node { ephemerons: [(dead[0], dead[1])] }))
+  }
+
+  step_to_end(edit heap, "holders of a dead key", 5, reclaimed: 2, extra: 4)
+}
+
 fn main() {
   chain_of_a_million_entries()
   wide_heap()
   changing_heap()
   revived_heap()
+  holders_of_a_dead_key()
 }
