@@ -391,7 +391,11 @@ fn TracedHeap.end_cycle(edit self) {
 
 // Like `mark`, once the stepper has marked all that the roots lead to.
 fn TracedHeap.adopt_marks(edit self) -> Size {
-  @stepper.hand_over(edit @marker, @finalisers.pending, @roots, @objects)
+  @marker.adopt(@stepper.marks(), @objects.slots)
+  if @marker.has_marked_all(@finalisers.pending, @objects.slots) { return 0 }
+
+  @objects.refit_tables()  // Condemning looks in every column for each object.
+  @stepper.hand_over_waiters(edit @marker, @roots, @objects)
   @marker.condemn(@finalisers.pending, @objects)
 }
 

@@ -210,17 +210,13 @@ inline fn Stepper.mark_or_defer(edit self, holder: u32, key: u32, value: u32) {
   if @marks().has(key) { @frontier.mark(value) } else { @deferred.add(holder, key, value) }
 }
 
-// Once marking is complete, leaves the marker as if it had done it, ready to condemn.
-pub fn Stepper.hand_over<T: Traced>(
+// Once the marker has adopted the marks, gives it the ephemerons that are still waiting.
+pub fn Stepper.hand_over_waiters<T: Traced>(
   self,
   edit marker: Marker,
-  pending: Bits,
   roots: Map<Handle, Int>,
   objects: Objects<T>,
 ) {
-  marker.adopt(@marks(), objects.slots)
-  if marker.has_marked_all(pending, objects.slots) { return }
-
   // The rooted holders go first, as they would in a whole collection.
   waiters = @deferred.by_holder(objects.slots)
   var holders = waiters.keys()

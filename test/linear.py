@@ -49,7 +49,7 @@ def main():
         program = f"{folder}/phases"
         subprocess.run(["stet", "build", "tests/support/phases.stet", "-o", program], check=True)
         runs = [[pool.submit(count, program, tracing, size) for size in (SMALL, LARGE)]
-                for tracing in ("one_core", "any_core")]
+                for tracing in ("one_core", "any_core", "in_steps")]
         results = [(small.result(), large.result()) for small, large in runs]
 
     status = 0

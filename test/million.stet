@@ -7,11 +7,11 @@ import ../tests/support/shapes { Nodes, Shape, exercise }
 const limit_per_object = 5us
 
 // Prints each shape's times, and returns whether they're all within the limit.
-fn measure<cores>(title: Str, size: Size) -> Bool {
+fn measure<cores>(title: Str, size: Size, budget: Int? = none) -> Bool {
   print_row(title, ["all alive", "all dead", "afterward"])
   Shape.all.all(shape => {
     var times = List<Duration>(), start = Clock.monotonic()
-    exercise(Nodes<cores>.new(), shape, size, phase => {
+    exercise(Nodes<cores>.new(), shape, size, budget, phase => {
       if phase is not :built { times.push(Clock.monotonic() - start) }
       start = Clock.monotonic()
     })
@@ -39,7 +39,10 @@ fn main() -> u8 {
     return 2
   }
 
-  if measure<1>("TRACED ON ONE CORE", size) and measure<4>("TRACED ON ANY CORE", size) { return 0 }
+  is_quick = measure<1>("TRACED ON ONE CORE", size)
+    and measure<4>("TRACED ON ANY CORE", size)
+    and measure<1>("IN STEPS OF 10,000", size, budget: 10_000)
+  if is_quick { return 0 }
   Log.line("the last shape took too long")
   1
 }

@@ -2,9 +2,9 @@
 // test/linear.py counts the instructions between those lines.
 import ./shapes { Nodes, Shape, exercise }
 
-fn exercise_all<cores>(size: Size) {
+fn exercise_all<cores>(size: Size, budget: Int? = none) {
   for shape in Shape.all {
-    exercise(Nodes<cores>.new(), shape, size, phase => Log.line("{shape} {phase}"))
+    exercise(Nodes<cores>.new(), shape, size, budget, phase => Log.line("{shape} {phase}"))
   }
 }
 
@@ -12,6 +12,7 @@ fn main() {
   match Env.args() {
     ["one_core", number] if number.to_int() is some(size) => exercise_all<1>(size)
     ["any_core", number] if number.to_int() is some(size) => exercise_all<4>(size)
-    else => panic("usage: phases one_core|any_core SIZE")
+    ["in_steps", number] if number.to_int() is some(size) => exercise_all<1>(size, budget: 100)
+    else => panic("usage: phases one_core|any_core|in_steps SIZE")
   }
 }

@@ -1,6 +1,7 @@
 // Takes a history's steps in the real heap, for a test or a script. Objects go by ids, which count
 // up from 0 in the order of allocation.
-import ephemeral { Collection, Handle, Table, Traced, TracedHeap, Tracer, Weak }
+import ephemeral { Handle, Table, Traced, TracedHeap, Tracer, Weak }
+import ./collecting { collect_with }
 import ./rules { Snapshot, Verdict }
 
 pub type Step =
@@ -74,7 +75,7 @@ pub fn Tuned.play<cores>(
   @clear_weak_targets(verdict)
   var latest = copy before, present = @present(heap)
   {
-    collection = collect(edit heap, budget, (edit inner, handle) => {
+    collection = collect_with(edit heap, budget, (edit inner, handle) => {
       @started.add(@ids[handle])
       @sight.finalised.push(@ids[handle])
       if @sight.finalised.size == 1 {
@@ -103,18 +104,6 @@ pub fn Tuned.play<cores>(
 
   @look(heap)
   replace(edit @sight, Sight {})
-}
-
-// Collects in steps if there's a budget, and otherwise all at once.
-fn collect<cores, E>(
-  edit heap: Nodes<cores>,
-  budget: Int?,
-  finalise: fn(edit Nodes<cores>, Handle) fails E,
-) -> Collection fails E {
-  each_step = budget else return heap.collect(finalise)
-  loop {
-    if heap.collect_step(each_step, finalise) is :done(collection) { return collection }
-  }
 }
 
 // By id, whether each object is still in the heap.

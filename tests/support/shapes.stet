@@ -1,6 +1,7 @@
 // Heaps in awkward shapes, for the scripts that measure how a collection's work grows.
 import ephemeral { Collection, Handle, Table, Traced, TracedHeap, Tracer }
 import random
+import ./collecting { collect_with }
 
 // It's traced on one core, or on any.
 pub data Node<cores> { strong: List<Handle> = [], ephemeron: (Handle, Handle)? = none }
@@ -31,6 +32,7 @@ pub table Shape             | has_finalisers: Bool {
   finaliser_chain           | true
   finaliser_ring            | true
   finaliser_ephemeron_chain | true
+  outgrown_tables           | true
 }
 
 fn node_to_edit<cores>(edit heap: Nodes<cores>, handle: Handle) -> edit Node<cores> {
@@ -52,7 +54,7 @@ fn rooted_table<cores>(edit heap: Nodes<cores>) -> Table {
 fn connect<cores>(edit heap: Nodes<cores>, shape: Shape, nodes: [Handle], edit rng: random.Rng) {
   last = nodes[nodes.size - 1]
   match shape {
-    :strong_chain | :finaliser_chain => link_in_turn(edit heap, nodes)
+    :strong_chain | :finaliser_chain | :outgrown_tables => link_in_turn(edit heap, nodes)
     :finaliser_ring => link_in_turn(edit heap, nodes + [nodes[0]])
     :wide_tree => for at in 1..nodes.size {
       node_to_edit(edit heap, nodes[(at - 1) / 5]).strong.push(nodes[at])
@@ -91,10 +93,22 @@ fn connect<cores>(edit heap: Nodes<cores>, shape: Shape, nodes: [Handle], edit r
   }
 }
 
+// While the heap is small, even a few owners are enough to make a table a column.
+fn add_columns<cores>(edit heap: Nodes<cores>, owners: [Handle]) {
+  for _ in 0..400 {
+    table = rooted_table(edit heap)
+    for owner in owners { heap.attach(table, owner, owner) }
+  }
+}
+
 // Returns the nodes, which are scattered over the heap so that the cache is of little help.
 fn build<cores>(edit heap: Nodes<cores>, shape: Shape, size: Size) -> List<Handle> {
   var rng = random.new(1), nodes = List<Handle>()
-  for _ in 0..size { nodes.push(heap.allocate(Node<cores> {})) }
+  for _ in 0..size {
+    nodes.push(heap.allocate(Node<cores> {}))
+    if shape is :outgrown_tables and nodes.size == 32 { add_columns(edit heap, nodes) }
+  }
+
   rng.shuffle(edit nodes)
   connect(edit heap, shape, nodes, edit rng)
 
@@ -107,9 +121,9 @@ fn build<cores>(edit heap: Nodes<cores>, shape: Shape, size: Size) -> List<Handl
   nodes
 }
 
-fn collect<cores>(edit heap: Nodes<cores>, reclaimed: Size, finalised: [Handle]) {
+fn collect<cores>(edit heap: Nodes<cores>, budget: Int?, reclaimed: Size, finalised: [Handle]) {
   var order = List<Handle>()
-  collection = heap.collect((edit _, handle) => order.push(handle))
+  collection = collect_with(edit heap, budget, (edit _, handle) => order.push(handle))
   if collection != Collection { reclaimed, finalised: finalised.size } { panic("wrong survivors") }
   if order != finalised { panic("the finalisers ran in the wrong order") }
 }
@@ -117,25 +131,31 @@ fn collect<cores>(edit heap: Nodes<cores>, reclaimed: Size, finalised: [Handle])
 pub type Phase = built | all_alive | all_dead | afterward
 
 // Builds the shape in an empty heap and collects it, checking the results. It calls `finish` at the
-// end of each phase.
-pub fn exercise<cores>(take heap: Nodes<cores>, shape: Shape, size: Size, finish: fn(Phase)) {
+// end of each phase. The collections are in steps if there's a budget.
+pub fn exercise<cores>(
+  take heap: Nodes<cores>,
+  shape: Shape,
+  size: Size,
+  budget: Int?,
+  finish: fn(Phase),
+) {
   nodes = build(edit heap, shape, size)
   heap.root(nodes[0])
   finish(:built)
 
-  collect(edit heap, 0, [])
+  collect(edit heap, budget, 0, [])
   finish(:all_alive)
 
   heap.unroot(nodes[0])
-  collect(edit heap, size, if shape.has_finalisers { nodes[..] } else { [] })
+  collect(edit heap, budget, size, if shape.has_finalisers { nodes[..] } else { [] })
   finish(:all_dead)
 
   // A heap that has emptied mustn't go on paying for the size that it had, with garbage or without.
   for _ in 0..size / (heap.size() + 20) {
-    collect(edit heap, 0, [])
+    collect(edit heap, budget, 0, [])
     garbage = [heap.allocate(Node<cores> {}), heap.allocate(Node<cores> {})]
     for handle in garbage { heap.register_finaliser(handle) }
-    collect(edit heap, garbage.size, garbage)
+    collect(edit heap, budget, garbage.size, garbage)
   }
 
   finish(:afterward)
