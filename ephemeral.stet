@@ -58,11 +58,9 @@ pub data Collection {
 // Whether a collection in steps has more to do, or else its totals.
 pub type Progress = more | done(Collection)
 
-// Marking goes on through all of these, since the dead can be revived until the last step.
-type Stage = finding_the_dead | finalising | finishing
-
-// A collection in steps that's under way.
-data Cycle { stage: Stage = :finding_the_dead, due_count: Size = 0 }
+// How far a collection in steps has got. Once it has found the dead, it knows how many finalisers
+// were due.
+type Cycle = finding_the_dead | finalising(Size)
 
 // A heap can't be copied, since the copy would run the same finalisers again.
 pub unique type TracedHeap<T: Traced> {
@@ -327,30 +325,26 @@ pub fn TracedHeap.collect_step<T: Traced, E>(
 
   var left = max(budget, 1)
   if @cycle is none { @start_cycle() }
-  if @current_cycle().stage is :finding_the_dead {
+  if @cycle is some(:finding_the_dead) {
     @advance(edit left)
     if left == 0 { return :more }
     @find_the_dead()
   }
 
-  if @current_cycle().stage is :finalising {
-    count = min(left, @queue.size)
-    @run_finalisers(count, finalise)
-    left -= count
-    if left > 0 and @queue.is_empty() { @start_finishing() }
-  }
+  count = min(left, @queue.size)
+  @run_finalisers(count, finalise)
+  left -= count
 
+  // Marking goes on, since the dead can be revived until the last step.
   @advance(edit left)
-  if left > 0 and @current_cycle().stage is :finishing { :done(@finish_cycle()) } else { :more }
+  if left > 0 and @queue.is_empty() { :done(@finish_cycle()) } else { :more }
 }
 
 // Whether a collection has started and has yet to end.
 pub fn TracedHeap.is_collecting(self) -> Bool { @cycle is not none or @is_finalising }
 
-fn TracedHeap.current_cycle(self) -> Cycle { @cycle else panic("a collection is under way") }
-
 fn TracedHeap.start_cycle(edit self) {
-  @cycle = Cycle {}
+  @cycle = Cycle.finding_the_dead
   @stepper.start(@roots.size, @objects.slots)
 }
 
@@ -361,16 +355,13 @@ fn TracedHeap.advance(edit self, edit budget: Int) {
 fn TracedHeap.find_the_dead(edit self) {
   due_count = @adopt_marks()
   if due_count > 0 { @queue_finalisers() }
-  @cycle = Cycle { stage: :finalising, due_count }
-}
-
-fn TracedHeap.start_finishing(edit self) {
-  @cycle = Cycle { ..@current_cycle(), stage: :finishing }
+  @cycle = Cycle.finalising(due_count)
 }
 
 fn TracedHeap.finish_cycle(edit self) -> Collection {
+  some(:finalising(finalised)) = @cycle else panic("the dead have been found")
+
   // If no finaliser was due, the dead were found in this same step.
-  finalised = @current_cycle().due_count
   postponed = if finalised == 0 { 0 } else { @adopt_marks() }
   @end_cycle()
   collection = if finalised == 0 {
