@@ -1,6 +1,7 @@
 // Reclaiming an object has to release what its value holds, and not just expire its handle.
 import ephemeral { Handle, Traced, TracedHeap, Tracer }
 import random
+import ./support/collecting { collect_with }
 
 port Windows {
   close(id: Int)
@@ -23,6 +24,7 @@ Window is Traced {
 test "a value is dropped once, when it's reclaimed, and after all the finalisers" (seed: u32) {
   var rng = random.new(seed), heap = TracedHeap<Window>.new(), handles = List<Handle>()
   var rooted = List<Int>(), dead = List<Int>()
+  budget = each<Int?>(none, 3)
   for _ in 0..4 {
     share_with_finalisers = rng.choice([0.0, 0.5]) else panic("there are two")
     for _ in 0..rng.below(100) {
@@ -36,7 +38,7 @@ test "a value is dropped once, when it's reclaimed, and after all the finalisers
     rng.shuffle(edit rooted)
     dying = rooted.split_off(rooted.size / 2)
     for id in dying { heap.unroot(handles[id]) }
-    _ = heap.collect((edit _, _) => { expect Windows.closed.size == dead.size })
+    _ = collect_with(edit heap, budget, (edit _, _) => { expect Windows.closed.size == dead.size })
     dead.extend(dying)
     expect Windows.closed.sorted() == dead.sorted() and heap.size() == rooted.size
   }

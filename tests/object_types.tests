@@ -5,6 +5,7 @@ import io
 import settings
 import tasks
 import ./nodes { Nodes }
+import ./support/collecting { collect_with }
 
 foreign type Window
 shared type Counter { count: Int = 0 }
@@ -42,6 +43,7 @@ test "objects can hold restricted values, and finalisers can wait" {
     if number % 2 == 0 { heap.root(parent) }
   }
 
-  collection = heap.collect((edit _, _) => { _ = tasks.sleep(1ms) })
+  budget = each<Int?>(none, 1000)
+  collection = collect_with(edit heap, budget, (edit _, _) => { _ = tasks.sleep(1ms) })
   expect collection == Collection { reclaimed: 20_000, finalised: 10_000 }
 }

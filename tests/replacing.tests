@@ -4,6 +4,7 @@ import runtime
 import sim
 import tasks
 import ./nodes { Nodes, add_finalisable, collect, node, node_to_edit }
+import ./support/collecting { collect_with }
 
 test "a finaliser that swaps in another heap can't have a rooted object finalised" {
   sim.allow_panics(1)
@@ -41,13 +42,14 @@ fn partly_dead(edit rng: random.Rng, first_id: Int) -> (Nodes, List<Int>) {
 test "a collection panics as soon as its heap has been replaced" (seed: u32) {
   is_new = each(false, true)
   should_fail = each(false, true)
+  budget = each<Int?>(none, 1, 100)
   sim.allow_panics(1)
   expect tasks.isolated(() => {
     var rng = random.new(seed)
     var (heap, dead) = partly_dead(edit rng, 0)
     var other = if is_new { Nodes.new() } else { partly_dead(edit rng, 100).0 }
     var turns_left = rng.between(1, dead.size)
-    _ = heap.collect((edit inner, _) => {
+    _ = collect_with(edit heap, budget, (edit inner, _) => {
       if turns_left == 0 { panic("the collection went on") }
       turns_left -= 1
       if turns_left > 0 { return }
@@ -59,15 +61,31 @@ test "a collection panics as soon as its heap has been replaced" (seed: u32) {
   expect runtime.last_stop()?.message == "a finaliser can't replace the heap"
 }
 
+test "swapping a heap that's in steps with one that isn't panics" {
+  (outer_budget, inner_budget) = each<(Int?, Int?)>((none, 1), (1, none))
+  sim.allow_panics(1)
+  expect tasks.isolated(() => {
+    var first = Nodes.new(), second = Nodes.new()
+    _ = add_finalisable(edit first, 1)
+    _ = add_finalisable(edit second, 1)
+    _ = collect_with(edit first, outer_budget, (edit outer, _) => {
+      _ = collect_with(edit second, inner_budget, (edit inner, _) => swap(edit inner, edit outer))
+    })
+  }) fails tasks.StopReport { .. }
+
+  expect runtime.last_stop()?.message == "a finaliser can't replace the heap"
+}
+
 // Neither collection can tell that this has happened.
 test "heaps that are swapped while both are finalising each finalise just their dead" (seed: u32) {
   var rng = random.new(seed), order = List<Int>()
   var (first, first_dead) = partly_dead(edit rng, 0)
   var (second, second_dead) = partly_dead(edit rng, 100)
-  outcome = first.collect((edit outer, outer_handle) => {
+  budget = each<Int?>(none, 1, 100)
+  outcome = collect_with(edit first, budget, (edit outer, outer_handle) => {
     order.push(node(outer, outer_handle).id)
     if order.size > 1 { return }
-    _ = second.collect((edit inner, inner_handle) => {
+    _ = collect_with(edit second, budget, (edit inner, inner_handle) => {
       order.push(node(inner, inner_handle).id)
       if order.size == 2 { swap(edit inner, edit outer) }
     })

@@ -100,6 +100,53 @@ test "a whole collection ends one in steps, and starts afresh" {
   expect collect(edit heap) == 100 and not heap.is_collecting()
 }
 
+test "a whole collection takes over the finalisers that steps hadn't started" {
+  var heap = Nodes.new(), ids = List<Int>()
+  n = add_finalisable(edit heap, 3)
+  weak = heap.weak(n[2])
+  expect step(edit heap, edit ids) is :more and ids == [0]
+
+  heap.root(n[2])
+  collection =
+    heap.collect((edit inner, handle) => { expect handle == n[1] and inner.is_collecting() })
+  expect collection == Collection { reclaimed: 2, finalised: 1 } and not heap.is_collecting()
+  expect heap.upgrade(weak) is none
+
+  heap.unroot(n[2])
+  expect step_to_end(edit heap, edit ids) == Collection { reclaimed: 1, finalised: 1 }
+  expect ids == [0, 2]
+}
+
+test "a finaliser that's registered on a dead object between steps is postponed" {
+  var heap = Nodes.new(), ids = List<Int>()
+  n = add_nodes(edit heap, 3)
+  heap.register_finaliser(n[0])
+  link(edit heap, n[1], n[2])
+  expect step(edit heap, edit ids) is :more and ids == [0]
+
+  heap.register_finaliser(n[1])
+  expect step_to_end(edit heap, edit ids) == Collection { reclaimed: 1, finalised: 1, postponed: 1 }
+  expect step_to_end(edit heap, edit ids) == Collection { reclaimed: 2, finalised: 1 }
+  expect ids == [0, 1]
+}
+
+test "reading or changing a dead object between steps doesn't keep it" {
+  var heap = Nodes.new(), ids = List<Int>()
+  chain = add_chain(edit heap, 10)
+  table = heap.allocate_table()
+  heap.root(table.handle)
+  n = add_nodes(edit heap, 2)
+  weak = heap.weak(n[0])
+  while step(edit heap, edit ids) is :more {
+    expect heap.upgrade(weak) == n[0] and survivors(heap, n) == [0, 1]
+    link(edit heap, n[0], n[1])
+    link(edit heap, n[0], chain[0])
+    heap.attach(table, n[0], n[1])
+  }
+
+  expect survivors(heap, n) == [] and heap.attachments(table) == []
+}
+
 test "a collection ends though a chain grows faster than the budget" {
   var heap = Nodes.new(), ids = List<Int>()
   var end = add_chain(edit heap, 1000)[999], steps = 1
