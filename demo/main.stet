@@ -1,6 +1,9 @@
 // A toy widget toolkit. Its tooltips and bindings live in side tables and point back at their
 // owners, and they still disappear when a dialog is closed.
-import ephemeral { Handle, Table, Traced, TracedHeap, Tracer, Weak }
+import ephemeral { Collection, Handle, Table, Traced, TracedHeap, Tracer, Weak }
+
+// A real toolkit would allow some thousands. This is small enough to watch.
+const budget_per_frame = 2
 
 // The heap holds one type, so this has a case for each kind of object.
 type Role = widget(List<Handle>) | tooltip(Handle) | binding(Binding) | setting
@@ -54,6 +57,19 @@ fn Toolkit.bind(edit self, widget: Handle, setting: Handle) {
 
 fn Toolkit.tidy(edit self) {
   collection = @heap.collect((edit heap, handle) => Console.print("  {farewell(heap, handle)}"))
+  @report(collection)
+}
+
+// Does one frame's share of a collection.
+fn Toolkit.tidy_a_little(edit self) {
+  progress = @heap.collect_step(budget_per_frame, (edit heap, handle) => {
+    Console.print("  {farewell(heap, handle)}")
+  })
+
+  if progress is :done(collection) { @report(collection) }
+}
+
+fn Toolkit.report(self, collection: Collection) {
   tooltips = @heap.attachments(@tooltips).size.with_noun("tooltip", "tooltips")
   bindings = @heap.attachments(@bindings).size.with_noun("binding", "bindings")
   Console.print("  {collection.reclaimed} reclaimed, leaving {tooltips} and {bindings}")
@@ -104,4 +120,32 @@ fn main() {
   Console.print("After closing the window:")
   ui.heap.unroot(window)
   ui.tidy()
+
+  collect_between_frames(edit ui)
+}
+
+// The toolkit goes on changing its widgets, and has nothing more to tell the heap.
+fn collect_between_frames(edit ui: Toolkit) {
+  mute = ui.add("mute button", :widget([]))
+  menu = ui.add("menu", :widget([mute]))
+  mixer = ui.add("mixer", :widget([]))
+  ui.heap.root(mixer)
+  ui.set_tooltip(menu, "More")
+  ui.focus = ui.heap.weak(mute)
+
+  Console.print("Frame 1, with a menu closed:")
+  ui.tidy_a_little()
+
+  Console.print("Frame 2, with its button moved to the mixer:")
+  ui.set_children(menu, [])
+  ui.set_children(mixer, [mute])
+  ui.set_tooltip(mute, "Mute")
+  ui.tidy_a_little()
+
+  var frame = 2
+  while ui.heap.is_collecting() {
+    frame += 1
+    Console.print("Frame {frame}:")
+    ui.tidy_a_little()
+  }
 }
