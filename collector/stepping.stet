@@ -39,6 +39,11 @@ pub type Stepper {
   // Work that the next step does beyond its budget, to make up for what changes add to later ones.
   credit: Int = 0,
 }
+  claim every method except [clear] {
+    every other: u32 {
+      if (old self).marks().has(other) { @marks().has(other) }
+    }
+  }
 
 pub fn Stepper.new() -> Stepper { Stepper {} }
 
@@ -82,12 +87,22 @@ pub fn Stepper.note_new(edit self, slot: u32) {
 }
 
 pub fn Stepper.note_edit(edit self, slot: u32) {
+  claim @frontier == old @frontier
+  claim every other: u32 {
+    @changed.marks.has(other)
+      == ((old @changed.marks).has(other) or (other == slot and @marks().has(slot)))
+  }
+
   if not @marks().has(slot) { return }
   @changed.mark(slot)
   @edited.add(slot)
 }
 
-pub fn Stepper.note_root(edit self, slot: u32) { @frontier.mark(slot) }
+pub fn Stepper.note_root(edit self, slot: u32) {
+  claim @marks().has(slot) and @frontier.has_grown_from(old @frontier)
+
+  @frontier.mark(slot)
+}
 
 pub fn Stepper.note_entry(edit self, table: u32, owner: u32, attachment: u32) {
   hint.no_inline()
@@ -130,6 +145,15 @@ fn Stepper.spend<T: Traced>(
   roots: Map<Handle, Int>,
   objects: Objects<T>,
 ) -> Int {
+  // It only stops early when there's nothing left to do.
+  claim if result > 0 {
+    @frontier.untraced.is_empty()
+      and @woken.is_empty()
+      and @roots_left == 0
+      and @scan is none
+      and @unscanned.is_empty()
+  }
+
   var left = allowance
   while left > 0 {
     if not @frontier.untraced.is_empty() {
