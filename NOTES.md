@@ -1,7 +1,8 @@
 # Notes
 
 ## Open questions
-- **Which gives way, the budget or the number of steps, if I add a great many ephemerons where marking hasn't been, and make them reachable later?** Taken as the number of steps. They can't be followed when they're added, since that would keep the dead, so they count as if they'd been there at the start. This only concerns entries whose table or owner was found dead and is revived, and ephemerons that are put in an old object before it has been marked.
+- **Which gives way, the budget or the number of steps, if I add a great many ephemerons where marking hasn't been, and they're reached later?** Taken as the number of steps. They can't be followed when they're added, since that would keep the dead, so they count as if they'd been there at the start. This only concerns entries that wait on a table or an owner that was found dead and is then revived, and ephemerons between old objects that are put in an old object before it has been marked.
+- **If I unroot a live object once the finalisers of a collection in steps have begun, should its finaliser count as `postponed`?** Taken as no. A whole collection marks again and would count it, but one in steps may keep whatever a root led to at any time, so it doesn't find the object dead. The same goes for a new object. Either way, the finaliser runs in the next collection.
 
 ## Rules that must always hold
 1. Nothing that I can reach from a root is ever reclaimed.
@@ -17,7 +18,8 @@
 11. The weak references of the dead clear together, before the first finaliser, and all that a collection reclaims goes in its last step.
 
 ## Other rules
-- An ephemeron that an object reports counts as an entry, for the budget and the number of steps.
+- An ephemeron that an object reports counts as an entry, for the number of steps. It comes out of the budget only if it has to wait for its key.
+- `is_collecting` is also true inside a whole collection's finaliser.
 - A call that fails with a `Problem` changes nothing. Looking in a table that has been reclaimed fails, and doesn't pass for finding nothing.
 - An owner has one attachment in each table, and attaching again replaces it.
 - A table can be a key, an attachment or a weak reference's target, and can have a finaliser. `get` gives none for it.

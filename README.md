@@ -44,9 +44,9 @@ fn main() {
 demo/main.stet is a small toolkit to start from: `stet build demo/main.stet -o tmp/demo && tmp/demo`.
 
 ## Using it
-Your type's `trace` reports each handle that should keep an object alive, with `strong`, `strong_all` or `ephemeron(key, value)`. A handle that it leaves out, or that's held outside the heap, keeps nothing alive. Nothing is reclaimed until you call `collect`.
+Your type's `trace` reports each handle that should keep an object alive, with `strong`, `strong_all` or `ephemeron(key, value)`. A handle that it leaves out, or that's held outside the heap, keeps nothing alive. Nothing is reclaimed until you call `collect`, or `collect_step` ends a collection.
 
-`can_trace_on_any_core = true` lets several cores trace a large heap, which is quicker and keeps the same rules. Leave it out if your objects hold something that has to stay on its thread, such as a host's window, or that has a `cleanup`. The compiler tells you if they do. Finalisers and cleanups always run on the thread that calls `collect`. `collect` doesn't compile if a cleanup can wait, so do that work in a finaliser.
+`can_trace_on_any_core = true` lets several cores trace a large heap, which is quicker and keeps the same rules. Leave it out if your objects hold something that has to stay on its thread, such as a host's window, or that has a `cleanup`. The compiler tells you if they do. Finalisers and cleanups always run on the thread that collects. Collecting doesn't compile if a cleanup can wait, so do that work in a finaliser.
 
 | Call | What it does |
 |-|-|
@@ -58,13 +58,15 @@ Your type's `trace` reports each handle that should keep an object alive, with `
 | `attach(table, owner, attachment)` | Adds an ephemeron, which keeps the attachment alive while the table and the owner are reachable by other means. |
 | `attachment(table, owner)`, `attachments(table)`, `detach(table, owner)` | Finds, lists or removes entries. |
 | `weak(handle)`, `upgrade(weak)` | Makes a weak reference, or gives its target unless that has died. |
-| `register_finaliser(handle)` | Has `collect` finalise the object when it dies. |
+| `register_finaliser(handle)` | Has a collection finalise the object when it dies. |
 | `collect(finalise)` | Calls `finalise` for each dead object that's registered, and then reclaims the dead. |
+| `collect_step(budget, finalise)` | Does one step of a collection, and gives `:more` or `:done(totals)`. |
+| `is_collecting()` | Says whether a collection is under way. |
 
 Use a handle only with the heap that it came from, since a mix-up isn't detected. Slots and waiting ephemerons are numbered in 32 bits, and one collection can order finalisers among 2^30 dead objects and references.
 
 ## Finalisers
-A collection finds the dead, clears their weak references, runs their finalisers, marks again, and only then reclaims anything. So a finaliser finds every object and table entry still there. It may use the heap freely, but collecting it again or replacing it panics. What it allocates is reclaimed by the same collection, unless something keeps it.
+A collection finds the dead, clears their weak references, runs their finalisers, marks again, and only then reclaims anything. So a finaliser finds every object and table entry still there. It may use the heap freely, but collecting it again, taking a step or replacing it panics. What it allocates in a whole collection is reclaimed by that collection, unless something keeps it.
 
 **Order.** It's fixed before the first finaliser runs.
 1. An object goes ahead of those it leads to, directly or through other dead objects. An ephemeron leads to its value from both its key and its holder, provided that each of those can be reached from the roots or the objects being finalised.
@@ -75,16 +77,48 @@ A collection finds the dead, clears their weak references, runs their finalisers
 
 A finaliser that falls due while others are running waits for the next collection, and what it can reach is kept until then. The result's `postponed` counts those. If a finaliser fails, `collect` passes that on and reclaims nothing, and the finalisers that hadn't started are left for the next collection. One that's postponed or left over runs only when its object is next found dead, so reviving the object puts it off.
 
+## Collecting in steps
+To spread a collection over many frames, take one step in each. A step starts a collection if none is under way.
+
+```stet
+fn after_frame(edit heap: TracedHeap<Widget>) {
+  progress = heap.collect_step(10_000, (edit intact, handle) => {
+    widget = intact.get(handle) else panic("a finaliser's object is intact")
+    Console.print("finalising {widget.name}")
+  })
+
+  if progress is :done(collection) { Console.print("{collection.reclaimed} reclaimed") }
+}
+```
+
+**Between steps** you can use the heap as usual, with any handle that still works. Root or link a new object before the next step. You needn't report changes: `get_to_edit` does that, and has the next step trace the object again, so use `get` when you only read.
+
+**The budget.** Tracing an object, following a table's entry and running a finaliser each cost one, and a budget under 1 counts as 1. An ephemeron that has to wait for its key costs one more, as does a root that marking has already met. A step goes over only to catch up with what has changed since the last one, or to find, order or reclaim the dead, which it does all at once. Finalisers always keep to the budget. Allocating doesn't add to the number of steps, with the exception in NOTES.md.
+
+**What dies.** If nothing changes the heap meanwhile, the results are those of `collect`. Otherwise the next collection may be left with what's new, and with what any root or reference led to during this one. So an object that you let go of midway may not be found dead yet, and then it isn't counted in `postponed`. Reading or changing a dead object doesn't keep it.
+
+**Finalisers.** The weak references of the dead clear together, before the first finaliser. From then on, what you do between steps counts as a finaliser's doing, for revival and postponing. Everything is reclaimed in the last step. A finaliser that fails ends the collection, and `collect` ends it in the same way, with no failure, before it collects afresh.
+
 ## Speed
 A collection takes time linear in the objects and references that the heap has now. Once there are thousands of objects, it uses other cores too. A heap of a few objects takes about 0.3 µs.
 
-test/working_day.stet runs 40 rounds of a toolkit with a million objects, and then builds and collects four chains of a million ephemerons. To repeat it, run `stet build test/working_day.stet -o tmp/day && tmp/day`. These times are from a shared machine with four cores, which at its quietest was about 1.5 times as fast.
+test/working_day.stet runs 40 rounds of a toolkit with a million objects, and then builds and collects four chains of a million ephemerons. To repeat it, run `stet build test/working_day.stet -o tmp/day && tmp/day day && tmp/day chains`. These times are from a shared machine with four cores, which at its quietest was about 1.5 times as fast.
 
 | | Whole run | A round's collection | A live chain's collection | Peak memory |
 |-|-:|-:|-:|-:|
 | With `can_trace_on_any_core` | 2.3 s | 19 ms | 7 ms | 102 MB |
 | Without it | 3.1 s | 30 ms | 11 ms | 99 MB |
 | Before tuning | 9.8 s | 63 ms | 80 to 240 ms | 204 MB |
+
+`tmp/day steps` runs the same day in steps, with a budget of 10,000, and then again with dialogs replaced between the steps. A collection takes about 155 steps, and 33 ms in all.
+
+| A usual step | The step that finds and orders the dead | The last step | The longest in a day |
+|-:|-:|-:|-:|
+| 0.2 ms | 4.3 ms | 1.7 ms | Usually 4 to 7 ms |
+
+Of 40 such days, with and without `can_trace_on_any_core`, 37 had no step over 8 ms. The others' longest were 9, 17 and 23 ms. Such delays don't repeat at the same step, and also fall on steps that usually take 0.2 ms, so they seem to come from sharing the machine.
+
+The long steps grow with the dead. If a million objects die at once, reclaiming them takes 8 to 60 ms, and ordering a million finalisers takes up to 120 ms. Steps mark on one core, and follow a live chain of a million ephemerons in about 0.25 s, with no step over 3 ms.
 
 test/million.stet times other shapes of a million objects, scattered at random over the heap. These are without `can_trace_on_any_core`.
 
@@ -98,15 +132,17 @@ test/million.stet times other shapes of a million objects, scattered at random o
 
 ## What's proved and what's tested
 **Proved,** for calls that return:
-- **Handles.** `allocate` gives a handle that's neither in use nor expired. It leads to the value that was given, and the other objects' handles lead where they did. A handle that has stopped working never works again, however its slot is reused. Only `collect` removes an object, and a value changes only through `get_to_edit`.
+- **Handles.** `allocate` gives a handle that's neither in use nor expired. It leads to the value that was given, and the other objects' handles lead where they did. A handle that has stopped working never works again, however its slot is reused. Only the end of a collection removes an object, and a value changes only through `get_to_edit`.
 - **Sweeping.** Just the marked objects survive, and `get` gives each the value that it had. What happens to tables' entries is only tested.
 - **Steps of marking.** Marking a batch's references marks just their targets that are in the heap. Waking some keys marks just the values that wait on them. Each queues what it newly marks. Merging a helper's marks and work loses none and adds none. Each shortcut that's found leads only where its chain does. That these steps add up to all that's reachable, and no more, is only tested.
+- **Collecting in steps.** No mark is lost until the collection ends. Noting an edit marks nothing, and noting a root marks it. Marking only stops short of its budget when it has no work queued. That every change is noted, and queues the right work, is only tested.
 - **Finalisers.** An object whose finaliser has started stays recorded as such until it's reclaimed, and can't be registered again.
 - **Weak references.** A new one works, `upgrade` gives its own target or none, and one that has cleared stays clear. When they clear is only tested.
 
-The rules about handles, finalisers and weak references are proved of each method that changes the heap, including each phase of a collection. They aren't proved of `collect` as a whole, since it lends the heap to your finalisers. Generic code is proved for the object types and closures that this project gives it.
+The rules about handles, finalisers and weak references are proved of each method that changes the heap, including each phase of a collection. They aren't proved of `get_to_edit`, or of `collect` and `collect_step` as a whole, since those lend the heap to your finalisers. Generic code is proved for the object types and closures that this project gives it.
 
 The rest isn't proved:
 - **Checked on every call:** a finaliser that has started isn't started again, an object isn't reclaimed while its finaliser is pending, collections don't nest, and a finaliser doesn't put an idle heap in place of its own. Indexes and arithmetic that aren't proved are checked too.
 - **Only tested:** which objects are found reachable, when weak references clear, what finalisers find, their order, and revival. Random histories, with finalisers that change the heap or fail, are compared with a model that rescans until nothing changes (tests/model.tests). Histories with tens of thousands of objects, which reach the code that only runs at scale, are compared with the heap as it was before tuning (tests/plain/). Their survivors, weak references and order are also checked against the rules themselves (tests/support/rules.stet). test/cores.sh plays such histories on real threads, and compares one core with several.
-- **Only measured:** linear time. test/linear.py counts the instructions for twelve shapes at two sizes, with and without `can_trace_on_any_core`, and is skipped if there's no valgrind. test/million.stet times them at a million objects.
+- **Only tested, in steps:** that nothing reachable is found dead, that no more garbage is left than is allowed, the budget, and that a collection ends. Random histories with changes between steps are checked against the model. Large ones with no such changes are compared with the plain heap. tests/step_counts.tests counts the steps, and test/budget.py counts the objects that each one traces.
+- **Only measured:** linear time, and how long a step takes. test/linear.py counts the instructions for thirteen shapes at two sizes, in steps and with and without `can_trace_on_any_core`, and is skipped if there's no valgrind. test/million.stet times them at a million objects.
