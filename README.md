@@ -116,7 +116,7 @@ test/working_day.stet runs 40 rounds of a toolkit with a million objects, and th
 |-:|-:|-:|-:|
 | 0.2 ms | 4.3 ms | 1.7 ms | Usually 4 to 7 ms |
 
-Of 40 such days, with and without `can_trace_on_any_core`, 37 had no step over 8 ms. The others' longest were 9, 17 and 23 ms. Such delays don't repeat at the same step, and also fall on steps that usually take 0.2 ms, so they seem to come from sharing the machine.
+Over 80 such days, 24 of the half a million steps took more than 8 ms, and **the longest took 23 ms**. Those delays don't repeat from run to run, and also fall on steps that usually take 0.2 ms, so they seem to come from sharing the machine.
 
 The long steps grow with the dead. If a million objects die at once, reclaiming them takes 8 to 60 ms, and ordering a million finalisers takes up to 120 ms. Steps mark on one core, and follow a live chain of a million ephemerons in about 0.25 s, with no step over 3 ms.
 
@@ -135,7 +135,7 @@ test/million.stet times other shapes of a million objects, scattered at random o
 - **Handles.** `allocate` gives a handle that's neither in use nor expired. It leads to the value that was given, and the other objects' handles lead where they did. A handle that has stopped working never works again, however its slot is reused. Only the end of a collection removes an object, and a value changes only through `get_to_edit`.
 - **Sweeping.** Just the marked objects survive, and `get` gives each the value that it had. What happens to tables' entries is only tested.
 - **Steps of marking.** Marking a batch's references marks just their targets that are in the heap. Waking some keys marks just the values that wait on them. Each queues what it newly marks. Merging a helper's marks and work loses none and adds none. Each shortcut that's found leads only where its chain does. That these steps add up to all that's reachable, and no more, is only tested.
-- **Collecting in steps.** No mark is lost until the collection ends. Noting an edit marks nothing, and noting a root marks it. Marking only stops short of its budget when it has no work queued. That every change is noted, and queues the right work, is only tested.
+- **Collecting in steps.** Neither marking nor noting a change loses a mark. Noting an edit marks nothing, and noting a root marks it. The loop that spends the budget only stops early once its queues are empty. That every change is noted, and queues the right work, is only tested.
 - **Finalisers.** An object whose finaliser has started stays recorded as such until it's reclaimed, and can't be registered again.
 - **Weak references.** A new one works, `upgrade` gives its own target or none, and one that has cleared stays clear. When they clear is only tested.
 
