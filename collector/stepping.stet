@@ -6,7 +6,6 @@
 //
 // The work that changes make doesn't come out of the budget. So every step gets that much further
 // through what was there at the start, however fast the heap grows.
-import hint
 import ./bits { Bits }
 import ./deferred { Deferred }
 import ./frontier { Batch, Frontier }
@@ -78,9 +77,7 @@ pub fn Stepper.clear(edit self, slots: Slots) {
   @credit = 0
 }
 
-// This and `note_entry` are kept out of line, so that they don't slow a heap that isn't stepping.
 pub fn Stepper.note_new(edit self, slot: u32) {
-  hint.no_inline()
   @cover(Int(slot) + 1)
   @frontier.marks.add(slot)
   @changed.mark(slot)
@@ -105,7 +102,6 @@ pub fn Stepper.note_root(edit self, slot: u32) {
 }
 
 pub fn Stepper.note_entry(edit self, table: u32, owner: u32, attachment: u32) {
-  hint.no_inline()
   if @marks().has(table) { @mark_or_defer(table, owner, attachment) }
 
   // A scan may meet the entry too, and each of the two may leave a waiter to be woken.
