@@ -1,23 +1,29 @@
 # Notes
 
 ## Open questions
-- **Which gives way, the budget or the number of steps, if I add a great many ephemerons where marking hasn't been, and they're reached later?** Taken as the number of steps. They can't be followed when they're added, since that would keep the dead, so they count as if they'd been there at the start. This only concerns entries that wait on a table or an owner that was found dead and is then revived, and ephemerons between old objects that are put in an old object before it has been marked.
-- **If I unroot a live object once the finalisers of a collection in steps have begun, should its finaliser count as `postponed`?** Taken as no. A whole collection marks again and would count it, but one in steps may keep whatever a root led to at any time, so it doesn't find the object dead. The same goes for a new object. Either way, the finaliser runs in the next collection.
+- **If I withdraw a finaliser that has already started, can I register the object again?** Taken as no. The ticket says that after the call the object is like one that was never registered, but here that would run its finaliser twice, against rule 4, which the ticket doesn't name. So the call says that none was waiting and changes nothing, and registering still fails. This concerns a widget that's put in the pool by its own finaliser, or after it.
 
 ## Rules that must always hold
 1. Nothing that I can reach from a root is ever reclaimed.
 2. The survivors are exactly those found by slowly rescanning until nothing changes. So my tooltip goes when its owner does, even if it points back. Besides the roots, only a finaliser that has yet to run keeps anything. Rule 8 says what more may survive a collection in steps.
 3. A weak reference clears when its target dies, and no sooner. Neither it nor an old handle ever leads to some other object.
-4. Each finaliser runs at most once, and finds everything that it can reach still intact.
+4. Each object's finaliser runs at most once, and finds everything that it can reach still intact.
 5. An object is finalised ahead of those it refers to, unless they lead back to it.
 6. A collection takes time linear in the heap, however my ephemerons are chained.
 7. Whatever I do between steps, nothing is found dead or reclaimed while a root leads to it. I never have to report a change.
 8. A collection in steps gives a whole one's answers if nothing changes the heap meanwhile. Otherwise it keeps only what a root, a new object or a postponed finaliser leads to, counting every root and reference that existed during it. Reading or changing a dead object doesn't keep it.
-9. A collection in steps always ends. Its steps are at most in proportion to the objects and entries at the start, over the budget, however fast I allocate.
+9. A collection in steps always ends. Its steps are at most in proportion to the objects and entries at the start, over the budget, however fast I allocate. Late ephemerons, below, count as if they'd been there at the start.
 10. A step goes over its budget only in proportion to what has changed since the previous one, or to find and order the dead, or to reclaim them. Finalisers always keep to the budget.
 11. The weak references of the dead clear together, before the first finaliser, and all that a collection reclaims goes in its last step.
+12. A finaliser that I've withdrawn doesn't run, and keeps nothing alive, unless I register it again. Withdrawing changes no root, reference or attachment, and no other finaliser's turn among those that were due.
+13. Withdrawing takes constant time on average. However often I register and withdraw, later collections are no slower and memory doesn't keep growing.
+14. If I never withdraw, being able to changes no answer and costs me no speed.
 
 ## Other rules
+- The number of steps gives way to the budget for late ephemerons, which are added where marking hasn't been and are reached later. Those are entries that wait on a table or an owner that was found dead and is then revived, and ephemerons between old objects that are put in an old object before it has been marked.
+- An object that a collection in steps hasn't found dead isn't counted as `postponed`, such as one that's unrooted or new once the finalisers have begun. Its finaliser runs in the next collection.
+- A withdrawn finaliser takes none of a step's budget, and isn't counted as finalised or postponed.
+- If I withdraw a finaliser and register it again, the new registration gives its place in the order. If it was due, it now waits for the next collection, so the objects that it refers to may be finalised ahead of it, as they may for any that's postponed.
 - An ephemeron that an object reports counts as an entry, for the number of steps. It comes out of the budget only if it has to wait for its key.
 - `is_collecting` is also true inside a whole collection's finaliser.
 - A call that fails with a `Problem` changes nothing. Looking in a table that has been reclaimed fails, and doesn't pass for finding nothing.
