@@ -11,6 +11,7 @@ import ./collector/finalisers { Finalisers }
 import ./collector/marking { Marker }
 import ./collector/objects { Objects }
 import ./collector/ordering
+import ./collector/queue { Queue }
 import ./collector/slots
 import ./collector/stepping { Stepper }
 import ./collector/tracing
@@ -71,9 +72,9 @@ pub unique type TracedHeap<T: Traced> {
   deaths: Deaths = Deaths.new(),
   marker: Marker = Marker.new(),  // It's kept between collections only to reuse its memory.
 
-  // The slots that this collection has yet to finalise, with the next one last. They're kept here
-  // so that they can't be taken for another heap's, even if a finaliser swaps the two.
-  queue: List<u32> = [],
+  // The slots that this collection has yet to finalise. They're kept here so that they can't be
+  // taken for another heap's, even if a finaliser swaps the two.
+  queue: Queue = Queue.new(),
 
   cycle: Cycle? = none,
   stepper: Stepper = Stepper.new(),  // While there's a cycle, it has to be told of every change.
@@ -431,8 +432,7 @@ fn TracedHeap.queue_finalisers(edit self) {
   var due = @finalisers.due(@marker.alive)
   ordering.referrers_first(edit due, @marker, @objects)
   @clear_weak_references()
-  @queue = due
-  @queue.reverse()
+  @queue.fill(due)
 }
 
 // Runs the next finalisers, up to the limit. If one fails, that ends the collection.
@@ -466,9 +466,7 @@ inline fn TracedHeap.start_next_finaliser(edit self) -> Handle {
   claim @has(result) and not (old self).is_past_finalising(result) and @is_past_finalising(result)
 
   slot = @queue.pop() else panic("a finaliser is due")
-  if @queue.get(@queue.size - finaliser_lookahead) is some(later) {
-    @objects.prefetch_for_get(later)
-  }
+  if @queue.peek(finaliser_lookahead) is some(later) { @objects.prefetch_for_get(later) }
 
   @finalisers.start(slot)
   @objects.slots.handle(slot)
@@ -484,7 +482,7 @@ fn TracedHeap.check_not_replaced(self, is_in_steps: Bool) {
 
 fn TracedHeap.forget_queue(edit self) {
   @finalisers.forget_started()
-  @queue = []
+  @queue.fill([])
 }
 
 // Reclaims the unmarked objects and their entries in tables, and returns how many objects that was.
