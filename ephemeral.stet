@@ -269,8 +269,8 @@ pub fn TracedHeap.attachments(self, table: Table) -> List<(Handle, Handle)> fail
   found
 }
 
-// Has `collect` pass this object to its `finalise` when the object dies. An object can be
-// registered only once in its life, even if it's revived.
+// Has `collect` pass this object to its `finalise` when the object dies. An object can't be
+// registered while its finaliser is waiting, or once that has started, even if it's revived.
 pub fn TracedHeap.register_finaliser(edit self, handle: Handle) fails Problem {
   claim succeeds
     == ((old self).has(handle)
@@ -280,6 +280,15 @@ pub fn TracedHeap.register_finaliser(edit self, handle: Handle) fails Problem {
 
   @check_present(handle)
   if not @finalisers.register(handle.slot) { fail :already_registered }
+}
+
+// Says whether the object's finaliser was waiting to run. If so, it won't run even if it was due,
+// and the object can be registered afresh. It's too late for one that has started.
+pub fn TracedHeap.withdraw_finaliser(edit self, handle: Handle) -> Bool fails Problem {
+  @check_present(handle)
+  if not @finalisers.withdraw(handle.slot) { return false }
+  @queue.remove(handle.slot)
+  true
 }
 
 // Finalises and reclaims the objects that the roots don't lead to, in time linear in the heap.
@@ -299,11 +308,10 @@ pub fn TracedHeap.collect<T: Traced, E>(
   if @is_finalising { panic("a finaliser can't start a collection") }
 
   if @cycle is not none { @abandon_collection() }
-  finalised = @mark()
-  if finalised == 0 { return Collection { reclaimed: @sweep() } }
+  if @mark() == 0 { return Collection { reclaimed: @sweep() } }
 
   @queue_finalisers()
-  @run_finalisers(Int.max_value(), finalise)
+  finalised = @run_finalisers(Int.max_value(), finalise)
 
   // The finalisers may have changed any root or reference, so the marks are out of date.
   postponed = @mark()
@@ -332,9 +340,7 @@ pub fn TracedHeap.collect_step<T: Traced, E>(
     @find_the_dead()
   }
 
-  count = min(left, @queue.size)
-  @run_finalisers(count, finalise)
-  left -= count
+  left -= @run_finalisers(min(left, @queue.size), finalise)
 
   // Marking goes on, since the dead can be revived until the last step.
   @advance(edit left)
@@ -360,15 +366,15 @@ fn TracedHeap.find_the_dead(edit self) {
 }
 
 fn TracedHeap.finish_cycle(edit self) -> Collection {
-  some(:finalising(finalised)) = @cycle else panic("the dead have been found")
+  some(:finalising(due_count)) = @cycle else panic("the dead have been found")
 
   // If no finaliser was due, the dead were found in this same step.
-  postponed = if finalised == 0 { 0 } else { @adopt_marks() }
+  postponed = if due_count == 0 { 0 } else { @adopt_marks() }
   @end_cycle()
-  collection = if finalised == 0 {
+  collection = if due_count == 0 {
     Collection { reclaimed: @sweep() }
   } else {
-    @finish_collection(finalised, postponed)
+    @finish_collection(due_count - @queue.removed_count, postponed)
   }
 
   // A whole collection does this as it starts, which a first step can't afford.
@@ -435,13 +441,16 @@ fn TracedHeap.queue_finalisers(edit self) {
   @queue.fill(due)
 }
 
-// Runs the next finalisers, up to the limit. If one fails, that ends the collection.
+// Runs the next finalisers, up to the limit, and returns how many. If one fails, that ends the
+// collection.
 fn TracedHeap.run_finalisers<T: Traced, E>(
   edit self,
   limit: Int,
   finalise: fn(edit TracedHeap<T>, Handle) fails E,
-) fails E {
+) -> Size fails E {
   is_in_steps = @cycle is not none
+  waiting = @queue.size
+  removed_before = @queue.removed_count
   @set_finalising(true)
   for _ in 0..limit {
     if @queue.is_empty() { break }
@@ -457,6 +466,11 @@ fn TracedHeap.run_finalisers<T: Traced, E>(
   }
 
   @set_finalising(false)
+
+  // If a finaliser swaps two heaps, each call still counts the finalisers that it began with. The
+  // withdrawals are then the other heap's, which is the only way that they can outnumber those.
+  withdrawn = @queue.removed_count - removed_before
+  (waiting - withdrawn).clamp(0, limit)
 }
 
 // How far ahead the objects to be finalised are prefetched.
@@ -481,7 +495,7 @@ fn TracedHeap.check_not_replaced(self, is_in_steps: Bool) {
 }
 
 fn TracedHeap.forget_queue(edit self) {
-  @finalisers.forget_started()
+  @finalisers.tidy()
   @queue.fill([])
 }
 

@@ -2,12 +2,14 @@
 import ./bits { Bits, Group }
 
 pub type Finalisers {
-  registered: Bits = Bits {},            // The objects that have a finaliser, or have had one.
+  registered: Bits = Bits {},            // The objects whose finaliser is pending or has started.
   pub readonly pending: Bits = Bits {},  // Those whose finaliser hasn't started.
 
-  // The pending slots, in the order they were registered. Those that have just started stay here
-  // until `forget_started`.
+  // The pending slots, in the order they were registered. Those that have started or been
+  // withdrawn stay here until `tidy`, so only a slot's last place counts.
   order: List<u32> = [],
+  withdrawn_count: Size = 0,  // Since `tidy`.
+  seen: Bits = Bits {},       // It's empty except during `tidy`, which reuses its memory.
 }
   claim every slot: u32 {
     if @pending.has(slot) { @registered.has(slot) }
@@ -35,7 +37,7 @@ pub fn Finalisers.reset(edit self, reclaimed: Group) {
   @registered.remove_all(reclaimed)
 }
 
-// Returns false if the object has a finaliser, or has had one.
+// Returns false if the object's finaliser is pending or has started.
 pub fn Finalisers.register(edit self, slot: u32) -> Bool {
   claim result != ((old @pending).has(slot) or (old self).has_started(slot))
   claim if result { @pending.has(slot) } else { identical(self, old self) }
@@ -49,8 +51,23 @@ pub fn Finalisers.register(edit self, slot: u32) -> Bool {
   true
 }
 
+// Returns false if the object has no finaliser pending.
+pub fn Finalisers.withdraw(edit self, slot: u32) -> Bool {
+  if not @pending.has(slot) { return false }
+  @pending.remove(slot)
+  @registered.remove(slot)
+  @withdrawn_count += 1
+
+  // Waiting until half are withdrawn makes this constant time on average.
+  if @withdrawn_count > @order.size / 2 { @tidy() }
+  true
+}
+
 // The pending slots that aren't alive, in the order they were registered.
-pub fn Finalisers.due(self, alive: Bits) -> List<u32> { @order.filter(slot => not alive.has(slot)) }
+pub fn Finalisers.due(edit self, alive: Bits) -> List<u32> {
+  if @withdrawn_count > 0 { @tidy() }
+  @order.filter(slot => not alive.has(slot))
+}
 
 // Call this before running a finaliser, so that one that fails isn't run again.
 pub fn Finalisers.start(edit self, slot: u32) {
@@ -60,4 +77,22 @@ pub fn Finalisers.start(edit self, slot: u32) {
   @pending.remove(slot)
 }
 
-pub fn Finalisers.forget_started(edit self) { @order.retain(slot => @pending.has(slot)) }
+// Forgets the registrations that have started or been withdrawn.
+pub fn Finalisers.tidy(edit self) {
+  @order.retain(slot => @pending.has(slot))
+  if @withdrawn_count > 0 { keep_last_of_each(edit @order, edit @seen) }
+  @withdrawn_count = 0
+}
+
+fn keep_last_of_each(edit slots: List<u32>, edit seen: Bits) {
+  slots.reverse()
+  slots.retain(slot => {
+    if seen.has(slot) { return false }
+    seen.cover(Int(slot) + 1)
+    seen.add(slot)
+    true
+  })
+
+  slots.reverse()
+  for slot in slots { seen.remove(slot) }
+}

@@ -95,3 +95,23 @@ test "heaps that are swapped while both are finalising each finalise just their 
   expect outcome.reclaimed == second_dead.size
   expect collect(edit first) == 0 and collect(edit second) == 0
 }
+
+test "swapped heaps each count the finalisers they began with, and withdrawing doesn't panic" {
+  var first = Nodes.new(), second = Nodes.new(), turns = 0
+  _ = add_finalisable(edit first, 1)
+  n = add_finalisable(edit second, 5)
+  withdrawn = each(0, 4)
+  outcome = first.collect((edit outer, _) => {
+    turns += 1
+    if turns > 1 { return }
+    inner_outcome = second.collect((edit inner, _) => {
+      for handle in n[1..=withdrawn] { expect inner.withdraw_finaliser(handle) }
+      swap(edit inner, edit outer)
+    })
+
+    expect inner_outcome.finalised == 5
+  })
+
+  expect turns == 5 - withdrawn and outcome.reclaimed == 5
+  expect outcome.finalised == if withdrawn == 0 { 1 } else { 0 }
+}
