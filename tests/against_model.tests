@@ -17,6 +17,8 @@ type Action =
   | attach
   | detach
   | register_finaliser
+  | withdraw_finaliser
+  | renew_finaliser
   | make_weak
 
 // The numbers pick the objects that the action is about.
@@ -46,6 +48,7 @@ type Mirror {
   handles: List<Handle> = [],
   tables: Map<Int, Table> = Map(),
   weaks: List<Weak> = [],
+  withdrawn: Set<Int> = Set(),  // Since the dead were last found.
 
   // These are for a collection in steps. The probes are weak references to all the objects, which
   // show which ones it has found dead.
@@ -94,6 +97,27 @@ test "collections in steps keep to the model on crowded tables" (seed: u32) {
   }))
 }
 
+// Many of these withdrawals are of finalisers that are due.
+test "the heap keeps to the model when finalisers are withdrawn from a tangle" (seed: u32) {
+  var rng = random.new(seed)
+  for _ in 0..4 {
+    var round = random_heap(edit rng, tangle + disposal)
+    round.scripts = List.filled_by(3, _ => {
+      Script { changes: random_heap(edit rng, disposal).changes, should_fail: rng.chance(0.1) }
+    })
+
+    play([round, round])
+    var stepped = with_random_frames(edit rng, round)
+    for edit frame in stepped.frames {
+      if rng.chance(0.3) {
+        frame.changes.append(random_heap(edit rng, disposal).changes)
+      }
+    }
+
+    play_in_steps([stepped, stepped])
+  }
+}
+
 // The actions that build a tangle, and the most times that each is taken.
 const tangle: List<(Action, Int)> = [
   (:allocate_table, 2),
@@ -104,6 +128,12 @@ const tangle: List<(Action, Int)> = [
   (:link, 14),
   (:add_ephemeron, 5),
   (:attach, 6),
+]
+
+const disposal: List<(Action, Int)> = [
+  (:withdraw_finaliser, 2),
+  (:renew_finaliser, 2),
+  (:register_finaliser, 1),
 ]
 
 const crowd: List<(Action, Int)> = [
@@ -267,19 +297,43 @@ fn Mirror.apply(edit self, edit heap: Nodes, change: Change) {
     }
     :register_finaliser => {
       id = pick(present, change.first) else return
-      if @model.objects[id].finaliser is :absent {
-        heap.register_finaliser(@handles[id])
-        @model.objects[id].finaliser = :waiting
-        @model.registered.push(id)
-      } else {
-        expect heap.register_finaliser(@handles[id]) fails :already_registered
-      }
+      @register(edit heap, id)
+    }
+    :withdraw_finaliser => {
+      id = pick(@targets(), change.first) else return
+      @withdraw(edit heap, id)
+    }
+    :renew_finaliser => {
+      id = pick(@model.ids_where(object => object.finaliser is not :absent), change.first)
+        else return
+      @withdraw(edit heap, id)
+      @register(edit heap, id)
     }
     :make_weak => {
       id = pick(present, change.first) else return
       @weaks.push(heap.weak(@handles[id]))
       @model.weak_targets.push(id)
     }
+  }
+}
+
+fn Mirror.register(edit self, edit heap: Nodes, id: Int) {
+  if @model.objects[id].finaliser is :absent {
+    heap.register_finaliser(@handles[id])
+    @model.objects[id].finaliser = :waiting
+    @model.registered.push(id)
+  } else {
+    expect heap.register_finaliser(@handles[id]) fails :already_registered
+  }
+}
+
+fn Mirror.withdraw(edit self, edit heap: Nodes, id: Int) {
+  if @model.objects[id].is_present {
+    was_waiting = @model.withdraw(id)
+    expect heap.withdraw_finaliser(@handles[id]) == was_waiting
+    if was_waiting { @withdrawn.add(id) }
+  } else {
+    expect heap.withdraw_finaliser(@handles[id]) fails :reclaimed
   }
 }
 
@@ -351,6 +405,7 @@ fn Mirror.spare(edit self, heap: Nodes) {
 
 fn Mirror.find_the_dead(edit self) -> Turns {
   @model.clear_weak_references()
+  @withdrawn.clear()
   Turns { due: @model.due(), required_order: @model.required_order() }
 }
 
@@ -362,8 +417,11 @@ fn Mirror.finalise(
   scripts: [Script],
 ) {
   id = @handles.find(handle) else panic("an unknown object was finalised")
-  expect turns.due.has(id) and @model.objects[id].finaliser is :waiting
-  expect turns.required_order.all(((earlier, later)) => later != id or turns.taken.has(earlier))
+  expect turns.due.has(id) and @model.objects[id].finaliser is :waiting and not @withdrawn.has(id)
+  for (earlier, later) in turns.required_order {
+    if later == id { expect turns.taken.has(earlier) or @withdrawn.has(earlier) }
+  }
+
   @model.objects[id].finaliser = :done
   turns.taken.push(id)
 
@@ -377,7 +435,8 @@ fn Mirror.finalise(
 
 fn Mirror.finish(edit self, heap: Nodes, collection: Collection, turns: Turns, scripts: [Script]) {
   expect not scripts.first_items(turns.taken.size).any(script => script.should_fail)
-  expect turns.taken.sorted() == turns.due and collection.finalised == turns.due.size
+  still_due = turns.due.filter(id => not @withdrawn.has(id))
+  expect turns.taken.sorted() == still_due and collection.finalised == still_due.size
   expect collection.postponed == @model.due().size
   size_before = @model.objects.count(object => object.is_present)
   @model.reclaim()

@@ -57,6 +57,14 @@ pub fn Model.due(self) -> List<Int> {
   @ids_where(object => object.finaliser is :waiting).filter(id => not is_alive[id])
 }
 
+// Says whether a finaliser was waiting. One that's done stays so, since none may run twice.
+pub fn Model.withdraw(edit self, id: Int) -> Bool {
+  if @objects[id].finaliser is not :waiting { return false }
+  @objects[id].finaliser = :absent
+  @registered.retain(other => other != id)
+  true
+}
+
 pub fn Model.clear_weak_references(edit self) {
   is_alive = @rescan(@sources())
   for edit target in @weak_targets {
