@@ -32,21 +32,34 @@ test "undisturbed steps agree with the plain heap on very large heaps" {
   compare(2, each(false, true), rounds: 3, clump_size: 12_000, budget: 1000)
 }
 
+// With other holders, the heaps may differ in which finaliser goes first and withdraws the others.
+test "the heap agrees with the plain one when finalisers are withdrawn" (seed: u32) {
+  budget = if seed % 2 == 0 { none } else { Int(seed % 20) }
+  compare(seed, has_other_holders: false, rounds: 8, clump_size: 30, budget, disposals: 4)
+}
+
+test "large heaps agree with the plain one when finalisers are withdrawn" {
+  set_time_limit(120s)
+  compare(each(0..2), false, rounds: 4, clump_size: 3000, each<Int?>(none, 200), disposals: 40)
+}
+
 fn compare(
   seed: Int,
   has_other_holders: Bool,
   rounds: Size,
   clump_size: Size,
   budget: Int? = none,
+  disposals: Size = 0,
 ) {
   var author = Author.new(seed, has_other_holders)
   var plain_heap = PlainNodes.new(), untuned = Untuned.new()
   var heap = Nodes<1>.new(), tuned = Tuned.new()
   var shared_heap = Nodes<4>.new(), shared_tuned = Tuned.new()
   for _ in 0..rounds {
-    steps = author.round(clump_size)
+    steps = author.round(clump_size) + author.disposals(disposals)
     var script = author.script(may_fail: not has_other_holders)
     if budget is not none { script.steps.clear() }
+    script.steps.append(author.disposals(disposals))
     var expected = untuned.play(edit plain_heap, steps, script)
     var sights = [
       tuned.play(edit heap, steps, script, budget),

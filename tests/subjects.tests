@@ -76,6 +76,7 @@ fn Untuned.apply(edit self, edit heap: PlainNodes, step: Step) {
       @sight.entries.push((table, owner, @ids[value]))
     }
     :register_finaliser(id) => heap.register_finaliser(@handles[id])
+    :withdraw_finaliser(id) => @sight.withdrawals.push(heap.withdraw_finaliser(@handles[id]))
     :make_weak(id) => @weaks.push(heap.weak(@handles[id]))
   }
 }

@@ -1,6 +1,6 @@
 // Keeps track of which objects have a finaliser, and whether it has run.
 
-// An object only ever moves to the right.
+// An object only ever moves to the right, unless its finaliser is withdrawn while it's pending.
 type State = unregistered | pending | started
 
 pub type Finalisers {
@@ -24,6 +24,14 @@ pub fn Finalisers.register(edit self, slot: u32) -> Bool {
   if @states[slot] is not :unregistered { return false }
   @states[slot] = :pending
   @pending.push(slot)
+  true
+}
+
+// Returns false if the object has no finaliser pending.
+pub fn Finalisers.withdraw(edit self, slot: u32) -> Bool {
+  if @states[slot] is not :pending { return false }
+  @states[slot] = :unregistered
+  @pending.retain(other => other != slot)
   true
 }
 

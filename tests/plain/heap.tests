@@ -1,5 +1,5 @@
-// The heap as it was before it was tuned, kept as it was so that the fast one can be compared with
-// it. Unlike the model, it's quick enough for large heaps.
+// The heap as it was before it was tuned, with withdrawing added, so that the fast one can be
+// compared with it. Unlike the model, it's quick enough for large heaps.
 
 import ./finalisers { Finalisers }
 import ./marking { Marker }
@@ -61,6 +61,7 @@ pub unique type TracedHeap<T: Traced> {
   tables: List<Table> = [],
   finalisers: Finalisers = Finalisers.new(),
   pub readonly is_finalising: Bool = false,
+  withdrawn: Set<u32> = Set(),  // Since finalisers last began to run.
 
   // How often each slot's object was found dead while finalisers were due. Raising the count
   // clears all of that object's weak references, so the heap needn't know where they are.
@@ -175,11 +176,19 @@ fn Contents.entries(self) -> edit Entries {
   entries.value
 }
 
-// Has `collect` pass this object to its `finalise` when the object dies. An object can be
-// registered only once in its life, even if it's revived.
+// Has `collect` pass this object to its `finalise` when the object dies. An object can't be
+// registered while its finaliser is waiting, or once that has started, even if it's revived.
 pub fn TracedHeap.register_finaliser(edit self, handle: Handle) fails Problem {
   @check_present(handle)
   if not @finalisers.register(handle.slot) { fail :already_registered }
+}
+
+// Says whether the object's finaliser was waiting to run. If so, it no longer is.
+pub fn TracedHeap.withdraw_finaliser(edit self, handle: Handle) -> Bool fails Problem {
+  @check_present(handle)
+  was_waiting = @finalisers.withdraw(handle.slot)
+  if was_waiting { @withdrawn.add(handle.slot) }
+  was_waiting
 }
 
 // Finalises and reclaims the objects that the roots don't lead to, in time linear in the heap.
@@ -204,6 +213,7 @@ pub fn TracedHeap.collect<T: Traced, E>(
   })
 
   @run_finalisers(due, finalise)
+  due.retain(slot => not @withdrawn.has(slot))
 
   // The finalisers may have changed any root or reference, so the marks are out of date.
   postponed = @mark()
@@ -247,7 +257,9 @@ fn TracedHeap.run_finalisers<T: Traced, E>(
   finalise: fn(edit TracedHeap<T>, Handle) fails E,
 ) fails E {
   @is_finalising = true
+  @withdrawn.clear()
   for slot in queue {
+    if @withdrawn.has(slot) { continue }
     @finalisers.start(slot)
     finalise(edit self, @slots.handle(slot)) catch failure {
       @stop_finalising()

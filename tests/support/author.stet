@@ -51,6 +51,21 @@ pub fn Author.busy_script(edit self) -> Script {
   @script(may_fail: true)
 }
 
+// Withdraws the finalisers of some runs of neighbours, and registers a few of those again.
+pub fn Author.disposals(edit self, runs: Size) -> List<Step> {
+  for _ in 0..runs {
+    first = @rng.below(@count)
+    var ids = List.filled_by(min(@rng.between(1, 20), @count - first), at => first + at)
+    @rng.shuffle(edit ids)
+    for id in ids {
+      @steps.push(:withdraw_finaliser(id))
+      if @rng.chance(0.3) { @steps.push(:register_finaliser(id)) }
+    }
+  }
+
+  @steps.take()
+}
+
 fn Author.add_table(edit self) -> Int {
   @steps.push(:allocate_table)
   @tables.push(@count)

@@ -15,6 +15,7 @@ pub type Step =
   | attach(Int, Int, Int)
   | detach(Int, Int)
   | register_finaliser(Int)
+  | withdraw_finaliser(Int)
   | make_weak(Int)
 
 // The first finaliser takes the steps. If there's a limit, the last that it allows fails.
@@ -25,6 +26,7 @@ pub data Sight {
   finalised: List<Int> = [],
   counts: (Size, Size)? = none,
   refusals: List<Text> = [],
+  withdrawals: List<Bool> = [],
   present: List<Bool> = [],
   weak_references: List<Bool> = [],
   entries: List<(Int, Int, Int)> = [],
@@ -55,13 +57,14 @@ pub type Tuned {
   root_counts: Map<Int, Int> = Map(),
   registered: List<Int> = [],
   started: Set<Int> = Set(),
+  withdrawn: Set<Int> = Set(),  // Since the latest collection began.
   sight: Sight = Sight {},
 }
 
 pub fn Tuned.new() -> Tuned { Tuned {} }
 
 // Takes the steps, and then collects. It panics if the collection breaks one of the rules. These
-// are a whole collection's rules, so if there's a budget, the script mustn't change the heap.
+// are a whole collection's rules, so if there's a budget, the script may only change finalisers.
 pub fn Tuned.play<cores>(
   edit self,
   edit heap: Nodes<cores>,
@@ -71,7 +74,8 @@ pub fn Tuned.play<cores>(
 ) -> Sight {
   @apply_all(edit heap, steps)
   before = @snapshot(heap)
-  verdict = before.verdict()
+  var verdict = before.verdict()
+  @withdrawn.clear()
   @clear_weak_targets(verdict)
   var latest = copy before, present = @present(heap)
   {
@@ -81,6 +85,7 @@ pub fn Tuned.play<cores>(
       if @sight.finalised.size == 1 {
         if @present(inner) != present { panic("a finaliser found an object missing") }
         @apply_all(edit inner, script.steps)
+        verdict.due.retain(id => not @withdrawn.has(id))
         @look(inner)
         latest = @snapshot(inner)
         present = @present(inner)
@@ -91,6 +96,7 @@ pub fn Tuned.play<cores>(
 
     @sight.counts = (collection.reclaimed, collection.postponed)
     if @sight.finalised.size != verdict.due.size { panic("the wrong finalisers ran") }
+    if collection.finalised != verdict.due.size { panic("the finalisers were miscounted") }
     latest.pending.retain(id => not @started.has(id))
     outcome = latest.verdict()
     @clear_weak_targets(outcome)
@@ -185,6 +191,13 @@ fn Tuned.apply<cores>(edit self, edit heap: Nodes<cores>, step: Step) {
     :register_finaliser(id) => {
       heap.register_finaliser(@handles[id])
       @registered.push(id)
+    }
+    :withdraw_finaliser(id) => {
+      was_waiting = heap.withdraw_finaliser(@handles[id])
+      @sight.withdrawals.push(was_waiting)
+      if not was_waiting { return }
+      @registered.retain(other => other != id)
+      @withdrawn.add(id)
     }
     :make_weak(id) => {
       @weaks.push(heap.weak(@handles[id]))
