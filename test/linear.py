@@ -1,6 +1,7 @@
 #!/usr/bin/env python3
 # Checks that a collection's work is linear in the heap, by counting instructions at several sizes.
 # Unlike a time, the count doesn't depend on the cache or on how busy the machine is.
+# Arguments choose other modes of tests/support/phases.stet.
 import os
 import re
 import shutil
@@ -49,7 +50,7 @@ def main():
         program = f"{folder}/phases"
         subprocess.run(["stet", "build", "tests/support/phases.stet", "-o", program], check=True)
         runs = [[pool.submit(count, program, tracing, size) for size in (SMALL, LARGE)]
-                for tracing in ("one_core", "any_core", "in_steps")]
+                for tracing in sys.argv[1:] or ("one_core", "any_core", "in_steps")]
         results = [(small.result(), large.result()) for small, large in runs]
 
     status = 0

@@ -1,5 +1,6 @@
 // Collects heaps of a million objects in awkward shapes, checks the results and prints the times.
 // An argument sets another size.
+import ../tests/support/disposals { Disposal, dispose }
 import ../tests/support/shapes { Nodes, Shape, exercise }
 
 // This is five seconds for a million objects. It has to allow for a busy machine, so the tight
@@ -17,6 +18,22 @@ fn measure<cores>(title: Str, size: Size, budget: Int? = none) -> Bool {
     })
 
     print_row(shape.name, times.map(time => "{time.ms()} ms"))
+    times.all(time => time <= limit_per_object * size)
+  })
+}
+
+// These times include building the heap and collecting it.
+fn measure_withdrawing(size: Size) -> Bool {
+  print_row("WITHDRAWING", ["whole", "in steps"])
+  budgets: List<Int?> = [none, 10_000]
+  Disposal.all.all(disposal => {
+    times = budgets.map(budget => {
+      start = Clock.monotonic()
+      dispose(disposal, size, budget)
+      Clock.monotonic() - start
+    })
+
+    print_row(disposal.name, times.map(time => "{time.ms()} ms"))
     times.all(time => time <= limit_per_object * size)
   })
 }
@@ -42,6 +59,7 @@ fn main() -> u8 {
   is_quick = measure<1>("TRACED ON ONE CORE", size)
     and measure<4>("TRACED ON ANY CORE", size)
     and measure<1>("IN STEPS OF 10,000", size, budget: 10_000)
+    and measure_withdrawing(size)
   if is_quick { return 0 }
   Log.line("the last shape took too long")
   1

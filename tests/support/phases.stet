@@ -1,5 +1,6 @@
 // Collects each shape at the size that it's given, and logs a line at the end of each phase.
 // test/linear.py counts the instructions between those lines.
+import ./disposals { Disposal, dispose }
 import ./shapes { Nodes, Shape, exercise }
 
 fn exercise_all<cores>(size: Size, budget: Int? = none) {
@@ -8,11 +9,21 @@ fn exercise_all<cores>(size: Size, budget: Int? = none) {
   }
 }
 
+fn dispose_all(size: Size) {
+  for disposal in Disposal.all {
+    dispose(disposal, size, budget: none)
+    Log.line("{disposal} whole")
+    dispose(disposal, size, budget: 100)
+    Log.line("{disposal} in steps")
+  }
+}
+
 fn main() {
   match Env.args() {
     ["one_core", number] if number.to_int() is some(size) => exercise_all<1>(size)
     ["any_core", number] if number.to_int() is some(size) => exercise_all<4>(size)
     ["in_steps", number] if number.to_int() is some(size) => exercise_all<1>(size, budget: 100)
-    else => panic("usage: phases one_core|any_core|in_steps SIZE")
+    ["withdrawing", number] if number.to_int() is some(size) => dispose_all(size)
+    else => panic("usage: phases one_core|any_core|in_steps|withdrawing SIZE")
   }
 }
