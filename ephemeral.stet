@@ -340,7 +340,7 @@ pub fn TracedHeap.collect_step<T: Traced, E>(
     @find_the_dead()
   }
 
-  left -= @run_finalisers(min(left, @queue.size), finalise)
+  left -= @run_finalisers(min(left, @queue.size()), finalise)
 
   // Marking goes on, since the dead can be revived until the last step.
   @advance(edit left)
@@ -449,7 +449,7 @@ fn TracedHeap.run_finalisers<T: Traced, E>(
   finalise: fn(edit TracedHeap<T>, Handle) fails E,
 ) -> Size fails E {
   is_in_steps = @cycle is not none
-  waiting = @queue.size
+  waiting = @queue.size()
   removed_before = @queue.removed_count
   @set_finalising(true)
   for _ in 0..limit {

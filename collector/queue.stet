@@ -11,7 +11,7 @@ pub type Queue {
   gaps: List<u32> = [],
   places: List<u32> = [],  // By slot, once there are `gaps`. It's stale for slots that aren't here.
 
-  pub readonly size: Size = 0,
+  gap_total: Size = 0,
   pub readonly removed_count: Size = 0,  // Since it was filled.
 }
 
@@ -19,19 +19,20 @@ pub fn Queue.new() -> Queue { Queue {} }
 
 // Replaces its contents with these distinct slots, of which the first will be taken first.
 pub fn Queue.fill(edit self, take slots: List<u32>) {
-  @size = slots.size
+  @gap_total = 0
   @removed_count = 0
   @gaps = []
   @slots = slots
   @slots.reverse()
 }
 
+pub fn Queue.size(self) -> Size { @slots.size - @gap_total }
+
 pub fn Queue.is_empty(self) -> Bool { @slots.is_empty() }
 
 pub inline fn Queue.pop(edit self) -> u32? {
   slot = try @slots.pop()
-  @size -= 1
-  if @gaps.pop() is not none { @pass_gap() }
+  if not @gaps.is_empty() { @pass_gap() }
   slot
 }
 
@@ -48,7 +49,7 @@ pub fn Queue.remove(edit self, slot: u32) {
   first = place - (@gaps.get(place - 1) else 0)
   last = place + (@gaps.get(place + 1) else 0)
   for at in [first, place, last] { @gaps[at] = u32(last - first + 1) }
-  @size -= 1
+  @gap_total += 1
   @removed_count += 1
   @pass_gap()
 }
@@ -59,9 +60,10 @@ fn Queue.find_places(edit self) {
   for place, slot in @slots { @places[slot] = u32(place) }
 }
 
-// Drops the gap at the end, if there is one.
+// Drops the gap at the end of `slots`, if there is one, and cuts `gaps` to match.
 fn Queue.pass_gap(edit self) {
-  end = @gaps.size - (@gaps.last() else return)
-  @slots.truncate(end)
-  @gaps.truncate(end)
+  length = @gaps.get(@slots.size - 1) else 0
+  @gap_total -= length
+  @slots.truncate(@slots.size - length)
+  @gaps.truncate(@slots.size)
 }

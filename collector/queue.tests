@@ -21,7 +21,7 @@ fn agree_with_a_list(changes: [Change]) {
       }
     }
 
-    expect queue.size == list.size and queue.is_empty() == list.is_empty()
+    expect queue.size() == list.size and queue.is_empty() == list.is_empty()
     expect queue.removed_count == removed_count
   }
 
