@@ -102,6 +102,18 @@ pub unique type TracedHeap<T: Traced> {
       if (old @objects.slots).has_expired(other) { @objects.slots.has_expired(other) }
     }
   }
+  // Only registering makes a finaliser wait to run, so one that's withdrawn stays so until then.
+  claim every method except [
+    get_to_edit,
+    collect,
+    collect_step,
+    run_finalisers,
+    register_finaliser,
+  ] {
+    every slot: u32 {
+      if @finalisers.pending.has(slot) { (old @finalisers.pending).has(slot) }
+    }
+  }
   // Only the end of a collection can take an object away, and nothing else changes its value.
   claim every method except [
     get_to_edit,
@@ -285,6 +297,24 @@ pub fn TracedHeap.register_finaliser(edit self, handle: Handle) fails Problem {
 // Says whether the object's finaliser was waiting to run. If so, it won't run even if it was due,
 // and the object can be registered afresh. It's too late for one that has started.
 pub fn TracedHeap.withdraw_finaliser(edit self, handle: Handle) -> Bool fails Problem {
+  claim succeeds == (old self).has(handle)
+  claim if succeeds { result == (old @finalisers.pending).has(handle.slot) }
+
+  // This finaliser is no longer waiting, and the object can be registered unless it had started.
+  claim if succeeds {
+    every slot: u32 {
+      @finalisers.pending.has(slot) == (slot != handle.slot and (old @finalisers.pending).has(slot))
+    }
+  }
+
+  claim every other: Handle {
+    @is_past_finalising(other) == (old self).is_past_finalising(other)
+  }
+
+  // It touches no object, root, table or weak reference, and nothing at all if none was waiting.
+  claim identical(self, TracedHeap { ..old self, finalisers: @finalisers, queue: @queue })
+  claim (succeeds and result) or identical(self, old self)
+
   @check_present(handle)
   if not @finalisers.withdraw(handle.slot) { return false }
   @queue.remove(handle.slot)
@@ -478,6 +508,7 @@ const finaliser_lookahead = 16
 
 inline fn TracedHeap.start_next_finaliser(edit self) -> Handle {
   claim @has(result) and not (old self).is_past_finalising(result) and @is_past_finalising(result)
+  claim (old @finalisers.pending).has(result.slot)
 
   slot = @queue.pop() else panic("a finaliser is due")
   if @queue.peek(finaliser_lookahead) is some(later) { @objects.prefetch_for_get(later) }

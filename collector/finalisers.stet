@@ -53,6 +53,14 @@ pub fn Finalisers.register(edit self, slot: u32) -> Bool {
 
 // Returns false if the object has no finaliser pending.
 pub fn Finalisers.withdraw(edit self, slot: u32) -> Bool {
+  claim result == (old @pending).has(slot)
+  claim every other: u32 {
+    @pending.has(other) == (other != slot and (old @pending).has(other))
+      and @has_started(other) == (old self).has_started(other)
+  }
+
+  claim result or identical(self, old self)
+
   if not @pending.has(slot) { return false }
   @pending.remove(slot)
   @registered.remove(slot)
