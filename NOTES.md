@@ -31,7 +31,7 @@
 - A table can be a key, an attachment or a weak reference's target, and can have a finaliser. `get` gives none for it.
 - Tracing a handle whose object has been reclaimed is allowed, and keeps nothing alive.
 - A weak reference that's made to a dead object, as in a finaliser, works until that object is next found dead.
-- Swapping two heaps that are both running finalisers doesn't panic. Each goes on with its own finalisers, under the other's call. It does panic if one collection is whole and the other is in steps.
+- Swapping two heaps that are both running finalisers doesn't panic. Each goes on with its own finalisers, under the other's call, whose `finalised` can't be relied on. It does panic if one collection is whole and the other is in steps.
 - If none of the objects being finalised leads to another, they go in the order they were registered.
 - Beyond that and README.md's rules, the order of finalisers isn't promised. It's the same from run to run, on any number of cores.
 - `trace` is only called on objects that a root or a finaliser that's due can reach, or that rule 8 allows to be kept. It may be called more than once in a collection.

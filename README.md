@@ -59,6 +59,7 @@ Your type's `trace` reports each handle that should keep an object alive, with `
 | `attachment(table, owner)`, `attachments(table)`, `detach(table, owner)` | Finds, lists or removes entries. |
 | `weak(handle)`, `upgrade(weak)` | Makes a weak reference, or gives its target unless that has died. |
 | `register_finaliser(handle)` | Has a collection finalise the object when it dies. |
+| `withdraw_finaliser(handle)` | Undoes that, and says whether a finaliser was waiting to run. |
 | `collect(finalise)` | Calls `finalise` for each dead object that's registered, and then reclaims the dead. |
 | `collect_step(budget, finalise)` | Does one step of a collection, and gives `:more` or `:done(totals)`. |
 | `is_collecting()` | Says whether a collection is under way. |
@@ -76,6 +77,8 @@ A collection finds the dead, clears their weak references, runs their finalisers
 **Revival.** What a finaliser makes reachable again survives, with its references and attachments. Its old weak references stay clear, and its finaliser still runs if it was due. An object is never finalised twice, and can't be registered again.
 
 A finaliser that falls due while others are running waits for the next collection, and what it can reach is kept until then. The result's `postponed` counts those. If a finaliser fails, `collect` passes that on and reclaims nothing, and the finalisers that hadn't started are left for the next collection. One that's postponed or left over runs only when its object is next found dead, so reviving the object puts it off.
+
+**Withdrawing.** When you dispose of an object by hand, call `_ = heap.withdraw_finaliser(handle)`. It works at once, even inside a finaliser or between steps. The finaliser doesn't run, even if it was due, and the others that were due keep their order. It keeps nothing alive, takes none of a step's budget, and isn't counted as finalised or postponed. You can register the object again, and then the new registration counts, for the order and for postponing. It's no error if no finaliser was waiting. That includes one that has started, whose object still can't be registered again.
 
 ## Collecting in steps
 To spread a collection over many frames, take one step in each. A step starts a collection if none is under way.
@@ -120,6 +123,8 @@ Over 80 such days, 24 of the half a million steps took more than 8 ms, and **the
 
 The long steps grow with the dead. If a million objects die at once, reclaiming them takes 8 to 60 ms, and ordering a million finalisers takes up to 120 ms. Steps mark on one core, and follow a live chain of a million ephemerons in about 0.25 s, with no step over 3 ms.
 
+Withdrawing takes constant time on average, about 20 ns together with registering again. Now and then one call does the tidying for many, which takes a few milliseconds among a million finalisers.
+
 test/million.stet times other shapes of a million objects, scattered at random over the heap. These are without `can_trace_on_any_core`.
 
 | Shape | All alive | All dead |
@@ -137,12 +142,13 @@ test/million.stet times other shapes of a million objects, scattered at random o
 - **Steps of marking.** Marking a batch's references marks just their targets that are in the heap. Waking some keys marks just the values that wait on them. Each queues what it newly marks. Merging a helper's marks and work loses none and adds none. Each shortcut that's found leads only where its chain does. That these steps add up to all that's reachable, and no more, is only tested.
 - **Collecting in steps.** Neither marking nor noting a change loses a mark. Noting an edit marks nothing, and noting a root marks it. The loop that spends the budget only stops early once its queues are empty. That every change is noted, and queues the right work, is only tested.
 - **Finalisers.** An object whose finaliser has started stays recorded as such until it's reclaimed, and can't be registered again.
+- **Withdrawing.** It fails just if the object is gone, and otherwise says whether a finaliser was waiting. That one then isn't waiting, and can be registered again unless it had started. The others still wait, and no object, root, table or weak reference changes. Only registering makes a finaliser wait. That a withdrawn one leaves the queue of those that are due, and keeps nothing alive, is only tested.
 - **Weak references.** A new one works, `upgrade` gives its own target or none, and one that has cleared stays clear. When they clear is only tested.
 
 The rules about handles, finalisers and weak references are proved of each method that changes the heap, including each phase of a collection. They aren't proved of `get_to_edit`, or of `collect` and `collect_step` as a whole, since those lend the heap to your finalisers. Generic code is proved for the object types and closures that this project gives it.
 
 The rest isn't proved:
-- **Checked on every call:** a finaliser that has started isn't started again, an object isn't reclaimed while its finaliser is pending, collections don't nest, and a finaliser doesn't put an idle heap in place of its own. Indexes and arithmetic that aren't proved are checked too.
-- **Only tested:** which objects are found reachable, when weak references clear, what finalisers find, their order, and revival. Random histories, with finalisers that change the heap or fail, are compared with a model that rescans until nothing changes (tests/model.tests). Histories with tens of thousands of objects, which reach the code that only runs at scale, are compared with the heap as it was before tuning (tests/plain/). Their survivors, weak references and order are also checked against the rules themselves (tests/support/rules.stet). test/cores.sh plays such histories on real threads, and compares one core with several.
+- **Checked on every call:** a finaliser that has started or is withdrawn isn't started, an object isn't reclaimed while its finaliser is pending, collections don't nest, and a finaliser doesn't put an idle heap in place of its own. Indexes and arithmetic that aren't proved are checked too.
+- **Only tested:** which objects are found reachable, when weak references clear, what finalisers find, their order, revival, and the order and totals after withdrawing. Random histories, with finalisers that change the heap, withdraw others or fail, are compared with a model that rescans until nothing changes (tests/model.tests). Histories with tens of thousands of objects, which reach the code that only runs at scale, are compared with the heap as it was before tuning (tests/plain/). Their survivors, weak references and order are also checked against the rules themselves (tests/support/rules.stet). test/cores.sh plays such histories on real threads, and compares one core with several.
 - **Only tested, in steps:** that nothing reachable is found dead, that no more garbage is left than is allowed, the budget, and that a collection ends. Random histories with changes between steps are checked against the model. Large ones with no such changes are compared with the plain heap. tests/step_counts.tests counts the steps, and test/budget.py counts the objects that each one traces.
-- **Only measured:** linear time, and how long a step takes. test/linear.py counts the instructions for thirteen shapes at two sizes, in steps and with and without `can_trace_on_any_core`, and is skipped if there's no valgrind. test/million.stet times them at a million objects.
+- **Only measured:** linear time, and how long a step takes. test/linear.py counts the instructions for thirteen shapes at two sizes, in steps and with and without `can_trace_on_any_core`, and is skipped if there's no valgrind. test/linear_withdrawing.sh does so for five ways of withdrawing, and test/million.stet times them all at a million objects.
