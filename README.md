@@ -136,19 +136,21 @@ test/million.stet times other shapes of a million objects, scattered at random o
 | The strong chain, with a finaliser on every object | 0.14 s | 0.23 s |
 
 ## What's proved and what's tested
-**Proved,** for calls that return:
-- **Handles.** `allocate` gives a handle that's neither in use nor expired. It leads to the value that was given, and the other objects' handles lead where they did. A handle that has stopped working never works again, however its slot is reused. Only the end of a collection removes an object, and a value changes only through `get_to_edit`.
-- **Sweeping.** Just the marked objects survive, and `get` gives each the value that it had. What happens to tables' entries is only tested.
-- **Steps of marking.** Marking a batch's references marks just their targets that are in the heap. Waking some keys marks just the values that wait on them. Each queues what it newly marks. Merging a helper's marks and work loses none and adds none. Each shortcut that's found leads only where its chain does. That these steps add up to all that's reachable, and no more, is only tested.
-- **Collecting in steps.** Neither marking nor noting a change loses a mark. Noting an edit marks nothing, and noting a root marks it. The loop that spends the budget only stops early once its queues are empty. That every change is noted, and queues the right work, is only tested.
-- **Finalisers.** An object whose finaliser has started stays recorded as such until it's reclaimed, and can't be registered again.
-- **Withdrawing.** It fails just if the object is gone, and otherwise says whether a finaliser was waiting. That one then isn't waiting, and can be registered again unless it had started. The others still wait, and no object, root, table or weak reference changes. Only registering makes a finaliser wait. That a withdrawn one leaves the queue of those that are due, and keeps nothing alive, is only tested.
-- **Weak references.** A new one works, `upgrade` gives its own target or none, and one that has cleared stays clear. When they clear is only tested.
+The main rules, that a collection keeps all that's reachable and reclaims the rest, are **only tested**. So are the timing and order of finalisers.
 
-The rules about handles, finalisers and weak references are proved of each method that changes the heap, including each phase of a collection. They aren't proved of `get_to_edit`, or of `collect` and `collect_step` as a whole, since those lend the heap to your finalisers. Generic code is proved for the object types and closures that this project gives it.
+**Proved,** for calls that return:
+- **Handles.** `allocate` gives a handle that has never been used, and it leads to the value that was given. A handle works until the end of a collection removes its object, and then never works again, however its slot is reused. Allocating, sweeping and the calls for roots, tables and finalisers change no surviving object's value.
+- **Weak references.** A new one works, `upgrade` gives its own target or none, and one that has cleared stays clear.
+- **Finalisers.** Once an object's finaliser has started, the object can't be registered again. Only registering makes a finaliser wait to run.
+- **Withdrawing.** It fails only if the object is gone, and otherwise says whether a finaliser was waiting. That one then no longer waits, and the object can be registered again unless its finaliser had started. The other finalisers stay registered, and no object, root, table or weak reference changes.
+- **Sweeping.** A collection marks the objects to keep, and then sweeps. The sweep keeps just those that are marked.
+- **Pieces of marking.** Following a batch of references marks just their targets that are in the heap, and queues the new ones to be traced. In `collect`, waking the ephemerons that wait on some keys marks just their values, merging the cores' marks loses and adds none, and the shortcuts found along a chain stay on that chain.
+- **Pieces of a step.** Marking in steps loses no mark, and stops short of its budget only when it has no work queued. When it's told of an edit it marks nothing, and when it's told of a new root it marks that.
+
+These proofs cover the heap's calls one at a time, and each phase of a collection. They don't cover `get_to_edit`, or how `collect` and `collect_step` put the phases together and call your finalisers. Generic code is proved for the object types and closures that this project gives it.
 
 The rest isn't proved:
-- **Checked on every call:** a finaliser that has started or is withdrawn isn't started, an object isn't reclaimed while its finaliser is pending, collections don't nest, and a finaliser doesn't put an idle heap in place of its own. Indexes and arithmetic that aren't proved are checked too.
-- **Only tested:** which objects are found reachable, when weak references clear, what finalisers find, their order, revival, and the order and totals after withdrawing. Random histories, with finalisers that change the heap, withdraw others or fail, are compared with a model that rescans until nothing changes (tests/model.tests). Histories with tens of thousands of objects, which reach the code that only runs at scale, are compared with the heap as it was before tuning (tests/plain/). Their survivors, weak references and order are also checked against the rules themselves (tests/support/rules.stet). test/cores.sh plays such histories on real threads, and compares one core with several.
-- **Only tested, in steps:** that nothing reachable is found dead, that no more garbage is left than is allowed, the budget, and that a collection ends. Random histories with changes between steps are checked against the model. Large ones with no such changes are compared with the plain heap. tests/step_counts.tests counts the steps, and test/budget.py counts the objects that each one traces.
+- **Checked on every call,** by a panic if it's broken: no finaliser starts twice or while it's withdrawn, an object isn't reclaimed while its finaliser is waiting, collections don't nest, and a finaliser doesn't put an idle heap in place of its own. Indexes and arithmetic that aren't proved are checked too.
+- **Only tested:** which objects are found reachable, the counting of roots, what tables hold, when weak references clear, that a dead object's finaliser runs, what it finds, the order, revival and the totals. So is that a withdrawn finaliser keeps nothing alive, and that the others still run in their turn. Random histories, with finalisers that change the heap, withdraw others or fail, are compared with a model that rescans until nothing changes (tests/model.tests). Histories with tens of thousands of objects, which reach the code that only runs at scale, are compared with the heap as it was before tuning (tests/plain/). Their survivors, weak references and order are also checked against the rules themselves (tests/support/rules.stet). test/cores.sh plays such histories on real threads, and compares one core with several.
+- **Only tested, in steps:** that every change is noticed, that waiting ephemerons are woken, that nothing reachable is found dead, that no more garbage is left than is allowed, the budget, the number of steps, and that a collection ends. Random histories with changes between steps are checked against the model. Large ones with no such changes are compared with the plain heap. tests/step_counts.tests counts the steps, and test/budget.py counts the objects that each one traces. REVIEWS.md has a case that they miss, which takes far too many steps.
 - **Only measured:** linear time, and how long a step takes. test/linear.py counts the instructions for thirteen shapes at two sizes, in steps and with and without `can_trace_on_any_core`, and is skipped if there's no valgrind. test/linear_withdrawing.sh does so for five ways of withdrawing, and test/million.stet times them all at a million objects.
