@@ -152,5 +152,5 @@ These proofs cover the heap's calls one at a time, and each phase of a collectio
 The rest isn't proved:
 - **Checked on every call,** by a panic if it's broken: no finaliser starts twice or while it's withdrawn, an object isn't reclaimed while its finaliser is waiting, collections don't nest, and a finaliser doesn't put an idle heap in place of its own. Indexes and arithmetic that aren't proved are checked too.
 - **Only tested:** which objects are found reachable, the counting of roots, what tables hold, when weak references clear, that a dead object's finaliser runs, what it finds, the order, revival and the totals. So is that a withdrawn finaliser keeps nothing alive, and that the others still run in their turn. Random histories, with finalisers that change the heap, withdraw others or fail, are compared with a model that rescans until nothing changes (tests/model.tests). Histories with tens of thousands of objects, which reach the code that only runs at scale, are compared with the heap as it was before tuning (tests/plain/). Their survivors, weak references and order are also checked against the rules themselves (tests/support/rules.stet). test/cores.sh plays such histories on real threads, and compares one core with several.
-- **Only tested, in steps:** that every change is noticed, that waiting ephemerons are woken, that nothing reachable is found dead, that no more garbage is left than is allowed, the budget, the number of steps, and that a collection ends. Random histories with changes between steps are checked against the model. Large ones with no such changes are compared with the plain heap. tests/step_counts.tests counts the steps, and test/budget.py counts the objects that each one traces. REVIEWS.md has a case that they miss, which takes far too many steps.
+- **Only tested, in steps:** that every change is noticed, that waiting ephemerons are woken, that nothing reachable is found dead, that no more garbage is left than is allowed, the budget, the number of steps, and that a collection ends. Random histories with changes between steps are checked against the model. Large ones with no such changes are compared with the plain heap. tests/step_counts.tests counts the steps, and test/budget.py counts the objects that each one traces. tests/edits.tests and test/memory.py check that repeated edits don't pile up steps or memory.
 - **Only measured:** linear time, and how long a step takes. test/linear.py counts the instructions for thirteen shapes at two sizes, in steps and with and without `can_trace_on_any_core`, and is skipped if there's no valgrind. test/linear_withdrawing.sh does so for five ways of withdrawing, and test/million.stet times them all at a million objects.

@@ -267,6 +267,7 @@ pub fn TracedHeap.detach(edit self, table: Table, owner: Handle) -> Handle? fail
   @check_present(table.handle)
   if not @has(owner) { return none }
   attachment = try @objects.entries(table.handle).remove(owner.slot)
+  if @cycle is not none { @stepper.note_detached(table.handle.slot, owner.slot) }
   @objects.slots.handle(attachment)
 }
 

@@ -58,25 +58,15 @@ pub fn Marker.adopt(edit self, marks: Bits, slots: Slots) {
 }
 
 // Has a marked holder's ephemerons wait again. `waiters` has all of those whose keys and values are
-// unmarked. One that has been removed mustn't order any finalisers, so a table is asked which it
-// still has, and so is an object that has been edited.
+// unmarked.
 pub fn Marker.restore_waiters<T: Traced>(
   edit self,
   holder: u32,
   waiters: [(u32, u32)],
-  is_edited: Bool,
   objects: Objects<T>,
 ) {
-  if objects.table_number(holder) is some(table) {
-    match objects.tables[table].entries {
-      :sparse(map) => for (key, _) in waiters {
-        if map.get(key) is some(value) { @waiting.add(key, value) }
-      }
-      :column(_) => @waiting.add_column(table)
-    }
-  } else if is_edited {
-    objects.trace(holder, edit @batch.tracer, T.trace)
-    @place_ephemerons(objects)
+  if objects.table_number(holder) is some(table) and objects.tables[table].entries is :column(_) {
+    @waiting.add_column(table)
   } else {
     for (key, value) in waiters { @waiting.add(key, value) }
   }

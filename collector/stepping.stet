@@ -23,7 +23,7 @@ pub type Stepper {
   frontier: Frontier = Frontier {},
   batch: Batch = Batch {},
   deferred: Deferred = Deferred.new(),
-  woken: List<u32> = [],      // The marked keys that still have waiters.
+  woken: List<u32> = [],      // The marked keys that may still have waiters.
   unscanned: List<u32> = [],  // The numbers of the traced tables that have yet to be scanned.
   scan: Scan? = none,
 
@@ -33,7 +33,6 @@ pub type Stepper {
 
   // The marked objects that are new or have been edited, and so have to be traced in the next step.
   changed: Frontier = Frontier {},
-  edited: Bits = Bits {},  // Those that have been edited at any time since they were marked.
 
   // Work that the next step does beyond its budget, to make up for what changes add to later ones.
   credit: Int = 0,
@@ -57,7 +56,6 @@ pub fn Stepper.start(edit self, root_count: Size, slots: Slots) {
 fn Stepper.cover(edit self, slot_count: Size) {
   @frontier.marks.cover(slot_count)
   @changed.marks.cover(slot_count)
-  @edited.cover(slot_count)
 }
 
 // Forgets its marks and its work. Call this before any slot is vacated.
@@ -65,7 +63,6 @@ pub fn Stepper.clear(edit self, slots: Slots) {
   for index in slots.groups {
     @frontier.marks.clear_group(index)
     @changed.marks.clear_group(index)
-    @edited.clear_group(index)
   }
 
   @frontier.untraced.clear()
@@ -90,9 +87,7 @@ pub fn Stepper.note_edit(edit self, slot: u32) {
       == ((old @changed.marks).has(other) or (other == slot and @marks().has(slot)))
   }
 
-  if not @marks().has(slot) { return }
-  @changed.mark(slot)
-  @edited.add(slot)
+  if @marks().has(slot) { @changed.mark(slot) }
 }
 
 pub fn Stepper.note_root(edit self, slot: u32) {
@@ -102,10 +97,17 @@ pub fn Stepper.note_root(edit self, slot: u32) {
 }
 
 pub fn Stepper.note_entry(edit self, table: u32, owner: u32, attachment: u32) {
-  if @marks().has(table) { @mark_or_defer(table, owner, attachment) }
+  if @marks().has(table) {
+    @deferred.remove_entry(table, owner)
+    @follow_entry(table, owner, attachment)
+  }
 
   // A scan may meet the entry too, and each of the two may leave a waiter to be woken.
   @credit += 3
+}
+
+pub fn Stepper.note_detached(edit self, table: u32, owner: u32) {
+  @deferred.remove_entry(table, owner)
 }
 
 // Catches up with the changes, and then marks for as long as the budget lasts. If any of it is
@@ -123,15 +125,16 @@ pub fn Stepper.advance<T: Traced>(
 }
 
 fn Stepper.trace_changed<T: Traced>(edit self, objects: Objects<T>) {
-  deferred_before = @deferred.added_count()
+  waiting_before = @deferred.size
   while @changed.untraced.pop() is some(slot) {
     @changed.marks.remove(slot)
-    @trace(slot, objects)
+    objects.trace(slot, edit @batch.tracer, T.trace)
+    @replace_ephemerons(slot, objects.slots)
     @frontier.mark_targets(edit @batch, objects.slots, _ => {})
   }
 
   @batch.tracer.tables.clear()  // These are new, so `note_entry` has seen all their entries.
-  @credit += @deferred.added_count() - deferred_before
+  @credit += max(0, @deferred.size - waiting_before)
 }
 
 // Does up to this much work, and returns what's left of the allowance.
@@ -155,7 +158,7 @@ fn Stepper.spend<T: Traced>(
     if not @frontier.untraced.is_empty() {
       left -= @trace_batch(min(left, batch_size), objects)
     } else if @woken.last() is some(key) {
-      @frontier.mark(@deferred.wake_one(key))
+      if @deferred.wake_one(key) is some(value) { @frontier.mark(value) }
       if not @deferred.has(key) { _ = @woken.pop() }
       left -= 1
     } else if @roots_left > 0 {
@@ -179,7 +182,8 @@ fn Stepper.trace_batch<T: Traced>(edit self, limit: Size, objects: Objects<T>) -
   for at in 0..@batch.slots.size {
     slot = @batch.slots[at]
     if @deferred.has(slot) { @woken.push(slot) }
-    @trace(slot, objects)
+    objects.trace(slot, edit @batch.tracer, T.trace)
+    if not @batch.tracer.ephemerons.is_empty() { @replace_ephemerons(slot, objects.slots) }
   }
 
   @frontier.mark_targets(edit @batch, objects.slots, slot => objects.prefetch(slot))
@@ -191,12 +195,13 @@ fn Stepper.trace_batch<T: Traced>(edit self, limit: Size, objects: Objects<T>) -
   @batch.slots.size
 }
 
-// Deals with the object's ephemerons, and leaves the rest of what it reports in the batch.
-inline fn Stepper.trace<T: Traced>(edit self, slot: u32, objects: Objects<T>) {
-  objects.trace(slot, edit @batch.tracer, T.trace)
+// Deals with the ephemerons that this object has just reported, in place of any earlier ones.
+fn Stepper.replace_ephemerons(edit self, holder: u32, slots: Slots) {
+  @deferred.remove_held(holder)
   while @batch.tracer.ephemerons.pop() is some(ephemeron) {
-    if ephemeron.is_whole(objects.slots) {
-      @mark_or_defer(slot, ephemeron.key.slot, ephemeron.value.slot)
+    (key, value) = (ephemeron.key.slot, ephemeron.value.slot)
+    if ephemeron.is_whole(slots) and not @try_to_mark(key, value) {
+      @deferred.add_held(holder, key, value)
     }
   }
 }
@@ -215,7 +220,7 @@ fn Stepper.scan_batch<T: Traced>(edit self, limit: Size, objects: Objects<T>) ->
   entries = objects.tables[scan.number].entries
   for followed in 0..limit {
     (owner, attachment) = entries.previous(edit scan.place) else return followed
-    @mark_or_defer(scan.slot, owner, attachment)
+    @follow_entry(scan.slot, owner, attachment)
   }
 
   @scan = scan
@@ -225,9 +230,16 @@ fn Stepper.scan_batch<T: Traced>(edit self, limit: Size, objects: Objects<T>) ->
 // Whether it's partway through this table, which has to keep its form until it's done.
 pub fn Stepper.is_scanning(self, table: u32) -> Bool { @scan?.slot == table }
 
-inline fn Stepper.mark_or_defer(edit self, holder: u32, key: u32, value: u32) {
-  if @marks().has(value) { return }
-  if @marks().has(key) { @frontier.mark(value) } else { @deferred.add(holder, key, value) }
+inline fn Stepper.follow_entry(edit self, table: u32, owner: u32, attachment: u32) {
+  if not @try_to_mark(owner, attachment) { @deferred.add_entry(table, owner, attachment) }
+}
+
+// Marks an ephemeron's value, or returns false if that has to wait for the key.
+inline fn Stepper.try_to_mark(edit self, key: u32, value: u32) -> Bool {
+  if @marks().has(value) { return true }
+  if not @marks().has(key) { return false }
+  @frontier.mark(value)
+  true
 }
 
 // Once the marker has adopted the marks, gives it the ephemerons that are still waiting.
@@ -241,7 +253,5 @@ pub fn Stepper.hand_over_waiters<T: Traced>(
   waiters = @deferred.by_holder(objects.slots)
   var holders = waiters.keys()
   holders.sort_by_int(holder => roots.position(objects.slots.handle(holder)) else roots.size)
-  for holder in holders {
-    marker.restore_waiters(holder, waiters[holder], @edited.has(holder), objects)
-  }
+  for holder in holders { marker.restore_waiters(holder, waiters[holder], objects) }
 }

@@ -39,7 +39,12 @@ pub fn Toolkit.new(size: Size, registry_count: Size) -> Toolkit {
 }
 
 // Collects in steps of 100, and gives none if that takes more than `most_steps`.
-pub fn Toolkit.collect(edit self, revival: Revival, is_touched: Bool, most_steps: Size) -> Outcome? {
+pub fn Toolkit.collect(
+  edit self,
+  revival: Revival,
+  is_touched: Bool,
+  most_steps: Size,
+) -> Outcome? {
   var finalisers_left = @size
   dialog = @dialog
   for steps in 1..=most_steps {
