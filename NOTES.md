@@ -11,7 +11,7 @@
 5. An object is finalised ahead of those it refers to, unless they lead back to it.
 6. A collection takes time linear in the heap, however my ephemerons are chained.
 7. Whatever I do between steps, nothing is found dead or reclaimed while a root leads to it. I never have to report a change.
-8. A collection in steps gives a whole one's answers if nothing changes the heap meanwhile. Otherwise it keeps only what a root, a new object or a postponed finaliser leads to, counting every root and reference that existed during it. Reading or changing a dead object doesn't keep it.
+8. A collection in steps gives a whole one's answers if nothing changes the heap meanwhile. Otherwise it finds dead every object that was there at the start and that no root leads to, counting every root and reference that existed during it, whatever new objects refer to it. Those may go with it or in the next collection, but nothing that stays loses what it leads to. It keeps only what a root, a new object or a postponed finaliser leads to. Reading or changing a dead object doesn't keep it.
 9. A collection in steps always ends. Its steps are at most in proportion to the objects and entries at the start, over the budget, however fast I allocate. Late ephemerons, below, count as if they'd been there at the start.
 10. A step goes over its budget only in proportion to what has changed since the previous one, or to find and order the dead, or to reclaim them. Finalisers always keep to the budget.
 11. The weak references of the dead clear together, before the first finaliser, and all that a collection reclaims goes in its last step.

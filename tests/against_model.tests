@@ -370,7 +370,7 @@ fn Mirror.collect_in_steps(edit self, edit heap: Nodes, stepped: SteppedRound) {
       finalisers_left -= 1
       expect finalisers_left >= 0
       if turns is none {
-        @spare(inner)
+        @spare(inner, has_found_the_dead: false)
         turns = @find_the_dead()
       }
 
@@ -380,7 +380,7 @@ fn Mirror.collect_in_steps(edit self, edit heap: Nodes, stepped: SteppedRound) {
     })
 
     if progress is :done(collection) {
-      @spare(heap)
+      @spare(heap, has_found_the_dead: turns is not none)
       @finish(heap, collection, turns else @find_the_dead(), scripts)
       return
     }
@@ -397,9 +397,9 @@ fn Mirror.probe(edit self, heap: Nodes) {
 }
 
 // Has the model spare the objects that the heap has, provided that the rules allow it.
-fn Mirror.spare(edit self, heap: Nodes) {
+fn Mirror.spare(edit self, heap: Nodes, has_found_the_dead: Bool) {
   ids = @probes.filter_map(((id, weak)) => heap.upgrade(weak).map(_ => id))
-  expect @history is some(history) and @model.may_spare(ids, history)
+  expect @history is some(history) and @model.may_spare(ids, history, has_found_the_dead)
   @model.spared = ids
 }
 

@@ -6,6 +6,7 @@ pub type Finaliser = absent | waiting | done
 pub data Object {
   is_present: Bool = true,
   is_table: Bool = false,
+  is_new: Bool = false,  // In a history, whether it was allocated during the collection.
   root_count: Int = 0,
   finaliser: Finaliser = :absent,
   strong: List<Int> = [],
@@ -81,11 +82,11 @@ pub fn Model.reclaim(edit self) {
   }
 }
 
-// Adds the roots and references of a later moment to these, and roots the objects that are new. So
-// a model that takes in every moment of a collection in steps says what that may spare.
+// Adds the objects, roots and references of a later moment to these. So a model that takes in every
+// moment of a collection in steps is its *history*, which says what it may spare.
 pub fn Model.take_in(edit self, later: Model) {
   for id, object in later.objects {
-    if id == @objects.size { @objects.push(Object { root_count: 1 }) }
+    if id == @objects.size { @objects.push(Object { is_new: true }) }
     edit known = @objects[id]
     known.root_count = max(known.root_count, object.root_count)
     for target in object.strong { known.strong.push_unique(target) }
@@ -94,8 +95,10 @@ pub fn Model.take_in(edit self, later: Model) {
 }
 
 // Whether a collection in steps may find just these objects alive, given all its moments so far.
-pub fn Model.may_spare(self, ids: [Int], history: Model) -> Bool {
-  is_allowed = history.rescan(history.roots())
+// New objects can only keep anything once the dead have been found.
+pub fn Model.may_spare(self, ids: [Int], history: Model, has_found_the_dead: Bool) -> Bool {
+  kept = history.ids_where(object => object.is_new and has_found_the_dead)
+  is_allowed = history.rescan(history.roots() + kept)
   is_needed = @rescan(@roots() + ids)
   ids.all(id => is_allowed[id]) and is_needed.count(found => found) == ids.size
 }
