@@ -1,6 +1,7 @@
 # Notes
 
 ## Open questions
+- **If I flood a collection in steps with new objects that have finalisers and refer to a dead widget, is the widget finalised in that collection?** Taken as no. They go ahead of it by rule 5, and rule 9 leaves no time to finalise them all. So the widget is found dead and its weak references clear, but its finaliser waits with theirs for the next collection. This only happens if they outnumber the objects that were there at the start.
 - **If I withdraw a finaliser that has already started, can I register the object again?** Taken as no. The ticket says that after the call the object is like one that was never registered, but here that would run its finaliser twice, against rule 4, which the ticket doesn't name. So the call says that none was waiting and changes nothing, and registering still fails. This concerns a widget that's put in the pool by its own finaliser, or after it.
 
 ## Rules that must always hold
@@ -22,10 +23,12 @@
 
 ## Other rules
 - The number of steps gives way to the budget for late ephemerons, which are added where marking hasn't been and are reached later. Those are entries that wait on a table or an owner that was found dead and is then revived, and ephemerons between old objects that are put in an old object before it has been marked.
-- An object that a collection in steps hasn't found dead isn't counted as `postponed`, such as one that's unrooted or new once the finalisers have begun. Its finaliser runs in the next collection.
+- New objects that no root leads to die in the collection in steps that they were made in, like any others. The exception is when finalisers are due, and I've added more than there were objects at the start, counting each new object and each use of one as an entry's table or owner. Then they may be kept for the next collection, with all that they lead to.
+- A collection in steps finalises at most as many new objects as there were objects at its start. If more are due, it leaves the rest for the next collection, with every finaliser that's later in the order, even in the same cycle.
+- An object that a collection in steps keeps in those ways, or hasn't found dead, isn't counted as `postponed`, such as one that's unrooted once the finalisers have begun. Its finaliser runs in the next collection.
 - A withdrawn finaliser takes none of a step's budget, and isn't counted as finalised or postponed.
 - If I withdraw a finaliser and register it again, the new registration gives its place in the order. If it was due, it now waits for the next collection, so the objects that it refers to may be finalised ahead of it, as they may for any that's postponed.
-- An ephemeron that an object reports counts as an entry, for the number of steps. It comes out of the budget only if it has to wait for its key.
+- An ephemeron that an object reports counts as an entry, for the number of steps. It comes out of the budget only if it has to wait for its key. Those whose holders, keys or values are new share one unit among as many as any one object has left waiting.
 - `is_collecting` is also true inside a whole collection's finaliser.
 - A call that fails with a `Problem` changes nothing. Looking in a table that has been reclaimed fails, and doesn't pass for finding nothing.
 - An owner has one attachment in each table, and attaching again replaces it.

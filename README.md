@@ -96,9 +96,9 @@ fn after_frame(edit heap: TracedHeap<Widget>) {
 
 **Between steps** you can use the heap as usual, with any handle that still works. Root or link a new object before the next step. You needn't report changes: `get_to_edit` does that, and has the next step trace the object again, so use `get` when you only read.
 
-**The budget.** Tracing an object, following a table's entry and running a finaliser each cost one, and a budget under 1 counts as 1. An ephemeron that has to wait for its key costs one more, as does a root that marking has already met. A step goes over only to catch up with what has changed since the last one, or to find, order or reclaim the dead, which it does all at once. Finalisers always keep to the budget. Allocating doesn't add to the number of steps, with the exception in NOTES.md.
+**The budget.** Tracing an object, following a table's entry and running a finaliser each cost one, and a budget under 1 counts as 1. An ephemeron that has to wait for its key costs up to one more, and a root that marking has already met costs one. A step goes over only to catch up with what has changed since the last one, or to find, order or reclaim the dead, which it does all at once. Finalisers always keep to the budget. Each new object adds up to two to the next step's work. So the number of steps stays in proportion to the heap at the start, however fast you allocate, with the exception in NOTES.md.
 
-**What dies.** If nothing changes the heap meanwhile, the results are those of `collect`. Otherwise the next collection may be left with what's new, and with what any root or reference led to during this one. So an object that you let go of midway may not be found dead yet, and then it isn't counted in `postponed`. Reading or changing a dead object doesn't keep it.
+**What dies.** If nothing changes the heap meanwhile, the results are those of `collect`. Otherwise the next collection may be left with what a root led to, counting every root and reference that existed during this one. So an object that you let go of midway may not be found dead yet, and then it isn't counted in `postponed`. Reading or changing a dead object doesn't keep it, and it's found dead whatever new objects refer to it. Those normally go with it. But if you add more than the heap had at the start, they may stay until the next collection, with all that they lead to, and some finalisers may wait for it too (NOTES.md).
 
 **Finalisers.** The weak references of the dead clear together, before the first finaliser. From then on, what you do between steps counts as a finaliser's doing, for revival and postponing. Everything is reclaimed in the last step. A finaliser that fails ends the collection, and `collect` ends it in the same way, with no failure, before it collects afresh.
 
@@ -145,7 +145,7 @@ The main rules, that a collection keeps all that's reachable and reclaims the re
 - **Withdrawing.** It fails only if the object is gone, and otherwise says whether a finaliser was waiting. That one then no longer waits, and the object can be registered again unless its finaliser had started. The other finalisers stay registered, and no object, root, table or weak reference changes.
 - **Sweeping.** A collection marks the objects to keep, and then sweeps. The sweep keeps just those that are marked.
 - **Pieces of marking.** Following a batch of references marks just their targets that are in the heap, and queues the new ones to be traced. In `collect`, waking the ephemerons that wait on some keys marks just their values, merging the cores' marks loses and adds none, and the shortcuts found along a chain stay on that chain.
-- **Pieces of a step.** Marking in steps loses no mark, and stops short of its budget only when it has no work queued. When it's told of an edit it marks nothing, and when it's told of a new root it marks that.
+- **Pieces of a step.** Marking in steps loses no mark, and stops short of its budget only when it has no work queued. When it's told of an edit it marks nothing, and nor does it for a new object until the dead have been found. When it's told of a new root it marks that.
 
 These proofs cover the heap's calls one at a time, and each phase of a collection. They don't cover `get_to_edit`, or how `collect` and `collect_step` put the phases together and call your finalisers. Generic code is proved for the object types and closures that this project gives it.
 

@@ -60,7 +60,7 @@ pub data Collection {
 pub type Progress = more | done(Collection)
 
 // How far a collection in steps has got. Once it has found the dead, it knows how many finalisers
-// were due.
+// it has queued.
 type Cycle = finding_the_dead | finalising(Size)
 
 // A heap can't be copied, since the copy would run the same finalisers again.
@@ -391,9 +391,12 @@ fn TracedHeap.advance(edit self, edit budget: Int) {
 }
 
 fn TracedHeap.find_the_dead(edit self) {
-  due_count = @adopt_marks()
-  if due_count > 0 { @queue_finalisers() }
-  @cycle = Cycle.finalising(due_count)
+  if @adopt_marks() > 0 {
+    @queue_finalisers()
+    @stepper.start_finalising(@roots, @objects)
+  }
+
+  @cycle = Cycle.finalising(@queue.size())
 }
 
 fn TracedHeap.finish_cycle(edit self) -> Collection {
@@ -468,6 +471,7 @@ fn TracedHeap.mark(edit self) -> Size {
 fn TracedHeap.queue_finalisers(edit self) {
   var due = @finalisers.due(@marker.alive)
   ordering.referrers_first(edit due, @marker, @objects)
+  if @cycle is not none { due.truncate(@stepper.affordable_count(due)) }
   @clear_weak_references()
   @queue.fill(due)
 }

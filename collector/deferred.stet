@@ -81,8 +81,9 @@ inline fn Deferred.add(edit self, waiter: Waiter) -> u32 {
   link
 }
 
-// Removes one of the ephemerons that wait on this key, if there are any, and returns its value.
-pub fn Deferred.wake_one(edit self, key: u32) -> u32? {
+// Removes one of the ephemerons that wait on this key, if there are any, and returns its holder and
+// its value.
+pub fn Deferred.wake_one(edit self, key: u32) -> (u32, u32)? {
   if not @has(key) { return none }
   link = @by_key.get(key)
   waiter = @waiters[link - 1]
@@ -94,7 +95,7 @@ pub fn Deferred.wake_one(edit self, key: u32) -> u32? {
     @waiters[link - 1].state = :woken
   }
 
-  waiter.value
+  (waiter.holder, waiter.value)
 }
 
 // Removes all the ephemerons that this object has reported.

@@ -27,7 +27,8 @@ test "the waiters are those that were added, and haven't been removed or woken" 
       expected.clear()
     } else if rng.chance(0.2) {
       at = expected.find_last_where(((_, other, _)) => other == key)
-      expect deferred.wake_one(key) == at.map(found => expected.remove(found).2)
+      woken = at.map(found => expected.remove(found))
+      expect deferred.wake_one(key) == woken.map(triple => (triple.0, triple.2))
     } else if holder < first_table {
       if rng.chance(0.2) {
         deferred.remove_held(holder)

@@ -2,10 +2,12 @@
 //
 // The heap reports each change that could lead from a root or a marked object to an unmarked one.
 // So whenever there's no work left, all that the roots lead to is marked. Changing an unmarked
-// object marks nothing, since it will be traced as it is if marking ever gets there.
+// object marks nothing, since it will be traced as it is if marking ever gets there. A new object
+// starts unmarked too, so it keeps nothing alive until something leads to it.
 //
-// The work that changes make doesn't come out of the budget. So every step gets that much further
-// through what was there at the start, however fast the heap grows.
+// The work that changes make doesn't come out of the budget. The next step pays for it, even if it
+// can't be done yet, by doing that much of whatever other work there is. So the steps depend only
+// on what was there at the start, however fast the heap grows.
 import ./bits { Bits }
 import ./deferred { Deferred }
 import ./frontier { Batch, Frontier }
@@ -31,11 +33,24 @@ pub type Stepper {
   // none is missed.
   roots_left: Size = 0,
 
-  // The marked objects that are new or have been edited, and so have to be traced in the next step.
+  // The marked objects that have been edited, and so have to be traced again in the next step.
   changed: Frontier = Frontier {},
+
+  new: Bits = Bits {},     // The objects that weren't there at the start.
+  unpaid_count: Size = 0,  // How many of them were allocated since the last step.
 
   // Work that the next step does beyond its budget, to make up for what changes add to later ones.
   credit: Int = 0,
+
+  // A new object is paid for before it's known how many ephemerons it brings. So the waiters that
+  // involve new objects are woken in runs, each as long as the most that one object has left
+  // waiting, and each costing one. A run is no more work than it was to trace that object.
+  run_length: Size = 1,
+  left_in_run: Size = 0,
+
+  start_size: Size = 0,   // How many objects there were.
+  added_count: Size = 0,  // The new objects, and their uses as an entry's table or owner.
+  is_finalising: Bool = false,
 }
   claim every method except [clear] {
     every other: u32 {
@@ -51,11 +66,13 @@ pub fn Stepper.marks(self) -> read Bits { @frontier.marks }
 pub fn Stepper.start(edit self, root_count: Size, slots: Slots) {
   @cover(slots.count())
   @roots_left = root_count
+  @start_size = slots.occupied_count
 }
 
 fn Stepper.cover(edit self, slot_count: Size) {
   @frontier.marks.cover(slot_count)
   @changed.marks.cover(slot_count)
+  @new.cover(slot_count)
 }
 
 // Forgets its marks and its work. Call this before any slot is vacated.
@@ -63,6 +80,7 @@ pub fn Stepper.clear(edit self, slots: Slots) {
   for index in slots.groups {
     @frontier.marks.clear_group(index)
     @changed.marks.clear_group(index)
+    @new.clear_group(index)
   }
 
   @frontier.untraced.clear()
@@ -71,14 +89,62 @@ pub fn Stepper.clear(edit self, slots: Slots) {
   @woken.clear()
   @unscanned.clear()
   @scan = none
+  @unpaid_count = 0
   @credit = 0
+  @run_length = 1
+  @left_in_run = 0
+  @added_count = 0
+  @is_finalising = false
 }
 
 pub fn Stepper.note_new(edit self, slot: u32) {
+  // Until the dead have been found, allocating keeps nothing alive.
+  claim if not old @is_finalising {
+    every other: u32 { @marks().has(other) == (old self).marks().has(other) }
+  }
+
   @cover(Int(slot) + 1)
-  @frontier.marks.add(slot)
-  @changed.mark(slot)
+  @new.add(slot)
+  @unpaid_count += 1
+  @count_addition(slot)
 }
+
+fn Stepper.count_addition(edit self, new_slot: u32) {
+  @added_count += 1
+  if @is_keeping_new() { @frontier.mark(new_slot) }
+}
+
+// How many of these finalisers to run, from the first. Credit can't pay for those of new objects,
+// so there's only time for as many as there were objects at the start. Leaving all that come after
+// keeps their order.
+pub fn Stepper.affordable_count(self, due: [u32]) -> Size {
+  var new_count = 0
+  for at, slot in due {
+    new_count += Int(@new.has(slot))
+    if new_count > @start_size { return at }
+  }
+
+  due.size
+}
+
+// Call this once the dead have been found, if any finalisers are due.
+pub fn Stepper.start_finalising<T: Traced>(
+  edit self,
+  roots: Map<Handle, Int>,
+  objects: Objects<T>,
+) {
+  @is_finalising = true
+  if not @is_keeping_new() { return }
+  for index in objects.slots.groups {
+    for slot in @new.group(index).without(@marks()) { @frontier.mark(slot) }
+  }
+
+  _ = @spend(Int.max_value(), roots, objects)
+}
+
+// Credit is lost while there's nothing to mark, so reviving new objects comes out of the budget. If
+// there are too many for that, they're left for the next collection.
+fn Stepper.is_keeping_new(self) -> Bool { @is_finalising and @added_count > @start_size }
 
 pub fn Stepper.note_edit(edit self, slot: u32) {
   claim @frontier == old @frontier
@@ -97,6 +163,10 @@ pub fn Stepper.note_root(edit self, slot: u32) {
 }
 
 pub fn Stepper.note_entry(edit self, table: u32, owner: u32, attachment: u32) {
+  for slot in [table, owner] {
+    if @new.has(slot) { @count_addition(slot) }
+  }
+
   if @marks().has(table) {
     @deferred.remove_entry(table, owner)
     @follow_entry(table, owner, attachment)
@@ -120,21 +190,34 @@ pub fn Stepper.advance<T: Traced>(
 ) {
   @roots_left = min(@roots_left, roots.size)
   @trace_changed(objects)
+  @pay_for_new(objects)
   _ = @spend(replace(edit @credit, 0), roots, objects)
   budget = @spend(budget, roots, objects)
 }
 
 fn Stepper.trace_changed<T: Traced>(edit self, objects: Objects<T>) {
-  waiting_before = @deferred.size
   while @changed.untraced.pop() is some(slot) {
     @changed.marks.remove(slot)
+    waiting_before = @deferred.size
     objects.trace(slot, edit @batch.tracer, T.trace)
     @replace_ephemerons(slot, objects.slots)
+    @credit += max(0, @deferred.size - waiting_before)
     @frontier.mark_targets(edit @batch, objects.slots, _ => {})
   }
 
-  @batch.tracer.tables.clear()  // These are new, so `note_entry` has seen all their entries.
-  @credit += max(0, @deferred.size - waiting_before)
+  @batch.tracer.tables.clear()  // A table only changes through its entries.
+}
+
+// A new object costs one to trace, and one for a run if it leaves any waiters. Those that marking
+// has already met are traced now, and the others are assumed to cost both.
+fn Stepper.pay_for_new<T: Traced>(edit self, objects: Objects<T>) {
+  while @unpaid_count > 0 and @frontier.untraced.last() is some(slot) and @new.has(slot) {
+    waiting_before = @deferred.size
+    @unpaid_count -= @trace_batch(1, objects)
+    @credit += Int(@deferred.size > waiting_before)
+  }
+
+  @credit += 2 * replace(edit @unpaid_count, 0)
 }
 
 // Does up to this much work, and returns what's left of the allowance.
@@ -158,9 +241,8 @@ fn Stepper.spend<T: Traced>(
     if not @frontier.untraced.is_empty() {
       left -= @trace_batch(min(left, batch_size), objects)
     } else if @woken.last() is some(key) {
-      if @deferred.wake_one(key) is some(value) { @frontier.mark(value) }
+      left -= @wake_one(key)
       if not @deferred.has(key) { _ = @woken.pop() }
-      left -= 1
     } else if @roots_left > 0 {
       @roots_left -= 1
 
@@ -174,6 +256,17 @@ fn Stepper.spend<T: Traced>(
   }
 
   left
+}
+
+// Wakes one of the key's waiters, if it still has any, and returns the cost.
+inline fn Stepper.wake_one(edit self, key: u32) -> Size {
+  (holder, value) = @deferred.wake_one(key) else return 1
+  @frontier.mark(value)
+  if not (@new.has(holder) or @new.has(key) or @new.has(value)) { return 1 }
+  starts_run = @left_in_run == 0
+  if starts_run { @left_in_run = @run_length }
+  @left_in_run -= 1
+  Int(starts_run)
 }
 
 // Traces up to this many objects, and returns how many.
@@ -198,12 +291,15 @@ fn Stepper.trace_batch<T: Traced>(edit self, limit: Size, objects: Objects<T>) -
 // Deals with the ephemerons that this object has just reported, in place of any earlier ones.
 fn Stepper.replace_ephemerons(edit self, holder: u32, slots: Slots) {
   @deferred.remove_held(holder)
+  others = @deferred.size
   while @batch.tracer.ephemerons.pop() is some(ephemeron) {
     (key, value) = (ephemeron.key.slot, ephemeron.value.slot)
     if ephemeron.is_whole(slots) and not @try_to_mark(key, value) {
       @deferred.add_held(holder, key, value)
     }
   }
+
+  @run_length = max(@run_length, @deferred.size - others)
 }
 
 // Follows up to this many of one table's entries, and returns how many.

@@ -23,10 +23,9 @@ test "tooltips and bindings go with their owners" {
       the focus is on nothing
     Frame 1, with a menu closed:
     Frame 2, with its button moved to the mixer:
-    Frame 3:
       hide tooltip "More" over menu
+    Frame 3:
       destroy menu
-    Frame 4:
       2 reclaimed, leaving 1 tooltip and 0 bindings
       the focus is on mute button
 

@@ -118,6 +118,20 @@ test "the heap keeps to the model when finalisers are withdrawn from a tangle" (
   }
 }
 
+// The new objects often outnumber the old, and are tangled with them.
+test "collections in steps keep to the model when a tangle is added between steps" (seed: u32) {
+  var rng = random.new(seed)
+  for _ in 0..10 {
+    round = random_heap(edit rng, tangle)
+    var stepped = with_random_frames(edit rng, round)
+    for edit frame in stepped.frames {
+      if rng.chance(0.15) { frame.changes.append(random_heap(edit rng, tangle).changes) }
+    }
+
+    play_in_steps([stepped])
+  }
+}
+
 // The actions that build a tangle, and the most times that each is taken.
 const tangle: List<(Action, Int)> = [
   (:allocate_table, 2),
@@ -287,6 +301,7 @@ fn Mirror.apply(edit self, edit heap: Nodes, change: Change) {
       heap.attach(@table(table), @handles[owner], @handles[attachment])
       @model.objects[table].detach(owner)
       @model.objects[table].ephemerons.push((owner, attachment))
+      @model.attach_count += 1
     }
     :detach => {
       table = pick(tables, change.first) else return
@@ -435,8 +450,9 @@ fn Mirror.finalise(
 
 fn Mirror.finish(edit self, heap: Nodes, collection: Collection, turns: Turns, scripts: [Script]) {
   expect not scripts.first_items(turns.taken.size).any(script => script.should_fail)
-  still_due = turns.due.filter(id => not @withdrawn.has(id))
-  expect turns.taken.sorted() == still_due and collection.finalised == still_due.size
+  left = turns.due.filter(id => not @withdrawn.has(id) and not turns.taken.has(id))
+  expect left.is_empty() or (@history is some(history) and history.may_leave(left, turns.due))
+  expect collection.finalised == turns.taken.size
   expect collection.postponed == @model.due().size
   size_before = @model.objects.count(object => object.is_present)
   @model.reclaim()

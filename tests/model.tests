@@ -20,6 +20,7 @@ pub data Model {
   registered: List<Int> = [],
   weak_targets: List<Int?> = [],
   spared: List<Int> = [],  // What a collection in steps takes to be alive, even if it isn't.
+  attach_count: Int = 0,
 }
 
 pub fn Model.ids_where(self, matches: fn(Object) -> Bool) -> List<Int> {
@@ -95,12 +96,22 @@ pub fn Model.take_in(edit self, later: Model) {
 }
 
 // Whether a collection in steps may find just these objects alive, given all its moments so far.
-// New objects can only keep anything once the dead have been found.
+// New objects can only keep anything once the dead have been found, and after many additions.
 pub fn Model.may_spare(self, ids: [Int], history: Model, has_found_the_dead: Bool) -> Bool {
-  kept = history.ids_where(object => object.is_new and has_found_the_dead)
+  new = history.ids_where(object => object.is_new)
+  most_added = new.size + 2 * (@attach_count - history.attach_count)
+  kept = new.filter(_ => has_found_the_dead and most_added > history.size_at_start())
   is_allowed = history.rescan(history.roots() + kept)
   is_needed = @rescan(@roots() + ids)
   ids.all(id => is_allowed[id]) and is_needed.count(found => found) == ids.size
+}
+
+fn Model.size_at_start(self) -> Size { @ids_where(object => not object.is_new).size }
+
+// Whether a collection with this history may leave some of the finalisers that were due.
+pub fn Model.may_leave(self, left: [Int], due: [Int]) -> Bool {
+  new = due.filter(id => @objects[id].is_new)
+  new.size > @size_at_start() and new.count(id => not left.has(id)) >= @size_at_start()
 }
 
 pub fn Object.attachment(self, owner: Int) -> Int? {

@@ -1,6 +1,6 @@
 // Objects that are allocated between steps.
 import ephemeral { Collection, Handle, Weak }
-import ./nodes { Node, Nodes, add_chain, add_nodes, link, step }
+import ./nodes { Node, Nodes, add_chain, add_finalisable, add_nodes, link, step, step_to_end }
 
 // A widget that only a weak reference leads to, beside live objects that take 11 steps to mark.
 type Animation { heap: Nodes, widget: Handle, weak: Weak, events: List<Handle> = [] }
@@ -69,4 +69,52 @@ test "a collection ends though a chain grows by objects whose ephemerons have to
       link(edit heap, replace(edit end, added), added)
     }
   }
+}
+
+test "a widget is reclaimed though events refer to it while the finalisers run" {
+  var heap = Nodes.new(), ids = List<Int>()
+  widget = add_finalisable(edit heap, 100)[0]
+  while step(edit heap, edit ids, 10) is :more {
+    _ = heap.allocate(Node { id: 0, strong: [widget] })
+  }
+
+  expect heap.size() == 0
+}
+
+// Starts a collection of twelve objects. Two are dead and have finalisers, and these events refer
+// to the second. The ids of those are 0 and 1, and the events' go on from there.
+fn send_events(edit heap: Nodes, count: Size, have_finalisers: Bool) -> Weak {
+  _ = add_chain(edit heap, 10)
+  widget = add_finalisable(edit heap, 2)[1]
+  _ = heap.collect_step(1, (edit _, _) => panic("the dead haven't been found"))
+  for id in 2..2 + count {
+    event = heap.allocate(Node { id, strong: [widget] })
+    if have_finalisers { heap.register_finaliser(event) }
+  }
+
+  heap.weak(widget)
+}
+
+test "new objects are finalised ahead of the widget that they refer to" {
+  var heap = Nodes.new(), ids = List<Int>()
+  _ = send_events(edit heap, 12, have_finalisers: true)
+  expect step_to_end(edit heap, edit ids) == Collection { reclaimed: 14, finalised: 14 }
+  expect ids.last() == 1
+}
+
+test "a flood of events goes in the next collection, and their widget is finalised in this" {
+  var heap = Nodes.new(), ids = List<Int>()
+  weak = send_events(edit heap, 1000, have_finalisers: false)
+  expect step_to_end(edit heap, edit ids) == Collection { reclaimed: 1, finalised: 2 }
+  expect heap.upgrade(weak) is none
+  expect step_to_end(edit heap, edit ids) == Collection { reclaimed: 1001 }
+}
+
+test "a flood of finalisers waits for the next collection, and so does the widget's that follows" {
+  var heap = Nodes.new(), ids = List<Int>()
+  weak = send_events(edit heap, 1000, have_finalisers: true)
+  expect step_to_end(edit heap, edit ids) == Collection { reclaimed: 1, finalised: 13 }
+  expect heap.upgrade(weak) is none and ids.has(0) and not ids.has(1)
+  expect step_to_end(edit heap, edit ids) == Collection { reclaimed: 1001, finalised: 989 }
+  expect ids.last() == 1
 }

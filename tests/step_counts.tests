@@ -1,6 +1,9 @@
 // How many steps a collection takes depends on what was there at its start, and not on what's
 // added.
-import ./nodes { Node, Nodes, add_chain, add_nodes, link, step }
+import ephemeral { Handle }
+import ./nodes {
+  Node, Nodes, add_chain, add_ephemeron, add_finalisable, add_nodes, link, node, step,
+}
 
 const budget = 10
 
@@ -68,4 +71,91 @@ test "the ephemerons that wait on one key are spread over many steps" {
   values = add_nodes(edit heap, 1000)
   heap.root(heap.allocate(Node { id: 0, ephemerons: values.map(value => (chain[9], value)) }))
   expect count_steps(edit heap, (edit _) => {}) == (1011 + 1000) / budget + 1
+}
+
+test "a crowd of new objects on one key pays for itself, and its waking is still spread out" {
+  var heap = Nodes.new()
+  chain = add_chain(edit heap, 1000)
+  ephemeron_count = each(1, 5)
+  var is_first = true
+  steps = count_steps(edit heap, (edit growing) => if replace(edit is_first, false) {
+    for id in 0..200 {
+      ephemerons = List.filled(ephemeron_count, (chain[999], chain[999]))
+      growing.root(growing.allocate(Node { id, ephemerons }))
+    }
+  })
+
+  expect steps == 1000 / budget + 1
+}
+
+// What comes with each object of a new chain.
+type Extra = nothing | finaliser | own_ephemerons | ephemerons_in_anchor | entry
+
+// What a new chain hangs from.
+type Anchor = marked_first | marked_last | revived | dead
+
+// A flood can't count on later allocations to pay for it.
+type Pace = steady | early_flood | flood_among_finalisers
+
+// `last` is the last object that marking gets to.
+fn grow(edit heap: Nodes, anchor: Handle, last: Handle, extra: Extra, count: Size) {
+  table = heap.allocate_table()
+  added = add_nodes(edit heap, count)
+  for handle in [table.handle, added[0]] { link(edit heap, anchor, handle) }
+  for at in 1..count {
+    (previous, next) = (added[at - 1], added[at])
+    link(edit heap, previous, next)
+    match extra {
+      :nothing => {}
+      :finaliser => heap.register_finaliser(next)
+      :own_ephemerons => for _ in 0..5 { add_ephemeron(edit heap, previous, last, last) }
+      :ephemerons_in_anchor => for _ in 0..5 { add_ephemeron(edit heap, anchor, previous, next) }
+      :entry => heap.attach(table, previous, next)
+    }
+  }
+}
+
+test "the steps keep to the heap at the start, wherever and whenever new objects are added" {
+  set_time_limit(120s)
+  var heap = Nodes.new()
+  chain = add_chain(edit heap, 400)
+  widgets = add_finalisable(edit heap, 98)
+  dialogs = add_nodes(edit heap, 2)
+  anchor = match each(Anchor.all) {
+    :marked_first => chain[0]
+    :marked_last => chain[398]
+    :revived => dialogs[0]
+    :dead => dialogs[1]
+  }
+
+  extra = each(Extra.all)
+  pace = each(Pace.all)
+
+  // Each old object may be traced and finalised, and as many new ones, with their ephemerons.
+  most_steps = 5 * heap.size() / budget
+  var flood = 5000, finalised = 0
+  for steps in 1..=most_steps {
+    progress = heap.collect_step(budget, (edit inner, handle) => {
+      finalised += 1
+      if handle == widgets[97] { inner.root(dialogs[0]) }
+    })
+
+    if progress is :done(_) { break }
+    expect steps < most_steps
+    if pace is :steady {
+      grow(edit heap, anchor, chain[399], extra, 100)
+    } else if flood > 0 and (pace is :early_flood or finalised > 0) {
+      grow(edit heap, anchor, chain[399], extra, replace(edit flood, 0))
+    }
+  }
+
+  // The widgets are finalised, and what was revived has lost nothing.
+  expect widgets.all(widget => not heap.has(widget))
+  for first in node(heap, dialogs[0]).strong {
+    var next: Handle? = first
+    while next is some(handle) {
+      expect heap.has(handle)
+      next = heap.get(handle)?.strong.first()
+    }
+  }
 }

@@ -18,6 +18,11 @@ fn add_nodes(edit heap: Nodes, count: Size) -> List<Handle> {
   List.filled_by(count, _ => heap.allocate(Node {}))
 }
 
+fn link(edit heap: Nodes, from: Handle, to: Handle) {
+  edit node = heap.get_to_edit(from) else panic("the node was reclaimed")
+  node.strong.push(to)
+}
+
 // Takes a step that may go over its budget by `extra`, and returns the totals if it's the last.
 fn step(edit heap: Nodes, title: Str, budget: Int, extra: Size = 0) -> Collection? {
   progress = heap.collect_step(budget, (edit _, _) => {})
@@ -70,6 +75,37 @@ fn changing_heap() {
   }
 }
 
+// Marking only gets to these long after they were added, and mustn't then trace them all at once.
+fn growing_far_end() {
+  var heap = Nodes.new()
+  chain = add_nodes(edit heap, 10_000)
+  for at in 1..chain.size { link(edit heap, chain[at - 1], chain[at]) }
+  heap.root(chain[0])
+  dead = add_nodes(edit heap, 2)
+  var end = copy chain[chain.size - 1]
+
+  // That's two for each new object, and one for the object that was edited.
+  while step(edit heap, "a growing far end", 10, extra: 2 * 20 + 1) is none {
+    for _ in 0..20 {
+      added = heap.allocate(Node { ephemerons: List.filled(5, (dead[0], dead[1])) })
+      link(edit heap, replace(edit end, added), added)
+    }
+  }
+}
+
+// An edit that adds nothing leaves nothing to catch up with, but the edited object.
+fn touched_registry() {
+  var heap = Nodes.new()
+  for node in add_nodes(edit heap, 1000) { heap.root(node) }
+  dead = add_nodes(edit heap, 1000)
+  ephemerons = dead.map(key => (key, dead[0])) + dead.map(key => (key, dead[1]))
+  registry = heap.allocate(Node { ephemerons })
+  heap.root(registry)
+  while step(edit heap, "a touched registry", 5, extra: 1) is none {
+    _ = heap.get_to_edit(registry)
+  }
+}
+
 // The root of a dead structure is much like any other, once it's revived.
 fn revived_heap() {
   var heap = Nodes.new()
@@ -98,6 +134,8 @@ fn main() {
   chain_of_a_million_entries()
   wide_heap()
   changing_heap()
+  growing_far_end()
+  touched_registry()
   revived_heap()
   holders_of_a_dead_key()
 }
