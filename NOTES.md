@@ -20,6 +20,7 @@
 13. Withdrawing takes constant time on average. However often I register and withdraw, later collections are no slower and memory doesn't keep growing.
 14. If I never withdraw, being able to changes no answer and costs me no speed.
 15. A collection's memory and its number of steps stay in proportion to the heap, however often I edit it.
+16. The memory limit that a heap needs is a small multiple of the memory that it uses, whatever its size and however many tables it has.
 
 ## Other rules
 - The number of steps gives way to the budget for late ephemerons, which are added where marking hasn't been and are reached later. Those are entries that wait on a table or an owner that was found dead and is then revived, and ephemerons between old objects that are put in an old object before it has been marked.

@@ -4,7 +4,6 @@
 // spread over many steps. They also leave when their holder drops them, and their places are
 // reused, so editing the heap can't pile them up.
 import ./bits { Bits }
-import ./room { make_room }
 import ./slots { Slots }
 
 // A link in a list of waiters is a position in `Deferred.waiters`, counted from 1.
@@ -177,7 +176,6 @@ fn Heads.get(self, slot: u32) -> u32 {
 
 inline fn Heads.set(edit self, slot: u32, link: u32) {
   if slot >= @links.size {
-    make_room(edit @links, Int(slot) + 1)
     @links.grow_to(Int(slot) + 1, end_of_list)
     @slots.cover(Int(slot) + 1)
   }

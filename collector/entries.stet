@@ -4,7 +4,6 @@
 // A table that covers much of the heap is a *column*, which is indexed by the owner's slot. That
 // needs no hashing, and has every entry already waiting on its key.
 import ./bits { Bits, group_of, group_size }
-import ./room { make_room }
 
 // A table becomes a column once it has an entry for one slot in 16, and stops being one at one in
 // 64. So a column's size, and the cost of looking in it for each object, are linear in its entries.
@@ -142,7 +141,6 @@ pub fn Column.get(self, owner: u32) -> u32? {
 fn Column.put(edit self, owner: u32, attachment: u32) {
   if owner >= @attachments.size {
     @owners.cover(Int(owner) + 1)
-    make_room(edit @attachments, @owners.words.size * group_size)
     @attachments.grow_to(@owners.words.size * group_size, 0)
   }
 

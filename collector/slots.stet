@@ -1,7 +1,6 @@
 // Hands out the numbered slots that objects live in, and knows which handles are still good. The
 // rest of the heap keeps its data in lists that are indexed by slot.
 import ./bits { Bits, Group, GroupIndex, any_has, group_of, group_size }
-import ./room { make_room }
 
 // A slot's generation goes up when it's occupied and again when it's vacated, so it's odd while the
 // slot is in use. A slot that gets this far is retired, since starting over would revive its old
@@ -116,7 +115,6 @@ fn add_slot(edit generations: List<u32>, edit occupied: Bits) -> u32? {
   }
 
   slot = try u32.of(generations.size)
-  make_room(edit generations, generations.size + 1)
   generations.push(0)
   if slot % group_size == 0 { occupied.words.push(0) }
   slot
