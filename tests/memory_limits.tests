@@ -1,7 +1,7 @@
 // A heap fits under a memory limit that's a small multiple of what it uses.
 import ephemeral { Collection }
 import tasks
-import ./nodes { Node, Nodes, add_nodes }
+import ./nodes { Node, Nodes, add_nodes, step }
 
 test "132,000 widgets and 30 tables fit in 96 MB" {
   tasks.isolated(limits: tasks.Limits { memory: 96 << 20 }, () => {
@@ -17,5 +17,30 @@ test "132,000 widgets and 30 tables fit in 96 MB" {
 
     expect heap.collect((edit _, _) => {}) == Collection { reclaimed: 0 }
     expect heap.size() == 132_031
+  })
+}
+
+// The heap takes about 20 MB. It grew after the tables were filled, and each gets one more entry.
+test "small tables stay small, when they get a distant owner while steps are going through them" {
+  delay = each(0..6)
+  tasks.isolated(limits: tasks.Limits { memory: 48 << 20 }, () => {
+    var heap = Nodes.new(), ids = List<Int>()
+    owners = add_nodes(edit heap, 40)
+    tables = List.filled_by(120, _ => heap.allocate_table())
+    for table in tables {
+      heap.root(table.handle)
+      for owner in owners { heap.attach(table, owner, owner) }
+    }
+
+    distant = add_nodes(edit heap, 200_000)[199_999]
+
+    // With the three that an attachment adds, each step gets through one table.
+    budget = owners.size - 3
+    for _ in 0..delay { _ = step(edit heap, edit ids, budget) }
+    for table in tables {
+      if step(edit heap, edit ids, budget) is :done(_) { break }
+      heap.attach(table, distant, distant)
+      expect heap.attachments(table).size == owners.size + 1
+    }
   })
 }
