@@ -44,3 +44,24 @@ test "a column doesn't stretch to reach a distant owner" {
   entries.put(1_000_000, 7, 1_000_001)
   expect entries is :sparse(map) and map.size == 101
 }
+
+test "a walk misses no entry as the table grows, and a column only grows if it's full enough" (
+  seed: u32,
+) {
+  var rng = random.new(seed), entries = Entries.sparse(Map()), slot_count = 100
+  for _ in 0..rng.below(200) { entries.put(u32(rng.below(slot_count)), 7, slot_count) }
+  var unvisited = entries.as_map(), place = entries.place_count()
+  while entries.previous(edit place) is some((owner, _)) {
+    _ = unvisited.swap_remove(owner)
+    if not rng.chance(0.2) { continue }
+
+    slot_count += rng.below(3000)
+    places_before = entries.place_count()
+    entries.put_in_form(u32(rng.below(slot_count)), 7)
+    if entries.place_count() > places_before {
+      expect entries.place_count() <= slots_per_entry_to_leave * (entries.as_map().size + 1)
+    }
+  }
+
+  expect unvisited.is_empty()
+}
