@@ -242,15 +242,16 @@ pub fn TracedHeap.attach(edit self, table: Table, owner: Handle, attachment: Han
   @check_present(table.handle)
   @check_present(owner)
   @check_present(attachment)
+  slot_count = @objects.slots.count()
   if @cycle is not none {
     @stepper.note_entry(table.handle.slot, owner.slot, attachment.slot)
     if @stepper.is_scanning(table.handle.slot) {
-      @objects.entries(table.handle).put_in_form(owner.slot, attachment.slot)
+      edit entries = @objects.entries(table.handle)
+      @stepper.put_in_scanned(edit entries, owner.slot, attachment.slot, slot_count)
       return
     }
   }
 
-  slot_count = @objects.slots.count()
   @objects.entries(table.handle).put(owner.slot, attachment.slot, slot_count)
 }
 

@@ -46,8 +46,20 @@ pub fn Entries.put(edit self, owner: u32, attachment: u32, slot_count: Size) {
   }
 }
 
-// Like `put`, but it never changes to the other form.
-pub fn Entries.put_in_form(edit self, owner: u32, attachment: u32) {
+// Like `put`, for a table whose walk has got back to this place. A map stays one, since a column
+// would reorder it. A column that becomes a map keeps its order, so the place moves to match.
+pub fn Entries.put_during_walk(
+  edit self,
+  owner: u32,
+  attachment: u32,
+  slot_count: Size,
+  edit place: Size,
+) {
+  if self is :column(column) and owner >= column.attachments.size {
+    @refit(slot_count)
+    if self is :sparse(map) { place = map.count((other, _) => other < place) }
+  }
+
   match edit self {
     :column(column) => column.put(owner, attachment)
     :sparse(map) => map[owner] = attachment

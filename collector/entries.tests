@@ -57,7 +57,7 @@ test "a walk misses no entry as the table grows, and a column only grows if it's
 
     slot_count += rng.below(3000)
     places_before = entries.place_count()
-    entries.put_in_form(u32(rng.below(slot_count)), 7)
+    entries.put_during_walk(u32(rng.below(slot_count)), 7, slot_count, edit place)
     if entries.place_count() > places_before {
       expect entries.place_count() <= slots_per_entry_to_leave * (entries.as_map().size + 1)
     }

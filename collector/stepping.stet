@@ -10,6 +10,7 @@
 // on what was there at the start, however fast the heap grows.
 import ./bits { Bits }
 import ./deferred { Deferred }
+import ./entries { Entries }
 import ./frontier { Batch, Frontier }
 import ./marking { Marker }
 import ./objects { Objects }
@@ -323,8 +324,19 @@ fn Stepper.scan_batch<T: Traced>(edit self, limit: Size, objects: Objects<T>) ->
   limit
 }
 
-// Whether it's partway through this table, which has to keep its form until it's done.
+// Whether it's partway through this table, which can then only be added to by `put_in_scanned`.
 pub fn Stepper.is_scanning(self, table: u32) -> Bool { @scan?.slot == table }
+
+pub fn Stepper.put_in_scanned(
+  edit self,
+  edit entries: Entries,
+  owner: u32,
+  attachment: u32,
+  slot_count: Size,
+) {
+  edit scan = @scan else panic("a table is being scanned")
+  entries.put_during_walk(owner, attachment, slot_count, edit scan.place)
+}
 
 inline fn Stepper.follow_entry(edit self, table: u32, owner: u32, attachment: u32) {
   if not @try_to_mark(owner, attachment) { @deferred.add_entry(table, owner, attachment) }
