@@ -86,6 +86,9 @@ test "a crowd of new objects on one key pays for itself, and its waking is still
   })
 
   expect steps == 1000 / budget + 1
+
+  // In the next collection they're old, so each of their ephemerons costs one if it has to wait.
+  expect count_steps(edit heap, (edit _) => {}) == (1200 + 200 * ephemeron_count) / budget + 1
 }
 
 // What comes with each object of a new chain.

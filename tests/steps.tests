@@ -91,6 +91,21 @@ test "an ephemeron that's removed between steps doesn't order the finalisers, an
   expect ids == if first != last { [0, 1] } else { [1, 0] }
 }
 
+test "an entry that's detached or replaced between steps doesn't order the finalisers" {
+  var heap = Nodes.new(), ids = List<Int>()
+  table = heap.allocate_table()
+  heap.root(table.handle)
+  n = add_finalisable(edit heap, 2)
+  heap.attach(table, n[1], n[0])
+
+  // The first step traces the table, and the second leaves the entry waiting.
+  for _ in 0..each(1, 2) { expect step(edit heap, edit ids) is :more }
+
+  if each(false, true) { heap.attach(table, n[1], n[1]) } else { _ = heap.detach(table, n[1]) }
+  expect step_to_end(edit heap, edit ids) == Collection { reclaimed: 2, finalised: 2 }
+  expect ids == [0, 1]
+}
+
 test "a whole collection ends one in steps, and starts afresh" {
   var heap = Nodes.new(), ids = List<Int>()
   chain = add_chain(edit heap, 100)
