@@ -2,7 +2,6 @@
 
 ## Open questions
 - **If I flood a collection in steps with new objects that have finalisers and refer to a dead widget, is the widget finalised in that collection?** Taken as no. They go ahead of it by rule 5, and rule 9 leaves no time to finalise them all. So the widget is found dead and its weak references clear, but its finaliser waits with theirs for the next collection. This only happens if they outnumber the objects that were there at the start.
-- **If I withdraw a finaliser that has already started, can I register the object again?** Taken as no. The ticket says that after the call the object is like one that was never registered, but here that would run its finaliser twice, against rule 4, which the ticket doesn't name. So the call says that none was waiting and changes nothing, and registering still fails. This concerns a widget that's put in the pool by its own finaliser, or after it.
 
 ## Rules that must always hold
 1. Nothing that I can reach from a root is ever reclaimed.
@@ -10,13 +9,13 @@
 3. A weak reference clears when its target dies, and no sooner. Neither it nor an old handle ever leads to some other object.
 4. Each object's finaliser runs at most once, and finds everything that it can reach still intact.
 5. An object is finalised ahead of those it refers to, unless they lead back to it.
-6. A collection takes time linear in the heap, however my ephemerons are chained.
+6. A collection takes time linear in the heap, however my ephemerons are chained. In steps, an edited object is traced again in full, on top of that.
 7. Whatever I do between steps, nothing is found dead or reclaimed while a root leads to it. I never have to report a change.
-8. A collection in steps gives a whole one's answers if nothing changes the heap meanwhile. Otherwise it finds dead every object that was there at the start and that no root leads to, counting every root and reference that existed during it, whatever new objects refer to it. Those may go with it or in the next collection, but nothing that stays loses what it leads to. It keeps only what a root, a new object or a postponed finaliser leads to. Reading or changing a dead object doesn't keep it.
+8. A collection in steps gives a whole one's answers if nothing changes the heap meanwhile, though it may choose another order of finalisers where the rules leave that open. Otherwise it finds dead every object that was there at the start and that no root leads to, counting every root and reference that existed during it, whatever new objects refer to it. Those may go with it or in the next collection, but nothing that stays loses what it leads to. It keeps only what a root, a new object or a postponed finaliser leads to. Reading or changing a dead object doesn't keep it.
 9. A collection in steps always ends. Its steps are at most in proportion to the objects and entries at the start, over the budget, however fast I allocate. Late ephemerons, below, count as if they'd been there at the start.
-10. A step goes over its budget only in proportion to what has changed since the previous one, or to find and order the dead, or to reclaim them. Finalisers always keep to the budget.
+10. A step goes over its budget only in proportion to what has changed since the previous one, or to find and order the dead, or to reclaim them, which also takes time for each live table. Finalisers always keep to the budget.
 11. The weak references of the dead clear together, before the first finaliser, and all that a collection reclaims goes in its last step.
-12. A finaliser that I've withdrawn doesn't run, and keeps nothing alive, unless I register it again. Withdrawing changes no root, reference or attachment, and no other finaliser's turn among those that were due.
+12. A finaliser that I've withdrawn doesn't run, and keeps nothing alive, unless I register it again. Withdrawing changes no root, reference or attachment, and no other finaliser's turn among those that were due. So withdrawing a dialog's finaliser and rooting it doesn't stop its children's, if they were due.
 13. Withdrawing takes constant time on average. However often I register and withdraw, later collections are no slower and memory doesn't keep growing.
 14. If I never withdraw, being able to changes no answer and costs me no speed.
 15. A collection's memory and its number of steps stay in proportion to the heap, however often I edit it.
@@ -27,6 +26,7 @@
 - New objects that no root leads to die in the collection in steps that they were made in, like any others. The exception is when finalisers are due, and I've added more than there were objects at the start, counting each new object and each use of one as an entry's table or owner. Then they may be kept for the next collection, with all that they lead to.
 - A collection in steps finalises at most as many new objects as there were objects at its start. If more are due, it leaves the rest for the next collection, with every finaliser that's later in the order, even in the same cycle.
 - An object that a collection in steps keeps in those ways, or hasn't found dead, isn't counted as `postponed`, such as one that's unrooted once the finalisers have begun. Its finaliser runs in the next collection.
+- Once a finaliser has started, withdrawing says that none was waiting, and the object can't be registered again.
 - A withdrawn finaliser takes none of a step's budget, and isn't counted as finalised or postponed.
 - If I withdraw a finaliser and register it again, the new registration gives its place in the order. If it was due, it now waits for the next collection, so the objects that it refers to may be finalised ahead of it, as they may for any that's postponed.
 - An ephemeron that an object reports counts as an entry, for the number of steps. It comes out of the budget only if it has to wait for its key. Those whose holders, keys or values are new share one unit among as many as any one object has left waiting.
@@ -38,6 +38,6 @@
 - A weak reference that's made to a dead object, as in a finaliser, works until that object is next found dead.
 - Swapping two heaps that are both running finalisers doesn't panic. Each goes on with its own finalisers, under the other's call, whose `finalised` can't be relied on. It does panic if one collection is whole and the other is in steps.
 - If none of the objects being finalised leads to another, they go in the order they were registered.
-- Beyond that and README.md's rules, the order of finalisers isn't promised. It's the same from run to run, on any number of cores.
+- Beyond that and README.md's rules, the order of finalisers isn't promised. It's the same from run to run, on any number of cores, but steps may choose differently from a whole collection, and from one budget to another.
 - `trace` is only called on objects that a root or a finaliser that's due can reach, or that rule 8 allows to be kept. It may be called more than once in a collection.
 - The values that one collection reclaims are dropped after its last finaliser, in no particular order. That's when their cleanups run.

@@ -74,11 +74,13 @@ A collection finds the dead, clears their weak references, runs their finalisers
 2. Where ephemerons close a cycle, strong references alone decide. So a tooltip that points back goes ahead of its owner.
 3. The members of a cycle of strong references go in the order they were registered, all in one collection. A later one can still read an earlier one, which has been finalised.
 
+Where these rules leave the order open, steps may choose differently from a whole collection, and from one budget to another.
+
 **Revival.** What a finaliser makes reachable again survives, with its references and attachments. Its old weak references stay clear, and its finaliser still runs if it was due. An object is never finalised twice, and can't be registered again.
 
 A finaliser that falls due while others are running waits for the next collection, and what it can reach is kept until then. The result's `postponed` counts those. If a finaliser fails, `collect` passes that on and reclaims nothing, and the finalisers that hadn't started are left for the next collection. One that's postponed or left over runs only when its object is next found dead, so reviving the object puts it off.
 
-**Withdrawing.** When you dispose of an object by hand, call `_ = heap.withdraw_finaliser(handle)`. It works at once, even inside a finaliser or between steps. The finaliser doesn't run, even if it was due, and the others that were due keep their order. It keeps nothing alive, takes none of a step's budget, and isn't counted as finalised or postponed. You can register the object again, and then the new registration counts, for the order and for postponing. It's no error if no finaliser was waiting. That includes one that has started, whose object still can't be registered again.
+**Withdrawing.** When you dispose of an object by hand, call `_ = heap.withdraw_finaliser(handle)`. It works at once, even inside a finaliser or between steps. The finaliser doesn't run, even if it was due, and the others that were due keep their order. So withdrawing a dialog's finaliser and rooting it doesn't stop its children's, if they were due: withdraw those too. It keeps nothing alive, takes none of a step's budget, and isn't counted as finalised or postponed. You can register the object again, and then the new registration counts, for the order and for postponing. It's no error if no finaliser was waiting. That includes one that has started, whose object still can't be registered again.
 
 ## Collecting in steps
 To spread a collection over many frames, take one step in each. A step starts a collection if none is under way.
@@ -94,16 +96,20 @@ fn after_frame(edit heap: TracedHeap<Widget>) {
 }
 ```
 
-**Between steps** you can use the heap as usual, with any handle that still works. Root or link a new object before the next step. You needn't report changes: `get_to_edit` does that, and has the next step trace the object again, so use `get` when you only read.
+**Between steps** you can use the heap as usual, with any handle that still works. Root or link a new object before the next step. You needn't report changes: `get_to_edit` does that, and has the next step trace the object again in full, so use `get` when you only read. However often you edit, a collection's memory and its number of steps stay in proportion to the heap.
 
 **The budget.** Tracing an object, following a table's entry and running a finaliser each cost one, and a budget under 1 counts as 1. An ephemeron that has to wait for its key costs up to one more, and a root that marking has already met costs one. A step goes over only to catch up with what has changed since the last one, or to find, order or reclaim the dead, which it does all at once. Finalisers always keep to the budget. Each new object adds up to two to the next step's work. So the number of steps stays in proportion to the heap at the start, however fast you allocate, with the exception in NOTES.md.
 
-**What dies.** If nothing changes the heap meanwhile, the results are those of `collect`. Otherwise the next collection may be left with what a root led to, counting every root and reference that existed during this one. So an object that you let go of midway may not be found dead yet, and then it isn't counted in `postponed`. Reading or changing a dead object doesn't keep it, and it's found dead whatever new objects refer to it. Those normally go with it. But if you add more than the heap had at the start, they may stay until the next collection, with all that they lead to, and some finalisers may wait for it too (NOTES.md).
+**What dies.** If nothing changes the heap meanwhile, the results are those of `collect`, except where the order of finalisers is open. Otherwise the next collection may be left with what a root led to, counting every root and reference that existed during this one. So an object that you let go of midway may not be found dead yet, and then it isn't counted in `postponed`. Reading or changing a dead object doesn't keep it, and it's found dead whatever new objects refer to it. Those normally go with it. But if you add more than the heap had at the start, they may stay until the next collection, with all that they lead to, and some finalisers may wait for it too (NOTES.md).
 
 **Finalisers.** The weak references of the dead clear together, before the first finaliser. From then on, what you do between steps counts as a finaliser's doing, for revival and postponing. Everything is reclaimed in the last step. A finaliser that fails ends the collection, and `collect` ends it in the same way, with no failure, before it collects afresh.
 
 ## Speed
 A collection takes time linear in the objects and references that the heap has now. Once there are thousands of objects, it uses other cores too. A heap of a few objects takes about 0.3 µs.
+
+In steps, an edited object is traced again in full, on top of the linear time. Editing an object with a million references after each step, with a budget of 100, took 19 s in place of 42 ms. So keep what changes in every frame in a small object of its own.
+
+A memory limit also counts the room that lists have yet to fill. Allow a heap two or three times the memory that it uses, whatever its size and however many tables it has.
 
 test/working_day.stet runs 40 rounds of a toolkit with a million objects, and then builds and collects four chains of a million ephemerons. To repeat it, run `stet build test/working_day.stet -o tmp/day && tmp/day day && tmp/day chains`. These times are from a shared machine with four cores, which at its quietest was about 1.5 times as fast.
 
@@ -121,7 +127,7 @@ test/working_day.stet runs 40 rounds of a toolkit with a million objects, and th
 
 Over 80 such days, 24 of the half a million steps took more than 8 ms, and **the longest took 23 ms**. Those delays don't repeat from run to run, and also fall on steps that usually take 0.2 ms, so they seem to come from sharing the machine.
 
-The long steps grow with the dead. If a million objects die at once, reclaiming them takes 8 to 60 ms, and ordering a million finalisers takes up to 120 ms. Steps mark on one core, and follow a live chain of a million ephemerons in about 0.25 s, with no step over 3 ms.
+The long steps grow with the dead. If a million objects die at once, reclaiming them takes 8 to 60 ms, and ordering a million finalisers takes up to 120 ms. The last step also grows with the live tables, and took 44 ms to reclaim one object among a million of them. Steps mark on one core, and follow a live chain of a million ephemerons in about 0.25 s, with no step over 3 ms.
 
 Withdrawing takes constant time on average, about 20 ns together with registering again. Now and then one call does the tidying for many, which takes a few milliseconds among a million finalisers.
 
@@ -152,5 +158,5 @@ These proofs cover the heap's calls one at a time, and each phase of a collectio
 The rest isn't proved:
 - **Checked on every call,** by a panic if it's broken: no finaliser starts twice or while it's withdrawn, an object isn't reclaimed while its finaliser is waiting, collections don't nest, and a finaliser doesn't put an idle heap in place of its own. Indexes and arithmetic that aren't proved are checked too.
 - **Only tested:** which objects are found reachable, the counting of roots, what tables hold, when weak references clear, that a dead object's finaliser runs, what it finds, the order, revival and the totals. So is that a withdrawn finaliser keeps nothing alive, and that the others still run in their turn. Random histories, with finalisers that change the heap, withdraw others or fail, are compared with a model that rescans until nothing changes (tests/model.tests). Histories with tens of thousands of objects, which reach the code that only runs at scale, are compared with the heap as it was before tuning (tests/plain/). Their survivors, weak references and order are also checked against the rules themselves (tests/support/rules.stet). test/cores.sh plays such histories on real threads, and compares one core with several.
-- **Only tested, in steps:** that every change is noticed, that waiting ephemerons are woken, that nothing reachable is found dead, that no more garbage is left than is allowed, the budget, the number of steps, and that a collection ends. Random histories with changes between steps are checked against the model. Large ones with no such changes are compared with the plain heap. tests/step_counts.tests counts the steps, and test/budget.py counts the objects that each one traces. tests/edits.tests and test/memory.py check that repeated edits don't pile up steps or memory.
-- **Only measured:** linear time, and how long a step takes. test/linear.py counts the instructions for thirteen shapes at two sizes, in steps and with and without `can_trace_on_any_core`, and is skipped if there's no valgrind. test/linear_withdrawing.sh does so for five ways of withdrawing, and test/million.stet times them all at a million objects.
+- **Only tested, in steps:** that every change is noticed, that waiting ephemerons are woken, that nothing reachable is found dead, that new objects keep no more than they may, that no more garbage is left than is allowed, the budget, the number of steps, and that a collection ends. Random histories with changes between steps are checked against the model. Large ones with no such changes are compared with the plain heap. tests/step_counts.tests counts the steps, and test/budget.py counts the objects that each one traces. tests/edits.tests and test/memory.py check that repeated edits don't pile up steps or memory.
+- **Only measured:** linear time, memory, and how long a step takes. test/memory.py runs heaps of many sizes under a limit of three times their peaks. test/linear.py counts the instructions for thirteen shapes at two sizes, in steps and with and without `can_trace_on_any_core`, and is skipped if there's no valgrind. test/linear_withdrawing.sh does so for five ways of withdrawing, and test/million.stet times them all at a million objects.

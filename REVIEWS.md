@@ -1,4 +1,5 @@
 # Reviews
+These describe the heap as it was. Bugs 1 to 3 have since been fixed, and so has the closed widget that stayed for ever.
 
 ## 2027-01-07, of 144557f
 

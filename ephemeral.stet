@@ -351,8 +351,8 @@ pub fn TracedHeap.collect<T: Traced, E>(
 }
 
 // Does one step of a collection, and starts one if none is under way. The heap can be used freely
-// between steps. The rules are those of `collect`, except that what dies meanwhile may be left for
-// the next collection. Nothing is reclaimed before the last step.
+// between steps. The rules are those of `collect`, except that what dies or is allocated meanwhile
+// may be left for the next collection. Nothing is reclaimed before the last step.
 //
 // Tracing an object, following a table's entry and running a finaliser each cost one, and a budget
 // under 1 counts as 1. A step only goes over to catch up with what has changed since the last, or
