@@ -22,8 +22,8 @@
 16. The memory limit that a heap needs is a small multiple of the memory that it uses, whatever its size and however many tables it has.
 
 ## Other rules
-- The number of steps gives way to the budget for late ephemerons, which are added where marking hasn't been and are reached later. Those are entries that wait on a table or an owner that was found dead and is then revived, and ephemerons between old objects that are put in an old object before it has been marked.
-- New objects that no root leads to die in the collection in steps that they were made in, like any others. The exception is when finalisers are due, and I've added more than there were objects at the start, counting each new object and each use of one as an entry's table or owner. Then they may be kept for the next collection, with all that they lead to.
+- The number of steps gives way to the budget for late ephemerons, which are added where marking hasn't been and are reached later. Those are entries that wait on a table or an owner, old or new, that's dead once the finalisers have begun and is then revived, and ephemerons between old objects that are put in an old object before it has been marked.
+- New objects that no root leads to die in the collection in steps that they were made in, like any others, so one whose finaliser falls due while others run is counted as `postponed`. The exception is when finalisers are due, and I've added more than there were objects at the start, counting each new object and each use of one as an entry's table or owner. Then they may be kept for the next collection, with all that they lead to.
 - A collection in steps finalises at most as many new objects as there were objects at its start. If more are due, it leaves the rest for the next collection, with every finaliser that's later in the order, even in the same cycle.
 - An object that a collection in steps keeps in those ways, or hasn't found dead, isn't counted as `postponed`, such as one that's unrooted once the finalisers have begun. Its finaliser runs in the next collection.
 - Once a finaliser has started, withdrawing says that none was waiting, and the object can't be registered again.
