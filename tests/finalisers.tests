@@ -2,8 +2,10 @@ import ephemeral { Collection, Handle }
 import sim
 import tasks
 import ./nodes {
-  Node, Nodes, add_finalisable, add_nodes, collect, finalised, link, node, survivors,
+  Node, Nodes, add_finalisable, add_nodes, collect, finalised, link, node, step, step_to_end,
+  survivors,
 }
+import ./support/collecting { collect_with }
 
 test "a finaliser runs once its object is dead, and the object goes in the same collection" {
   var heap = Nodes.new()
@@ -125,4 +127,45 @@ test "a finaliser can't start a collection" {
     _ = add_finalisable(edit heap, 1)
     _ = heap.collect((edit inner, _) => { _ = finalised(edit inner) })
   }) fails tasks.StopReport { .. }
+}
+
+test "a widget that a finaliser unroots waits, and only a whole collection counts it as postponed" {
+  var heap = Nodes.new(), ids = List<Int>()
+  (budget, postponed) = each<(Int?, Size)>((none, 1), (1, 0))
+  [widget, timer] = add_finalisable(edit heap, 2) else panic("there are two")
+  heap.root(widget)
+  first = collect_with(edit heap, budget, (edit inner, handle) => {
+    expect handle == timer
+    inner.unroot(widget)
+  })
+
+  expect first == Collection { reclaimed: 1, finalised: 1, postponed }
+  next = collect_with(edit heap, budget, (edit inner, handle) => ids.push(node(inner, handle).id))
+  expect next == Collection { reclaimed: 1, finalised: 1 } and ids == [0]
+}
+
+test "a postponed finaliser doesn't hold up one that was due, though it refers to that object" {
+  var heap = Nodes.new(), ids = List<Int>()
+  n = add_finalisable(edit heap, 3)
+  expect step(edit heap, edit ids) is :more and ids == [0]
+
+  heap.register_finaliser(heap.allocate(Node { id: 3, strong: [n[2]] }))
+  expect step_to_end(edit heap, edit ids) == Collection { reclaimed: 2, finalised: 3, postponed: 1 }
+  expect ids == [0, 1, 2]
+  expect step_to_end(edit heap, edit ids) == Collection { reclaimed: 2, finalised: 1 }
+  expect ids == [0, 1, 2, 3]
+}
+
+test "a finaliser stays withdrawn when the one that withdrew it fails" {
+  var heap = Nodes.new(), ids = List<Int>()
+  budget = each<Int?>(none, 1)
+  n = add_finalisable(edit heap, 3)
+  expect collect_with(edit heap, budget, (edit inner, handle) => {
+    _ = inner.withdraw_finaliser(n[1])
+    fail Jammed { id: node(inner, handle).id }
+  }) fails Jammed { id: 0 }
+
+  expect heap.size() == 3 and not heap.is_collecting()
+  next = collect_with(edit heap, budget, (edit inner, handle) => ids.push(node(inner, handle).id))
+  expect next == Collection { reclaimed: 3, finalised: 1 } and ids == [2]
 }

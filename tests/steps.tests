@@ -4,8 +4,8 @@ import runtime
 import sim
 import tasks
 import ./nodes {
-  Nodes, add_chain, add_ephemeron, add_finalisable, add_nodes, collect, link, node_to_edit, step,
-  step_to_end, survivors,
+  Node, Nodes, add_chain, add_ephemeron, add_finalisable, add_nodes, collect, link, node_to_edit,
+  step, step_to_end, survivors,
 }
 
 data Jammed {}
@@ -205,4 +205,20 @@ test "a finaliser can't take a step" {
   }) fails tasks.StopReport { .. }
 
   expect runtime.last_stop()?.message == "a finaliser can't take a step of a collection"
+}
+
+test "a tooltip that's attached between steps survives, even with the greatest budget" {
+  var heap = Nodes.new(), ids = List<Int>()
+  table = heap.allocate_table()
+  heap.root(table.handle)
+  [widget, timer] = add_nodes(edit heap, 2) else panic("there are two")
+  heap.root(widget)
+  heap.register_finaliser(timer)
+  expect step(edit heap, edit ids) is :more
+
+  tooltip = heap.allocate(Node { id: 2, strong: [widget] })
+  heap.attach(table, widget, tooltip)
+  progress = step(edit heap, edit ids, Int.max_value())
+  expect progress == :done(Collection { reclaimed: 1, finalised: 1 })
+  expect heap.attachment(table, widget) == tooltip and heap.has(tooltip)
 }

@@ -1,4 +1,6 @@
+import ephemeral { Collection }
 import ./nodes { Nodes, add_nodes, collect, link, survivors }
+import ./support/collecting { collect_with }
 
 test "a tooltip that points back lasts as long as its owner, and no longer" {
   var heap = Nodes.new()
@@ -63,4 +65,24 @@ test "an old handle doesn't find the attachment of the object that took its slot
   expect owners[0].slot == gone[0].slot
   expect heap.attachment(table, gone[0]) is none and heap.detach(table, gone[0]) is none
   expect heap.attachment(table, owners[0]) == owners[0]
+}
+
+test "a table that's an attachment goes with its owner, and takes its own attachments" {
+  var heap = Nodes.new()
+  budget = each<Int?>(none, 1)
+  [widget, tooltip] = add_nodes(edit heap, 2) else panic("there are two")
+  first = heap.allocate_table()
+  heap.root(first.handle)
+  second = heap.allocate_table()
+  heap.root(widget)
+  heap.attach(first, widget, second.handle)
+  heap.attach(second, widget, tooltip)
+  link(edit heap, tooltip, widget)
+  weak = heap.weak(second.handle)
+  expect collect_with(edit heap, budget, (edit _, _) => {}) == Collection { reclaimed: 0 }
+  expect heap.upgrade(weak) == second.handle
+
+  heap.unroot(widget)
+  expect collect_with(edit heap, budget, (edit _, _) => {}) == Collection { reclaimed: 3 }
+  expect heap.upgrade(weak) is none and heap.attachments(first).is_empty()
 }

@@ -148,3 +148,17 @@ test "nor do those that are withdrawn within the step" {
 
   expect progress == :done(Collection { reclaimed: 100, finalised: 1 })
 }
+
+test "withdrawing a dialog's finaliser and rooting it doesn't stop its button's" {
+  var heap = Nodes.new(), ids = List<Int>()
+  n = add_finalisable(edit heap, 3)
+  [window, dialog, button] = n else panic("there are three")
+  link(edit heap, window, dialog)
+  link(edit heap, dialog, button)
+  expect step(edit heap, edit ids) is :more and ids == [0]
+
+  expect heap.withdraw_finaliser(dialog)
+  heap.root(dialog)
+  expect step_to_end(edit heap, edit ids) == Collection { reclaimed: 1, finalised: 2 }
+  expect ids == [0, 2] and survivors(heap, n) == [1, 2]
+}
