@@ -1,10 +1,10 @@
 // The inner loop of marking. Objects are traced in batches, and then their targets are marked and
 // prefetched, which lets the cache misses within each batch overlap.
 import ./bits { Bits }
+import ./marker_waiters { MarkerWaiters }
 import ./objects { Objects }
 import ./slots { Handle, Slots }
 import ./tracing { Tracer }
-import ./waiting { Waiting }
 
 const batch_size = 128
 
@@ -51,7 +51,7 @@ pub inline fn Frontier.step<T: Owned + Any>(
   edit self,
   edit batch: Batch,
   objects: Objects<T>,
-  waiting: Waiting,
+  waiting: MarkerWaiters,
   trace_value: fn(T, edit Tracer),
 ) -> Size {
   @refill(edit batch, batch_size)

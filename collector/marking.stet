@@ -8,13 +8,13 @@
 // which are dead, but which a finaliser that's due can reach.
 import ./bits { Bits, Group, bit_of, group_of }
 import ./frontier { Batch, Frontier }
+import ./marker_waiters { MarkerWaiters }
 import ./objects { Objects }
 import ./relay
 import ./shortcuts { Shortcuts }
 import ./slots { Slots }
 import ./team { Team }
 import ./tracing { Traced }
-import ./waiting { Waiting }
 
 // Fewer objects than this aren't worth waking other cores for.
 const least_to_share = 8192
@@ -30,7 +30,7 @@ data Condemned { bits: u64 = 0, first_position: u32 = 0 }
 pub type Marker {
   frontier: Frontier = Frontier {},
   batch: Batch = Batch {},
-  pub readonly waiting: Waiting = Waiting.new(),
+  pub readonly waiting: MarkerWaiters = MarkerWaiters.new(),
   team: Team = Team.new(),
 
   is_condemning: Bool = false,

@@ -1,9 +1,9 @@
 // Marks on two cores, for objects that have to stay on the caller's thread. That thread does
 // nothing but trace, while the other marks what it reported last and picks what it will trace next.
 import ./frontier { Batch, Frontier }
+import ./marker_waiters { MarkerWaiters }
 import ./objects { Objects }
 import ./tracing { Traced, Tracer }
-import ./waiting { Waiting }
 
 // This many batches go back and forth between the cores.
 const batch_count = 8
@@ -21,7 +21,7 @@ pub fn advance<T: Traced>(
   edit frontier: Frontier,
   edit met: Tracer,
   objects: Objects<T>,
-  waiting: Waiting,
+  waiting: MarkerWaiters,
 ) {
   if frontier.untraced.size < least_batch { return }
   slots = objects.slots

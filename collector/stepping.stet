@@ -9,12 +9,12 @@
 // can't be done yet, by doing that much of whatever other work there is. So the steps depend only
 // on what was there at the start, however fast the heap grows.
 import ./bits { Bits }
-import ./deferred { Deferred }
 import ./entries { Entries }
 import ./frontier { Batch, Frontier }
 import ./marking { Marker }
 import ./objects { Objects }
 import ./slots { Handle, Slots }
+import ./stepper_waiters { StepperWaiters }
 import ./tracing { Traced }
 
 const batch_size = 128
@@ -25,7 +25,7 @@ data Scan { number: u32, slot: u32, place: Size }
 pub type Stepper {
   frontier: Frontier = Frontier {},
   batch: Batch = Batch {},
-  deferred: Deferred = Deferred.new(),
+  waiting: StepperWaiters = StepperWaiters.new(),
   woken: List<u32> = [],      // The marked keys that may still have waiters.
   unscanned: List<u32> = [],  // The numbers of the traced tables that have yet to be scanned.
   scan: Scan? = none,
@@ -86,7 +86,7 @@ pub fn Stepper.clear(edit self, slots: Slots) {
 
   @frontier.untraced.clear()
   @changed.untraced.clear()
-  @deferred.clear(slots)
+  @waiting.clear(slots)
   @woken.clear()
   @unscanned.clear()
   @scan = none
@@ -169,7 +169,7 @@ pub fn Stepper.note_entry(edit self, table: u32, owner: u32, attachment: u32) {
   }
 
   if @marks().has(table) {
-    @deferred.remove_entry(table, owner)
+    @waiting.remove_entry(table, owner)
     @follow_entry(table, owner, attachment)
   }
 
@@ -178,7 +178,7 @@ pub fn Stepper.note_entry(edit self, table: u32, owner: u32, attachment: u32) {
 }
 
 pub fn Stepper.note_detached(edit self, table: u32, owner: u32) {
-  @deferred.remove_entry(table, owner)
+  @waiting.remove_entry(table, owner)
 }
 
 // Catches up with the changes, and then marks for as long as the budget lasts. If any of it is
@@ -199,10 +199,10 @@ pub fn Stepper.advance<T: Traced>(
 fn Stepper.trace_changed<T: Traced>(edit self, objects: Objects<T>) {
   while @changed.untraced.pop() is some(slot) {
     @changed.marks.remove(slot)
-    waiting_before = @deferred.size
+    waiting_before = @waiting.size
     objects.trace(slot, edit @batch.tracer, T.trace)
     @replace_ephemerons(slot, objects.slots)
-    @credit += max(0, @deferred.size - waiting_before)
+    @credit += max(0, @waiting.size - waiting_before)
     @frontier.mark_targets(edit @batch, objects.slots, _ => {})
   }
 
@@ -213,9 +213,9 @@ fn Stepper.trace_changed<T: Traced>(edit self, objects: Objects<T>) {
 // has already met are traced now, and the others are assumed to cost both.
 fn Stepper.pay_for_new<T: Traced>(edit self, objects: Objects<T>) {
   while @unpaid_count > 0 and @frontier.untraced.last() is some(slot) and @new.has(slot) {
-    waiting_before = @deferred.size
+    waiting_before = @waiting.size
     @unpaid_count -= @trace_batch(1, objects)
-    @credit += Int(@deferred.size > waiting_before)
+    @credit += Int(@waiting.size > waiting_before)
   }
 
   @credit += 2 * replace(edit @unpaid_count, 0)
@@ -243,7 +243,7 @@ fn Stepper.spend<T: Traced>(
       left -= @trace_batch(min(left, batch_size), objects)
     } else if @woken.last() is some(key) {
       left -= @wake_one(key)
-      if not @deferred.has(key) { _ = @woken.pop() }
+      if not @waiting.has(key) { _ = @woken.pop() }
     } else if @roots_left > 0 {
       @roots_left -= 1
 
@@ -261,7 +261,7 @@ fn Stepper.spend<T: Traced>(
 
 // Wakes one of the key's waiters, if it still has any, and returns the cost.
 inline fn Stepper.wake_one(edit self, key: u32) -> Size {
-  (holder, value) = @deferred.wake_one(key) else return 1
+  (holder, value) = @waiting.wake_one(key) else return 1
   @frontier.mark(value)
   if not (@new.has(holder) or @new.has(key) or @new.has(value)) { return 1 }
   starts_run = @left_in_run == 0
@@ -275,7 +275,7 @@ fn Stepper.trace_batch<T: Traced>(edit self, limit: Size, objects: Objects<T>) -
   @frontier.refill(edit @batch, limit)
   for at in 0..@batch.slots.size {
     slot = @batch.slots[at]
-    if @deferred.has(slot) { @woken.push(slot) }
+    if @waiting.has(slot) { @woken.push(slot) }
     objects.trace(slot, edit @batch.tracer, T.trace)
     if not @batch.tracer.ephemerons.is_empty() { @replace_ephemerons(slot, objects.slots) }
   }
@@ -291,16 +291,16 @@ fn Stepper.trace_batch<T: Traced>(edit self, limit: Size, objects: Objects<T>) -
 
 // Deals with the ephemerons that this object has just reported, in place of any earlier ones.
 fn Stepper.replace_ephemerons(edit self, holder: u32, slots: Slots) {
-  @deferred.remove_held(holder)
-  others = @deferred.size
+  @waiting.remove_held(holder)
+  others = @waiting.size
   while @batch.tracer.ephemerons.pop() is some(ephemeron) {
     (key, value) = (ephemeron.key.slot, ephemeron.value.slot)
     if ephemeron.is_whole(slots) and not @try_to_mark(key, value) {
-      @deferred.add_held(holder, key, value)
+      @waiting.add_held(holder, key, value)
     }
   }
 
-  @run_length = max(@run_length, @deferred.size - others)
+  @run_length = max(@run_length, @waiting.size - others)
 }
 
 // Follows up to this many of one table's entries, and returns how many.
@@ -339,7 +339,7 @@ pub fn Stepper.put_in_scanned(
 }
 
 inline fn Stepper.follow_entry(edit self, table: u32, owner: u32, attachment: u32) {
-  if not @try_to_mark(owner, attachment) { @deferred.add_entry(table, owner, attachment) }
+  if not @try_to_mark(owner, attachment) { @waiting.add_entry(table, owner, attachment) }
 }
 
 // Marks an ephemeron's value, or returns false if that has to wait for the key.
@@ -358,7 +358,7 @@ pub fn Stepper.hand_over_waiters<T: Traced>(
   objects: Objects<T>,
 ) {
   // The rooted holders go first, as they would in a whole collection.
-  waiters = @deferred.by_holder(objects.slots)
+  waiters = @waiting.by_holder(objects.slots)
   var holders = waiters.keys()
   holders.sort_by_int(holder => roots.position(objects.slots.handle(holder)) else roots.size)
   for holder in holders { marker.restore_waiters(holder, waiters[holder], objects) }

@@ -4,9 +4,9 @@
 // are merged afterward, so nothing is locked and the result is the same on any number of cores.
 // Helpers may trace the same object, but that takes no longer than one of them would have alone.
 import ./frontier { Batch, Frontier }
+import ./marker_waiters { MarkerWaiters }
 import ./objects { Objects }
 import ./tracing { Trace, Tracer }
-import ./waiting { Waiting }
 
 const helper_count = 4
 
@@ -28,7 +28,7 @@ pub fn Team.advance<T: Owned + Any>(
   edit frontier: Frontier,
   edit met: Tracer,
   objects: Objects<T>,
-  waiting: Waiting,
+  waiting: MarkerWaiters,
   most_left: Size,
   take trace_value: Trace<T>,
 ) {

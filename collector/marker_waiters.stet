@@ -1,4 +1,4 @@
-// The ephemerons that are waiting on their keys, during one marking.
+// The ephemerons that are waiting on their keys, while the marker marks all at once.
 //
 // One that's met before its key joins a list on that key. A column's entries are already stored by
 // key, so they all start waiting at once, when their table is traced.
@@ -8,7 +8,7 @@ import ./frontier { Frontier }
 import ./shortcuts { Chains }
 import ./slots { Slots }
 
-// A link in a list of waiters is a position in `Waiting.waiters`, counted from 1.
+// A link in a list of waiters is a position in `MarkerWaiters.waiters`, counted from 1.
 const end_of_list: u32 = 0
 
 // An ephemeron's value, and the link to the next that waits on the same key.
@@ -17,7 +17,7 @@ data Waiter { key: ProofOnly<u32>, value: u32, next: u32 }
 // A column whose table has been traced, and how many waiters there were by then.
 pub data OpenColumn { table: u32, waiters_before: u32 }
 
-pub type Waiting {
+pub type MarkerWaiters {
   waiters: List<Waiter> = [],
   keys: Bits = Bits {},
   key_groups: List<GroupIndex> = [],  // The groups that have any keys.
@@ -49,17 +49,17 @@ spec fn are_linked(waiters: [Waiter]) -> Bool {
 }
 
 // Whether an ephemeron with this key and value is in a list.
-pub spec fn Waiting.lists(self, key: u32, value: u32) -> Bool {
+pub spec fn MarkerWaiters.lists(self, key: u32, value: u32) -> Bool {
   opaque
   any waiter in @waiters { waiter.key == key and waiter.value == value }
 }
 
 // Whether an ephemeron with this value waits on any of these keys, in a list or in a column.
-pub spec fn Waiting.wakes(self, keys: [u32], value: u32, tables: [SideTable]) -> Bool {
+pub spec fn MarkerWaiters.wakes(self, keys: [u32], value: u32, tables: [SideTable]) -> Bool {
   @lists_any(keys, value) or any open in @columns { attaches(tables, open.table, keys, value) }
 }
 
-spec fn Waiting.lists_any(self, keys: [u32], value: u32) -> Bool {
+spec fn MarkerWaiters.lists_any(self, keys: [u32], value: u32) -> Bool {
   opaque
   any key in keys { @lists(key, value) }
 }
@@ -76,9 +76,9 @@ spec fn maps_to(keys: [u32], present: Bits, items: [u32], item: u32) -> Bool {
   any key in keys { present.has(key) and items.get(key) == item }
 }
 
-pub fn Waiting.new() -> Waiting { Waiting {} }
+pub fn MarkerWaiters.new() -> MarkerWaiters { MarkerWaiters {} }
 
-pub fn Waiting.clear(edit self, slots: Slots) {
+pub fn MarkerWaiters.clear(edit self, slots: Slots) {
   claim @is_empty()
 
   @keys.cover(slots.count())
@@ -97,7 +97,7 @@ pub fn Waiting.clear(edit self, slots: Slots) {
   @columns.clear()
 }
 
-pub fn Waiting.add(edit self, key: u32, value: u32) {
+pub fn MarkerWaiters.add(edit self, key: u32, value: u32) {
   claim every k: u32 {
     every v: u32 {
       @lists(k, v) == ((k == key and v == value) or (old self).lists(k, v))
@@ -111,14 +111,14 @@ pub fn Waiting.add(edit self, key: u32, value: u32) {
   @keys.add(key)
 }
 
-pub fn Waiting.add_column(edit self, table: u32) {
+pub fn MarkerWaiters.add_column(edit self, table: u32) {
   @columns.push(OpenColumn { table, waiters_before: u32(@waiters.size) })
 }
 
-pub fn Waiting.is_empty(self) -> Bool { @waiters.is_empty() and @columns.is_empty() }
+pub fn MarkerWaiters.is_empty(self) -> Bool { @waiters.is_empty() and @columns.is_empty() }
 
 // Marks the value of each ephemeron that waits on any of these keys, and nothing else.
-pub fn Waiting.wake(
+pub fn MarkerWaiters.wake(
   self,
   keys: [u32],
   tables: [SideTable],
@@ -146,7 +146,7 @@ pub fn Waiting.wake(
   }
 }
 
-inline fn Waiting.wake_lists(
+inline fn MarkerWaiters.wake_lists(
   self,
   keys: [u32],
   edit frontier: Frontier,
@@ -173,7 +173,7 @@ inline fn Waiting.wake_lists(
   }
 }
 
-inline fn Waiting.wake_list(self, key: u32, edit frontier: Frontier, prefetch: fn(u32)) {
+inline fn MarkerWaiters.wake_list(self, key: u32, edit frontier: Frontier, prefetch: fn(u32)) {
   claim every slot: u32 {
     frontier.marks.has(slot) == ((old frontier.marks).has(slot) or @lists(key, slot))
   }
@@ -273,7 +273,7 @@ inline fn select(keys: [u32], present: Bits, edit found: [u32]) -> Size {
 
 // Visits the value of each ephemeron that has waited on this key, even if it has been woken since.
 // The latest to wait is first, whichever form its table has.
-pub inline fn Waiting.each_value(self, key: u32, tables: [SideTable], visit: fn(u32)) {
+pub inline fn MarkerWaiters.each_value(self, key: u32, tables: [SideTable], visit: fn(u32)) {
   var link = @first_link(key)
   for open in reverse @columns {
     link = @follow(link, open.waiters_before, visit)
@@ -283,12 +283,12 @@ pub inline fn Waiting.each_value(self, key: u32, tables: [SideTable], visit: fn(
   _ = @follow(link, end_of_list, visit)
 }
 
-fn Waiting.first_link(self, key: u32) -> u32 {
+fn MarkerWaiters.first_link(self, key: u32) -> u32 {
   if @keys.has(key) { @first_links[key] } else { end_of_list }
 }
 
 // Follows a list until its link is no greater than `end`, and returns that link.
-inline fn Waiting.follow(self, start: u32, end: u32, visit: fn(u32)) -> u32 {
+inline fn MarkerWaiters.follow(self, start: u32, end: u32, visit: fn(u32)) -> u32 {
   var link = start
   while link > end {
     waiter = @waiters[link - 1]
@@ -300,9 +300,9 @@ inline fn Waiting.follow(self, start: u32, end: u32, visit: fn(u32)) -> u32 {
 }
 
 // The chains in which each key leads to the value of one of the ephemerons that wait on it.
-pub type WaitingChains { waiting: read Waiting, columns: List<read Column>, slot_count: Size }
+pub type WaitingChains { waiting: read MarkerWaiters, columns: List<read Column>, slot_count: Size }
 
-pub fn Waiting.chains(self, tables: [SideTable], slot_count: Size) -> WaitingChains {
+pub fn MarkerWaiters.chains(self, tables: [SideTable], slot_count: Size) -> WaitingChains {
   var columns = List<read Column>()
   for open in @columns { columns.push(tables[open.table].column()) }
   WaitingChains { waiting: self, columns, slot_count }
