@@ -242,17 +242,11 @@ pub fn TracedHeap.attach(edit self, table: Table, owner: Handle, attachment: Han
   @check_present(table.handle)
   @check_present(owner)
   @check_present(attachment)
-  slot_count = @objects.slots.count()
   if @cycle is not none {
     @stepper.note_entry(table.handle.slot, owner.slot, attachment.slot)
-    if @stepper.is_scanning(table.handle.slot) {
-      edit entries = @objects.entries(table.handle)
-      @stepper.put_in_scanned(edit entries, owner.slot, attachment.slot, slot_count)
-      return
-    }
   }
 
-  @objects.entries(table.handle).put(owner.slot, attachment.slot, slot_count)
+  @stepper.put_entry(edit @objects, table.handle, owner.slot, attachment.slot)
 }
 
 // The owner's attachment, if it has one. It fails if the table has been reclaimed, so that a table

@@ -16,6 +16,10 @@ pub type Entries = sparse(Map<u32, u32>) | column(Column)
 // A table's entries, and the slot that the table itself is in.
 pub data SideTable { slot: u32, entries: Entries = :sparse(Map()) }
 
+// A walk backward through the table with this number and slot, which can span many steps. The
+// entries before its place have yet to be visited.
+pub data Scan { number: u32, slot: u32, place: Size }
+
 pub data Column {
   owners: Bits = Bits {},
   attachments: List<u32> = [],  // By slot, for the owners.
@@ -34,35 +38,26 @@ pub fn Entries.get(self, owner: u32) -> u32? {
   }
 }
 
-// `slot_count` is how many slots the heap has.
-pub fn Entries.put(edit self, owner: u32, attachment: u32, slot_count: Size) {
-  if self is :column(column) and owner >= column.attachments.size { @refit(slot_count) }
-  match edit self {
+// Adds or replaces an entry. `slot_count` is how many slots the heap has, and `scan` is the one
+// that's under way, in this table or any other. It still misses none of the entries that it had.
+pub fn SideTable.put(edit self, owner: u32, attachment: u32, slot_count: Size, edit scan: Scan?) {
+  if @entries is :column(column) and owner >= column.attachments.size {
+    @entries.refit(slot_count)
+
+    // A column that becomes a map keeps its order, so the scan's place moves to match.
+    if @entries is :sparse(map) and edit scan is some(current) and current.slot == @slot {
+      current.place = map.count((other, _) => other < current.place)
+    }
+  }
+
+  match edit @entries {
     :column(column) => column.put(owner, attachment)
     :sparse(map) => {
       map[owner] = attachment
-      @refit(slot_count)
+
+      // A map that's being scanned stays one, since a column would reorder it.
+      if scan?.slot != @slot { @entries.refit(slot_count) }
     }
-  }
-}
-
-// Like `put`, for a table whose walk has got back to this place. A map stays one, since a column
-// would reorder it. A column that becomes a map keeps its order, so the place moves to match.
-pub fn Entries.put_during_walk(
-  edit self,
-  owner: u32,
-  attachment: u32,
-  slot_count: Size,
-  edit place: Size,
-) {
-  if self is :column(column) and owner >= column.attachments.size {
-    @refit(slot_count)
-    if self is :sparse(map) { place = map.count((other, _) => other < place) }
-  }
-
-  match edit self {
-    :column(column) => column.put(owner, attachment)
-    :sparse(map) => map[owner] = attachment
   }
 }
 
@@ -97,7 +92,7 @@ pub fn Entries.place_count(self) -> Size {
 }
 
 // Moves back to the entry before this place, and returns its owner and attachment. While the form
-// stays the same, no entry moves to a later place, so a walk misses none that's there throughout.
+// stays the same, no entry moves to a later place, so a scan misses none that's there throughout.
 pub inline fn Entries.previous(self, edit place: Size) -> (u32, u32)? {
   match self {
     :sparse(map) => {

@@ -1,6 +1,6 @@
 // Holds the heap's objects, which are the caller's values and the side tables.
 import ./bits { Bits, Group, any_has }
-import ./entries { Entries, SideTable }
+import ./entries { Entries, Scan, SideTable }
 import ./slots { Handle, Slots }
 import ./tracing { Tracer }
 
@@ -73,9 +73,15 @@ pub fn Objects.get(self, handle: Handle) -> edit T? {
   if edit @contents[handle.slot] is :object(value) { value } else { none }
 }
 
-pub fn Objects.entries(self, table: Handle) -> edit Entries {
-  :table(number) = @contents[table.slot] else panic("the table is from another heap")
-  @tables[number].entries
+pub fn Objects.entries(self, table: Handle) -> edit Entries { @tables[@number_of(table)].entries }
+
+pub fn Objects.put_entry(edit self, table: Handle, owner: u32, attachment: u32, edit scan: Scan?) {
+  number = @number_of(table)
+  @tables[number].put(owner, attachment, @slots.count(), edit scan)
+}
+
+fn Objects.number_of(self, table: Handle) -> u32 {
+  @table_number(table.slot) else panic("the table is from another heap")
 }
 
 pub fn Objects.table_number(self, slot: u32) -> u32? {

@@ -9,7 +9,7 @@
 // can't be done yet, by doing that much of whatever other work there is. So the steps depend only
 // on what was there at the start, however fast the heap grows.
 import ./bits { Bits }
-import ./entries { Entries }
+import ./entries { Scan }
 import ./frontier { Batch, Frontier }
 import ./marking { Marker }
 import ./objects { Objects }
@@ -18,9 +18,6 @@ import ./stepper_waiters { StepperWaiters }
 import ./tracing { Traced }
 
 const batch_size = 128
-
-// A table whose entries before some place have yet to be followed.
-data Scan { number: u32, slot: u32, place: Size }
 
 pub type Stepper {
   frontier: Frontier = Frontier {},
@@ -177,6 +174,17 @@ pub fn Stepper.note_entry(edit self, table: u32, owner: u32, attachment: u32) {
   @credit += 3
 }
 
+// Every entry is put in its table from here, in steps or not, because that takes the scan.
+pub inline fn Stepper.put_entry<T: Traced>(
+  edit self,
+  edit objects: Objects<T>,
+  table: Handle,
+  owner: u32,
+  attachment: u32,
+) {
+  objects.put_entry(table, owner, attachment, edit @scan)
+}
+
 pub fn Stepper.note_detached(edit self, table: u32, owner: u32) {
   @waiting.remove_entry(table, owner)
 }
@@ -322,20 +330,6 @@ fn Stepper.scan_batch<T: Traced>(edit self, limit: Size, objects: Objects<T>) ->
 
   @scan = scan
   limit
-}
-
-// Whether it's partway through this table, which can then only be added to by `put_in_scanned`.
-pub fn Stepper.is_scanning(self, table: u32) -> Bool { @scan?.slot == table }
-
-pub fn Stepper.put_in_scanned(
-  edit self,
-  edit entries: Entries,
-  owner: u32,
-  attachment: u32,
-  slot_count: Size,
-) {
-  edit scan = @scan else panic("a table is being scanned")
-  entries.put_during_walk(owner, attachment, slot_count, edit scan.place)
 }
 
 inline fn Stepper.follow_entry(edit self, table: u32, owner: u32, attachment: u32) {
