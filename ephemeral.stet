@@ -337,11 +337,11 @@ pub fn TracedHeap.collect<T: Traced, E>(
   if @mark() == 0 { return Collection { reclaimed: @sweep() } }
 
   @queue_finalisers()
-  finalised = @run_finalisers(Int.max_value(), finalise)
+  _ = @run_finalisers(Int.max_value(), finalise)
 
   // The finalisers may have changed any root or reference, so the marks are out of date.
   postponed = @mark()
-  @finish_collection(finalised, postponed)
+  @finish_collection(postponed)
 }
 
 // Does one step of a collection, and starts one if none is under way. The heap can be used freely
@@ -366,7 +366,7 @@ pub fn TracedHeap.collect_step<T: Traced, E>(
     @find_the_dead()
   }
 
-  left -= @run_finalisers(min(left, @queue.size()), finalise)
+  left -= @run_finalisers(left, finalise)
 
   // Marking goes on, since the dead can be revived until the last step.
   @advance(edit left)
@@ -403,7 +403,7 @@ fn TracedHeap.finish_cycle(edit self) -> Collection {
   collection = if due_count == 0 {
     Collection { reclaimed: @sweep() }
   } else {
-    @finish_collection(due_count - @queue.removed_count, postponed)
+    @finish_collection(postponed)
   }
 
   // A whole collection does this as it starts, which a first step can't afford.
@@ -441,7 +441,8 @@ fn TracedHeap.abandon_collection(edit self) {
   @deaths.settle(@objects.slots.occupied, @objects.slots)
 }
 
-fn TracedHeap.finish_collection(edit self, finalised: Size, postponed: Size) -> Collection {
+fn TracedHeap.finish_collection(edit self, postponed: Size) -> Collection {
+  finalised = @queue.popped_count
   @forget_queue()
   @deaths.settle(@marker.marks(), @objects.slots)
   if postponed > 0 {
@@ -479,12 +480,11 @@ fn TracedHeap.run_finalisers<T: Traced, E>(
   finalise: fn(edit TracedHeap<T>, Handle) fails E,
 ) -> Size fails E {
   is_in_steps = @cycle is not none
-  waiting = @queue.size()
-  removed_before = @queue.removed_count
+  var count = 0
   @set_finalising(true)
-  for _ in 0..limit {
-    if @queue.is_empty() { break }
+  while count < limit and not @queue.is_empty() {
     handle = @start_next_finaliser()
+    count += 1
     finalise(edit self, handle) catch failure {
       @check_not_replaced(is_in_steps)
       @set_finalising(false)
@@ -496,11 +496,7 @@ fn TracedHeap.run_finalisers<T: Traced, E>(
   }
 
   @set_finalising(false)
-
-  // If a finaliser swaps two heaps, each call still counts the finalisers that it began with. The
-  // withdrawals are then the other heap's, which is the only way that they can outnumber those.
-  withdrawn = @queue.removed_count - removed_before
-  (waiting - withdrawn).clamp(0, limit)
+  count
 }
 
 // How far ahead the objects to be finalised are prefetched.

@@ -12,7 +12,7 @@ pub type Queue {
   places: List<u32> = [],  // By slot, once there are `gaps`. It's stale for slots that aren't here.
 
   gap_total: Size = 0,
-  pub readonly removed_count: Size = 0,  // Since it was filled.
+  pub readonly popped_count: Size = 0,  // Since it was filled.
 }
 
 pub fn Queue.new() -> Queue { Queue {} }
@@ -20,7 +20,7 @@ pub fn Queue.new() -> Queue { Queue {} }
 // Replaces its contents with these distinct slots, of which the first will be taken first.
 pub fn Queue.fill(edit self, take slots: List<u32>) {
   @gap_total = 0
-  @removed_count = 0
+  @popped_count = 0
   @gaps = []
   @slots = slots
   @slots.reverse()
@@ -32,6 +32,7 @@ pub fn Queue.is_empty(self) -> Bool { @slots.is_empty() }
 
 pub inline fn Queue.pop(edit self) -> u32? {
   slot = try @slots.pop()
+  @popped_count += 1
   if not @gaps.is_empty() { @pass_gap() }
   slot
 }
@@ -50,7 +51,6 @@ pub fn Queue.remove(edit self, slot: u32) {
   last = place + (@gaps.get(place + 1) else 0)
   for at in [first, place, last] { @gaps[at] = u32(last - first + 1) }
   @gap_total += 1
-  @removed_count += 1
   @pass_gap()
 }
 

@@ -4,25 +4,27 @@ type Slot = u32 where it < 12
 type Change = pop | remove(Slot) | fill(List<Slot>)
 
 fn agree_with_a_list(changes: [Change]) {
-  var queue = Queue.new(), list = List<u32>(), removed_count = 0
+  var queue = Queue.new(), list = List<u32>(), popped_count = 0
   for change in changes {
     match change {
-      :pop => expect queue.pop() == if list.is_empty() { none } else { list.remove(0) }
+      :pop => {
+        popped_count += Int(not list.is_empty())
+        expect queue.pop() == if list.is_empty() { none } else { list.remove(0) }
+      }
       :remove(slot) => {
         queue.remove(slot)
-        removed_count += Int(list.has(slot))
         list.retain(other => other != slot)
       }
       :fill(slots) => {
         list.clear()
         for slot in slots { list.push_unique(slot) }
         queue.fill(list)
-        removed_count = 0
+        popped_count = 0
       }
     }
 
     expect queue.size() == list.size and queue.is_empty() == list.is_empty()
-    expect queue.removed_count == removed_count
+    expect queue.popped_count == popped_count
   }
 
   for slot in list { expect queue.pop() == slot }

@@ -96,7 +96,7 @@ test "heaps that are swapped while both are finalising each finalise just their 
   expect collect(edit first) == 0 and collect(edit second) == 0
 }
 
-test "swapped heaps each count the finalisers they began with, and withdrawing doesn't panic" {
+test "swapped heaps each count their own finalisers, and withdrawing doesn't panic" {
   var first = Nodes.new(), second = Nodes.new(), turns = 0
   _ = add_finalisable(edit first, 1)
   n = add_finalisable(edit second, 5)
@@ -109,9 +109,9 @@ test "swapped heaps each count the finalisers they began with, and withdrawing d
       swap(edit inner, edit outer)
     })
 
-    expect inner_outcome.finalised == 5
+    expect inner_outcome.finalised == 1
   })
 
   expect turns == 5 - withdrawn and outcome.reclaimed == 5
-  expect outcome.finalised == if withdrawn == 0 { 1 } else { 0 }
+  expect outcome.finalised == turns
 }
