@@ -11,6 +11,7 @@ import ./collector/finalisers { Finalisers }
 import ./collector/marking { Marker }
 import ./collector/objects { Objects }
 import ./collector/ordering
+import ./collector/phase { Phase }
 import ./collector/queue { Queue }
 import ./collector/slots
 import ./collector/stepping { Stepper }
@@ -59,29 +60,28 @@ pub data Collection {
 // Whether a collection in steps has more to do, or else its totals.
 pub type Progress = more | done(Collection)
 
-// How far a collection in steps has got. Once it has found the dead, it knows how many finalisers
-// it has queued.
-type Cycle = finding_the_dead | finalising(Size)
-
 // A heap can't be copied, since the copy would run the same finalisers again.
 pub unique type TracedHeap<T: Traced> {
   objects: Objects<T> = Objects.new(),
   roots: Map<Handle, Int> = Map(),  // How many times each was rooted.
   finalisers: Finalisers = Finalisers.new(),
-  pub readonly is_finalising: Bool = false,
   deaths: Deaths = Deaths.new(),
-  marker: Marker = Marker.new(),  // It's kept between collections only to reuse its memory.
+
+  phase: Phase = :idle,
+  pub readonly is_finalising: Bool = false,  // Whether a finaliser is running at this moment.
+
+  // The marker marks all at once, and the stepper in steps, when it has to be told of every change.
+  // They're kept between collections only to reuse their memory.
+  marker: Marker = Marker.new(),
+  stepper: Stepper = Stepper.new(),
 
   // The slots that this collection has yet to finalise. They're kept here so that they can't be
   // taken for another heap's, even if a finaliser swaps the two.
   queue: Queue = Queue.new(),
-
-  cycle: Cycle? = none,
-  stepper: Stepper = Stepper.new(),  // While there's a cycle, it has to be told of every change.
 }
   // These leave out `get_to_edit`, which only lends a value, and the methods that call a
-  // finaliser, since that could replace the whole heap. So those should make their changes
-  // through other methods.
+  // finaliser, since that could replace the whole heap. So those should change nothing but
+  // `phase` and `is_finalising` themselves, and leave the rest to other methods.
   claim every method except [get_to_edit, collect, collect_step, run_finalisers] {
     every other: Handle {
       if (old self).is_past_finalising(other) { @is_past_finalising(other) }
@@ -121,7 +121,7 @@ pub unique type TracedHeap<T: Traced> {
     collect_step,
     run_finalisers,
     finish_collection,
-    finish_cycle,
+    reclaim,
     sweep,
   ] {
     every other: Handle {
@@ -173,7 +173,7 @@ pub inline fn TracedHeap.allocate(edit self, take value: T) -> Handle fails Prob
   }
 
   handle = @objects.add_value(value) else fail Problem.full
-  if @cycle is not none { @stepper.note_new(handle.slot) }
+  if @phase.is_in_steps() { @stepper.note_new(handle.slot) }
   handle
 }
 
@@ -189,7 +189,7 @@ pub fn TracedHeap.get(self, handle: Handle) -> read T? { @objects.get(handle) }
 
 // Like `get`, but `edit widget = heap.get_to_edit(handle) else …` changes the value in place.
 pub fn TracedHeap.get_to_edit(edit self, handle: Handle) -> edit T? {
-  if @cycle is not none and @has(handle) { @stepper.note_edit(handle.slot) }
+  if @phase.is_in_steps() and @has(handle) { @stepper.note_edit(handle.slot) }
   @objects.get(handle)
 }
 
@@ -197,7 +197,7 @@ pub fn TracedHeap.get_to_edit(edit self, handle: Handle) -> edit T? {
 pub fn TracedHeap.root(edit self, handle: Handle) fails Problem {
   @check_present(handle)
   @roots.increment(handle)
-  if @cycle is not none { @stepper.note_root(handle.slot) }
+  if @phase.is_in_steps() { @stepper.note_root(handle.slot) }
 }
 
 pub fn TracedHeap.unroot(edit self, handle: Handle) fails Problem {
@@ -231,7 +231,7 @@ pub fn TracedHeap.upgrade(self, weak: Weak) -> Handle? {
 // Adds an empty side table. Like any new object, it isn't a root.
 pub fn TracedHeap.allocate_table(edit self) -> Table fails Problem {
   handle = @objects.add_table() else fail Problem.full
-  if @cycle is not none { @stepper.note_new(handle.slot) }
+  if @phase.is_in_steps() { @stepper.note_new(handle.slot) }
   Table { handle }
 }
 
@@ -242,7 +242,7 @@ pub fn TracedHeap.attach(edit self, table: Table, owner: Handle, attachment: Han
   @check_present(table.handle)
   @check_present(owner)
   @check_present(attachment)
-  if @cycle is not none {
+  if @phase.is_in_steps() {
     @stepper.note_entry(table.handle.slot, owner.slot, attachment.slot)
   }
 
@@ -262,7 +262,7 @@ pub fn TracedHeap.detach(edit self, table: Table, owner: Handle) -> Handle? fail
   @check_present(table.handle)
   if not @has(owner) { return none }
   attachment = try @objects.entries(table.handle).remove(owner.slot)
-  if @cycle is not none { @stepper.note_detached(table.handle.slot, owner.slot) }
+  if @phase.is_in_steps() { @stepper.note_detached(table.handle.slot, owner.slot) }
   @objects.slots.handle(attachment)
 }
 
@@ -333,10 +333,11 @@ pub fn TracedHeap.collect<T: Traced, E>(
 ) -> Collection fails E {
   if @is_finalising { panic("a finaliser can't start a collection") }
 
-  if @cycle is not none { @abandon_collection() }
-  if @mark() == 0 { return Collection { reclaimed: @sweep() } }
+  if @is_collecting() { @abandon_collection() }
+  @phase = :whole
+  if @mark() == 0 { return Collection { reclaimed: @reclaim() } }
 
-  @queue_finalisers()
+  @queue_finalisers(@due_in_order())
   _ = @run_finalisers(Int.max_value(), finalise)
 
   // The finalisers may have changed any root or reference, so the marks are out of date.
@@ -359,61 +360,47 @@ pub fn TracedHeap.collect_step<T: Traced, E>(
   if @is_finalising { panic("a finaliser can't take a step of a collection") }
 
   var left = max(budget, 1)
-  if @cycle is none { @start_cycle() }
-  if @cycle is some(:finding_the_dead) {
-    @advance(edit left)
+  if @phase is :idle { @start_steps() }
+  if @phase is :finding_the_dead {
+    @mark_some(edit left)
     if left == 0 { return :more }
-    @find_the_dead()
+    if @adopt_marks() == 0 { return :done(Collection { reclaimed: @reclaim() }) }
+    @start_finalising_in_steps()
   }
 
   left -= @run_finalisers(left, finalise)
 
   // Marking goes on, since the dead can be revived until the last step.
-  @advance(edit left)
-  if left > 0 and @queue.is_empty() { :done(@finish_cycle()) } else { :more }
+  @mark_some(edit left)
+  if left == 0 or not @queue.is_empty() { return :more }
+  postponed = @adopt_marks()
+  :done(@finish_collection(postponed))
 }
 
 // Whether a collection has started and has yet to end.
-pub fn TracedHeap.is_collecting(self) -> Bool { @cycle is not none or @is_finalising }
+pub fn TracedHeap.is_collecting(self) -> Bool { @phase is not :idle }
 
-fn TracedHeap.start_cycle(edit self) {
-  @cycle = Cycle.finding_the_dead
+// The rest of this file is in the order that a collection goes: it marks, queues the finalisers,
+// runs them and ends.
+
+// Marks what the roots lead to, and then what the finalisers that are due will need. Returns how
+// many are due.
+fn TracedHeap.mark(edit self) -> Size {
+  @objects.refit_tables()
+  @marker.reset(@objects.slots)
+  for root, _ in @roots { @marker.mark(root.slot) }
+  @marker.spread(@objects)
+  @marker.condemn(@finalisers.pending, @objects)
+}
+
+fn TracedHeap.start_steps(edit self) {
+  @phase = :finding_the_dead
   @stepper.start(@roots.size, @objects.slots)
 }
 
-fn TracedHeap.advance(edit self, edit budget: Int) {
+// If any of the budget is left, the stepper has marked all that the roots lead to.
+fn TracedHeap.mark_some(edit self, edit budget: Int) {
   @stepper.advance(edit budget, @roots, @objects)
-}
-
-fn TracedHeap.find_the_dead(edit self) {
-  if @adopt_marks() > 0 {
-    @queue_finalisers()
-    @stepper.start_finalising(@roots, @objects)
-  }
-
-  @cycle = Cycle.finalising(@queue.size())
-}
-
-fn TracedHeap.finish_cycle(edit self) -> Collection {
-  some(:finalising(due_count)) = @cycle else panic("the dead have been found")
-
-  // If no finaliser was due, the dead were found in this same step.
-  postponed = if due_count == 0 { 0 } else { @adopt_marks() }
-  @end_cycle()
-  collection = if due_count == 0 {
-    Collection { reclaimed: @sweep() }
-  } else {
-    @finish_collection(postponed)
-  }
-
-  // A whole collection does this as it starts, which a first step can't afford.
-  if collection.reclaimed > 0 { @objects.refit_tables() }
-  collection
-}
-
-fn TracedHeap.end_cycle(edit self) {
-  @stepper.clear(@objects.slots)
-  @cycle = none
 }
 
 // Like `mark`, once the stepper has marked all that the roots lead to.
@@ -426,6 +413,25 @@ fn TracedHeap.adopt_marks(edit self) -> Size {
   @marker.condemn(@finalisers.pending, @objects)
 }
 
+fn TracedHeap.start_finalising_in_steps(edit self) {
+  var due = @due_in_order()
+  due.truncate(@stepper.affordable_count(due))
+  @queue_finalisers(due)
+  @phase = :found_the_dead
+  @stepper.start_finalising(@roots, @objects)
+}
+
+fn TracedHeap.due_in_order(edit self) -> List<u32> {
+  var due = @finalisers.due(@marker.alive)
+  ordering.referrers_first(edit due, @marker, @objects)
+  due
+}
+
+fn TracedHeap.queue_finalisers(edit self, take due: List<u32>) {
+  @clear_weak_references()
+  @queue.fill(due)
+}
+
 // This covers all of the dead, since a finaliser may revive any object that it has a handle to.
 fn TracedHeap.clear_weak_references(edit self) {
   claim every weak: Weak {
@@ -435,43 +441,6 @@ fn TracedHeap.clear_weak_references(edit self) {
   @deaths.add_all_but(@marker.alive, @objects.slots)
 }
 
-fn TracedHeap.abandon_collection(edit self) {
-  if @cycle is not none { @end_cycle() }
-  @forget_queue()
-  @deaths.settle(@objects.slots.occupied, @objects.slots)
-}
-
-fn TracedHeap.finish_collection(edit self, postponed: Size) -> Collection {
-  finalised = @queue.popped_count
-  @forget_queue()
-  @deaths.settle(@marker.marks(), @objects.slots)
-  if postponed > 0 {
-    // These objects have been found dead again, and are kept all the same.
-    @deaths.add_all_but(@marker.alive, @objects.slots)
-    @deaths.settle(@marker.marks(), @objects.slots)
-  }
-
-  Collection { reclaimed: @sweep(), finalised, postponed }
-}
-
-// Marks what the roots lead to, and then what the finalisers that are due will need. Returns how
-// many are due.
-fn TracedHeap.mark(edit self) -> Size {
-  @objects.refit_tables()
-  @marker.reset(@objects.slots)
-  for root, _ in @roots { @marker.mark(root.slot) }
-  @marker.spread(@objects)
-  @marker.condemn(@finalisers.pending, @objects)
-}
-
-fn TracedHeap.queue_finalisers(edit self) {
-  var due = @finalisers.due(@marker.alive)
-  ordering.referrers_first(edit due, @marker, @objects)
-  if @cycle is not none { due.truncate(@stepper.affordable_count(due)) }
-  @clear_weak_references()
-  @queue.fill(due)
-}
-
 // Runs the next finalisers, up to the limit, and returns how many. If one fails, that ends the
 // collection.
 fn TracedHeap.run_finalisers<T: Traced, E>(
@@ -479,23 +448,23 @@ fn TracedHeap.run_finalisers<T: Traced, E>(
   limit: Int,
   finalise: fn(edit TracedHeap<T>, Handle) fails E,
 ) -> Size fails E {
-  is_in_steps = @cycle is not none
+  phase = @phase
   var count = 0
-  @set_finalising(true)
+  @is_finalising = true
   while count < limit and not @queue.is_empty() {
     handle = @start_next_finaliser()
     count += 1
     finalise(edit self, handle) catch failure {
-      @check_not_replaced(is_in_steps)
-      @set_finalising(false)
+      @check_not_replaced(phase)
+      @is_finalising = false
       @abandon_collection()
       fail failure
     }
 
-    @check_not_replaced(is_in_steps)
+    @check_not_replaced(phase)
   }
 
-  @set_finalising(false)
+  @is_finalising = false
   count
 }
 
@@ -513,17 +482,50 @@ inline fn TracedHeap.start_next_finaliser(edit self) -> Handle {
   @objects.slots.handle(slot)
 }
 
-fn TracedHeap.set_finalising(edit self, is_finalising: Bool) { @is_finalising = is_finalising }
+fn TracedHeap.check_not_replaced(self, phase_before: Phase) {
+  if not @is_finalising or @phase != phase_before { panic("a finaliser can't replace the heap") }
+}
 
-fn TracedHeap.check_not_replaced(self, is_in_steps: Bool) {
-  if not @is_finalising or (@cycle is not none) != is_in_steps {
-    panic("a finaliser can't replace the heap")
+// Ends a collection with nothing reclaimed. The finalisers in the queue are left for the next.
+fn TracedHeap.abandon_collection(edit self) {
+  @forget_queue()
+  @deaths.settle(@objects.slots.occupied, @objects.slots)
+  @become_idle()
+}
+
+// Ends a collection that had finalisers due, once they've run and the heap has been marked again.
+fn TracedHeap.finish_collection(edit self, postponed: Size) -> Collection {
+  finalised = @queue.popped_count
+  @forget_queue()
+  @deaths.settle(@marker.marks(), @objects.slots)
+  if postponed > 0 {
+    // These objects have been found dead again, and are kept all the same.
+    @deaths.add_all_but(@marker.alive, @objects.slots)
+    @deaths.settle(@marker.marks(), @objects.slots)
   }
+
+  Collection { reclaimed: @reclaim(), finalised, postponed }
 }
 
 fn TracedHeap.forget_queue(edit self) {
   @finalisers.tidy()
   @queue.fill([])
+}
+
+// Every collection that isn't abandoned ends here. Returns how many objects were reclaimed.
+fn TracedHeap.reclaim(edit self) -> Size {
+  was_in_steps = @phase.is_in_steps()
+  @become_idle()
+  reclaimed = @sweep()
+
+  // A whole collection does this as it starts, which a first step can't afford.
+  if was_in_steps and reclaimed > 0 { @objects.refit_tables() }
+  reclaimed
+}
+
+fn TracedHeap.become_idle(edit self) {
+  if @phase.is_in_steps() { @stepper.clear(@objects.slots) }
+  @phase = :idle
 }
 
 // Reclaims the unmarked objects and their entries in tables, and returns how many objects that was.
