@@ -5,9 +5,8 @@
 // object marks nothing, since it will be traced as it is if marking ever gets there. A new object
 // starts unmarked too, so it keeps nothing alive until something leads to it.
 //
-// The work that changes make doesn't come out of the budget. The next step pays for it, even if it
-// can't be done yet, by doing that much of whatever other work there is. So the steps depend only
-// on what was there at the start, however fast the heap grows.
+// What the work costs is decided in accounts.stet.
+import ./accounts { Accounts }
 import ./bits { Bits }
 import ./entries { Scan }
 import ./frontier { Batch, Frontier }
@@ -34,18 +33,9 @@ pub type Stepper {
   // The marked objects that have been edited, and so have to be traced again in the next step.
   changed: Frontier = Frontier {},
 
-  new: Bits = Bits {},     // The objects that weren't there at the start.
-  unpaid_count: Size = 0,  // How many of them were allocated since the last step.
+  accounts: Accounts = Accounts.new(),
 
-  // Work that the next step does beyond its budget, to make up for what changes add to later ones.
-  credit: Int = 0,
-
-  // A new object is paid for before it's known how many ephemerons it brings. So the waiters that
-  // involve new objects are woken in runs, each as long as the most that one object has left
-  // waiting, and each costing one. A run is no more work than it was to trace that object.
-  run_length: Size = 1,
-  left_in_run: Size = 0,
-
+  new: Bits = Bits {},    // The objects that weren't there at the start.
   start_size: Size = 0,   // How many objects there were.
   added_count: Size = 0,  // The new objects, and their uses as an entry's table or owner.
   is_finalising: Bool = false,
@@ -87,10 +77,7 @@ pub fn Stepper.clear(edit self, slots: Slots) {
   @woken.clear()
   @unscanned.clear()
   @scan = none
-  @unpaid_count = 0
-  @credit = 0
-  @run_length = 1
-  @left_in_run = 0
+  @accounts = Accounts.new()
   @added_count = 0
   @is_finalising = false
 }
@@ -103,7 +90,7 @@ pub fn Stepper.note_new(edit self, slot: u32) {
 
   @cover(Int(slot) + 1)
   @new.add(slot)
-  @unpaid_count += 1
+  @accounts.note_new()
   @count_addition(slot)
 }
 
@@ -170,8 +157,7 @@ pub fn Stepper.note_entry(edit self, table: u32, owner: u32, attachment: u32) {
     @follow_entry(table, owner, attachment)
   }
 
-  // A scan may meet the entry too, and each of the two may leave a waiter to be woken.
-  @credit += 3
+  @accounts.note_entry()
 }
 
 // Every entry is put in its table from here, in steps or not, because that takes the scan.
@@ -199,8 +185,9 @@ pub fn Stepper.advance<T: Traced>(
 ) {
   @roots_left = min(@roots_left, roots.size)
   @trace_changed(objects)
-  @pay_for_new(objects)
-  _ = @spend(replace(edit @credit, 0), roots, objects)
+  @trace_unpaid(objects)
+  credit = @accounts.take_credit()
+  _ = @spend(credit, roots, objects)
   budget = @spend(budget, roots, objects)
 }
 
@@ -210,23 +197,20 @@ fn Stepper.trace_changed<T: Traced>(edit self, objects: Objects<T>) {
     waiting_before = @waiting.size
     objects.trace(slot, edit @batch.tracer, T.trace)
     @replace_ephemerons(slot, objects.slots)
-    @credit += max(0, @waiting.size - waiting_before)
+    @accounts.note_edit_traced(waiters_gained: @waiting.size - waiting_before)
     @frontier.mark_targets(edit @batch, objects.slots, _ => {})
   }
 
   @batch.tracer.tables.clear()  // A table only changes through its entries.
 }
 
-// A new object costs one to trace, and one for a run if it leaves any waiters. Those that marking
-// has already met are traced now, and the others are assumed to cost both.
-fn Stepper.pay_for_new<T: Traced>(edit self, objects: Objects<T>) {
-  while @unpaid_count > 0 and @frontier.untraced.last() is some(slot) and @new.has(slot) {
+// Traces the new objects that marking has already met, which shows what they really cost.
+fn Stepper.trace_unpaid<T: Traced>(edit self, objects: Objects<T>) {
+  while @accounts.has_unpaid() and @frontier.untraced.last() is some(slot) and @new.has(slot) {
     waiting_before = @waiting.size
-    @unpaid_count -= @trace_batch(1, objects)
-    @credit += Int(@waiting.size > waiting_before)
+    _ = @trace_batch(1, objects)
+    @accounts.note_new_traced(has_left_waiters: @waiting.size > waiting_before)
   }
-
-  @credit += 2 * replace(edit @unpaid_count, 0)
 }
 
 // Does up to this much work, and returns what's left of the allowance.
@@ -271,11 +255,7 @@ fn Stepper.spend<T: Traced>(
 inline fn Stepper.wake_one(edit self, key: u32) -> Size {
   (holder, value) = @waiting.wake_one(key) else return 1
   @frontier.mark(value)
-  if not (@new.has(holder) or @new.has(key) or @new.has(value)) { return 1 }
-  starts_run = @left_in_run == 0
-  if starts_run { @left_in_run = @run_length }
-  @left_in_run -= 1
-  Int(starts_run)
+  @accounts.charge_for_waking(involves_new: @new.has(holder) or @new.has(key) or @new.has(value))
 }
 
 // Traces up to this many objects, and returns how many.
@@ -308,7 +288,7 @@ fn Stepper.replace_ephemerons(edit self, holder: u32, slots: Slots) {
     }
   }
 
-  @run_length = max(@run_length, @waiting.size - others)
+  @accounts.note_waiters(@waiting.size - others)
 }
 
 // Follows up to this many of one table's entries, and returns how many.
