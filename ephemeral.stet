@@ -173,7 +173,7 @@ pub inline fn TracedHeap.allocate(edit self, take value: T) -> Handle fails Prob
   }
 
   handle = @objects.add_value(value) else fail Problem.full
-  if @phase.is_in_steps() { @stepper.note_new(handle.slot) }
+  if @phase.is_in_steps() { @stepper.note_new(handle.slot, @phase) }
   handle
 }
 
@@ -231,7 +231,7 @@ pub fn TracedHeap.upgrade(self, weak: Weak) -> Handle? {
 // Adds an empty side table. Like any new object, it isn't a root.
 pub fn TracedHeap.allocate_table(edit self) -> Table fails Problem {
   handle = @objects.add_table() else fail Problem.full
-  if @phase.is_in_steps() { @stepper.note_new(handle.slot) }
+  if @phase.is_in_steps() { @stepper.note_new(handle.slot, @phase) }
   Table { handle }
 }
 
@@ -243,7 +243,7 @@ pub fn TracedHeap.attach(edit self, table: Table, owner: Handle, attachment: Han
   @check_present(owner)
   @check_present(attachment)
   if @phase.is_in_steps() {
-    @stepper.note_entry(table.handle.slot, owner.slot, attachment.slot)
+    @stepper.note_entry(table.handle.slot, owner.slot, attachment.slot, @phase)
   }
 
   @stepper.put_entry(edit @objects, table.handle, owner.slot, attachment.slot)
@@ -413,12 +413,13 @@ fn TracedHeap.adopt_marks(edit self) -> Size {
   @marker.condemn(@finalisers.pending, @objects)
 }
 
+// After a flood of new objects, some finalisers and those objects are left for the next collection.
 fn TracedHeap.start_finalising_in_steps(edit self) {
   var due = @due_in_order()
-  due.truncate(@stepper.affordable_count(due))
+  due.truncate(@stepper.new_objects.affordable_count(due))
   @queue_finalisers(due)
   @phase = :found_the_dead
-  @stepper.start_finalising(@roots, @objects)
+  if @stepper.new_objects.must_be_kept(@phase) { @stepper.keep_new(@roots, @objects) }
 }
 
 fn TracedHeap.due_in_order(edit self) -> List<u32> {

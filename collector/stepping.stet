@@ -5,13 +5,16 @@
 // object marks nothing, since it will be traced as it is if marking ever gets there. A new object
 // starts unmarked too, so it keeps nothing alive until something leads to it.
 //
-// What the work costs is decided in accounts.stet.
+// This module only marks. accounts.stet decides what the work costs, and new_objects.stet decides
+// what a flood of new objects gets.
 import ./accounts { Accounts }
 import ./bits { Bits }
 import ./entries { Scan }
 import ./frontier { Batch, Frontier }
 import ./marking { Marker }
+import ./new_objects { NewObjects }
 import ./objects { Objects }
+import ./phase { Phase }
 import ./slots { Handle, Slots }
 import ./stepper_waiters { StepperWaiters }
 import ./tracing { Traced }
@@ -34,11 +37,7 @@ pub type Stepper {
   changed: Frontier = Frontier {},
 
   accounts: Accounts = Accounts.new(),
-
-  new: Bits = Bits {},    // The objects that weren't there at the start.
-  start_size: Size = 0,   // How many objects there were.
-  added_count: Size = 0,  // The new objects, and their uses as an entry's table or owner.
-  is_finalising: Bool = false,
+  pub readonly new_objects: NewObjects = NewObjects.new(),
 }
   claim every method except [clear] {
     every other: u32 {
@@ -54,13 +53,12 @@ pub fn Stepper.marks(self) -> read Bits { @frontier.marks }
 pub fn Stepper.start(edit self, root_count: Size, slots: Slots) {
   @cover(slots.count())
   @roots_left = root_count
-  @start_size = slots.occupied_count
+  @new_objects.start(slots)
 }
 
 fn Stepper.cover(edit self, slot_count: Size) {
   @frontier.marks.cover(slot_count)
   @changed.marks.cover(slot_count)
-  @new.cover(slot_count)
 }
 
 // Forgets its marks and its work. Call this before any slot is vacated.
@@ -68,7 +66,6 @@ pub fn Stepper.clear(edit self, slots: Slots) {
   for index in slots.groups {
     @frontier.marks.clear_group(index)
     @changed.marks.clear_group(index)
-    @new.clear_group(index)
   }
 
   @frontier.untraced.clear()
@@ -78,58 +75,20 @@ pub fn Stepper.clear(edit self, slots: Slots) {
   @unscanned.clear()
   @scan = none
   @accounts = Accounts.new()
-  @added_count = 0
-  @is_finalising = false
+  @new_objects.clear(slots)
 }
 
-pub fn Stepper.note_new(edit self, slot: u32) {
+pub fn Stepper.note_new(edit self, slot: u32, phase: Phase) {
   // Until the dead have been found, allocating keeps nothing alive.
-  claim if not old @is_finalising {
+  claim if phase is not :found_the_dead {
     every other: u32 { @marks().has(other) == (old self).marks().has(other) }
   }
 
   @cover(Int(slot) + 1)
-  @new.add(slot)
   @accounts.note_new()
-  @count_addition(slot)
+  @new_objects.add(slot)
+  if @new_objects.must_be_kept(phase) { @frontier.mark(slot) }
 }
-
-fn Stepper.count_addition(edit self, new_slot: u32) {
-  @added_count += 1
-  if @is_keeping_new() { @frontier.mark(new_slot) }
-}
-
-// How many of these finalisers to run, from the first. Credit can't pay for those of new objects,
-// so there's only time for as many as there were objects at the start. Leaving all that come after
-// keeps their order.
-pub fn Stepper.affordable_count(self, due: [u32]) -> Size {
-  var new_count = 0
-  for at, slot in due {
-    new_count += Int(@new.has(slot))
-    if new_count > @start_size { return at }
-  }
-
-  due.size
-}
-
-// Call this once the dead have been found, if any finalisers are due.
-pub fn Stepper.start_finalising<T: Traced>(
-  edit self,
-  roots: Map<Handle, Int>,
-  objects: Objects<T>,
-) {
-  @is_finalising = true
-  if not @is_keeping_new() { return }
-  for index in objects.slots.groups {
-    for slot in @new.group(index).without(@marks()) { @frontier.mark(slot) }
-  }
-
-  _ = @spend(Int.max_value(), roots, objects)
-}
-
-// Credit is lost while there's nothing to mark, so reviving new objects comes out of the budget. If
-// there are too many for that, they're left for the next collection.
-fn Stepper.is_keeping_new(self) -> Bool { @is_finalising and @added_count > @start_size }
 
 pub fn Stepper.note_edit(edit self, slot: u32) {
   claim @frontier == old @frontier
@@ -147,9 +106,11 @@ pub fn Stepper.note_root(edit self, slot: u32) {
   @frontier.mark(slot)
 }
 
-pub fn Stepper.note_entry(edit self, table: u32, owner: u32, attachment: u32) {
+pub fn Stepper.note_entry(edit self, table: u32, owner: u32, attachment: u32, phase: Phase) {
   for slot in [table, owner] {
-    if @new.has(slot) { @count_addition(slot) }
+    if not @new_objects.has(slot) { continue }
+    @new_objects.count_use()
+    if @new_objects.must_be_kept(phase) { @frontier.mark(slot) }
   }
 
   if @marks().has(table) {
@@ -191,6 +152,15 @@ pub fn Stepper.advance<T: Traced>(
   budget = @spend(budget, roots, objects)
 }
 
+// Marks every new object and all that those lead to, outside any budget.
+pub fn Stepper.keep_new<T: Traced>(edit self, roots: Map<Handle, Int>, objects: Objects<T>) {
+  for index in objects.slots.groups {
+    for slot in @new_objects.group(index).without(@marks()) { @frontier.mark(slot) }
+  }
+
+  _ = @spend(Int.max_value(), roots, objects)
+}
+
 fn Stepper.trace_changed<T: Traced>(edit self, objects: Objects<T>) {
   while @changed.untraced.pop() is some(slot) {
     @changed.marks.remove(slot)
@@ -206,7 +176,8 @@ fn Stepper.trace_changed<T: Traced>(edit self, objects: Objects<T>) {
 
 // Traces the new objects that marking has already met, which shows what they really cost.
 fn Stepper.trace_unpaid<T: Traced>(edit self, objects: Objects<T>) {
-  while @accounts.has_unpaid() and @frontier.untraced.last() is some(slot) and @new.has(slot) {
+  while @accounts.has_unpaid() and @frontier.untraced.last() is some(slot) {
+    if not @new_objects.has(slot) { return }
     waiting_before = @waiting.size
     _ = @trace_batch(1, objects)
     @accounts.note_new_traced(has_left_waiters: @waiting.size > waiting_before)
@@ -255,7 +226,8 @@ fn Stepper.spend<T: Traced>(
 inline fn Stepper.wake_one(edit self, key: u32) -> Size {
   (holder, value) = @waiting.wake_one(key) else return 1
   @frontier.mark(value)
-  @accounts.charge_for_waking(involves_new: @new.has(holder) or @new.has(key) or @new.has(value))
+  involves_new = @new_objects.has(holder) or @new_objects.has(key) or @new_objects.has(value)
+  @accounts.charge_for_waking(involves_new)
 }
 
 // Traces up to this many objects, and returns how many.
