@@ -79,28 +79,15 @@ pub unique type TracedHeap<T: Traced> {
   // taken for another heap's, even if a finaliser swaps the two.
   queue: Queue = Queue.new(),
 }
-  // These leave out `get_to_edit`, which only lends a value, and the methods that call a
-  // finaliser, since that could replace the whole heap. So those should change nothing but
-  // `phase` and `is_finalising` themselves, and leave the rest to other methods.
+  // Each of these rules is a spec function below, which compares the heap with how it was before a
+  // call. They all leave out `get_to_edit`, which only lends a value, and the three methods that
+  // call a finaliser, since that could replace the whole heap. So those three should set nothing
+  // but `phase` and `is_finalising`, and make their other changes through other methods.
   claim every method except [get_to_edit, collect, collect_step, run_finalisers] {
-    every other: Handle {
-      if (old self).is_past_finalising(other) { @is_past_finalising(other) }
-    }
-  }
-  claim every method except [get_to_edit, collect, collect_step, run_finalisers] {
-    every other: Weak {
-      if (old self).has_cleared(other) { @has_cleared(other) }
-    }
-  }
-  claim every method except [get_to_edit, collect, collect_step, run_finalisers] {
-    every other: Weak {
-      if (old self).is_intact(other) { @is_intact(other) or @has_cleared(other) }
-    }
-  }
-  claim every method except [get_to_edit, collect, collect_step, run_finalisers] {
-    every other: Handle {
-      if (old @objects.slots).has_expired(other) { @objects.slots.has_expired(other) }
-    }
+    @expired_handles_stay_so(old self)
+      and @weak_references_work_until_cleared(old self)
+      and @cleared_references_stay_so(old self)
+      and @started_finalisers_stay_so(old self)
   }
   // Only registering makes a finaliser wait to run, so one that's withdrawn stays so until then.
   claim every method except [
@@ -109,12 +96,8 @@ pub unique type TracedHeap<T: Traced> {
     collect_step,
     run_finalisers,
     register_finaliser,
-  ] {
-    every slot: u32 {
-      if @finalisers.pending.has(slot) { (old @finalisers.pending).has(slot) }
-    }
-  }
-  // Only the end of a collection can take an object away, and nothing else changes its value.
+  ] { @has_gained_no_finaliser(old self) }
+  // Only the end of a collection can take an object away.
   claim every method except [
     get_to_edit,
     collect,
@@ -123,13 +106,49 @@ pub unique type TracedHeap<T: Traced> {
     finish_collection,
     reclaim,
     sweep,
-  ] {
-    every other: Handle {
-      if (old self).has(other) {
-        @has(other) and identical(@get(other), (old self).get(other))
-      }
-    }
+  ] { @has_kept_every_object(old self) }
+
+// A handle whose object has been reclaimed never works again, however its slot is reused.
+spec fn TracedHeap.expired_handles_stay_so(self, before: TracedHeap<T>) -> Bool {
+  every handle: Handle {
+    if before.objects.slots.has_expired(handle) { @objects.slots.has_expired(handle) }
   }
+}
+
+// A weak reference only stops working by clearing.
+spec fn TracedHeap.weak_references_work_until_cleared(self, before: TracedHeap<T>) -> Bool {
+  every weak: Weak {
+    if before.is_intact(weak) { @is_intact(weak) or @has_cleared(weak) }
+  }
+}
+
+// A weak reference that has cleared never works again, even if its target is revived.
+spec fn TracedHeap.cleared_references_stay_so(self, before: TracedHeap<T>) -> Bool {
+  every weak: Weak {
+    if before.has_cleared(weak) { @has_cleared(weak) }
+  }
+}
+
+// The heap never forgets that an object's finaliser has started, so that can't run twice.
+spec fn TracedHeap.started_finalisers_stay_so(self, before: TracedHeap<T>) -> Bool {
+  every handle: Handle {
+    if before.is_past_finalising(handle) { @is_past_finalising(handle) }
+  }
+}
+
+// Each finaliser that's waiting to run was waiting before.
+spec fn TracedHeap.has_gained_no_finaliser(self, before: TracedHeap<T>) -> Bool {
+  every slot: u32 {
+    if @finalisers.pending.has(slot) { before.finalisers.pending.has(slot) }
+  }
+}
+
+// Each handle that worked still does, and leads to the same value.
+spec fn TracedHeap.has_kept_every_object(self, before: TracedHeap<T>) -> Bool {
+  every handle: Handle {
+    if before.has(handle) { @has(handle) and identical(@get(handle), before.get(handle)) }
+  }
+}
 
 spec fn TracedHeap.is_intact(self, weak: Weak) -> Bool {
   @objects.slots.has(weak.target) and @deaths.total(weak.target.slot) == weak.deaths_before
@@ -155,7 +174,7 @@ pub fn TracedHeap.size(self) -> Size { @objects.slots.occupied_count }
 // Adds an object. It isn't a root, so root it or refer to it before the next collection or step,
 // or in a finaliser, before this one ends.
 pub inline fn TracedHeap.allocate(edit self, take value: T) -> Handle fails Problem {
-  // The handle is a new one and leads to the value. All the others lead where they did.
+  // The handle is a new one and leads to the value.
   claim if succeeds {
     not (old self).has(result) and not (old @objects.slots).has_expired(result)
   }
@@ -164,12 +183,6 @@ pub inline fn TracedHeap.allocate(edit self, take value: T) -> Handle fails Prob
     identical(@get(result), some(old value))
   } else {
     @objects.slots.count() >= 1 << 32
-  }
-
-  claim every other: Handle {
-    if (old self).has(other) {
-      @has(other) and identical(@get(other), (old self).get(other))
-    }
   }
 
   handle = @objects.add_value(value) else fail Problem.full
