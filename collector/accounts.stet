@@ -45,9 +45,8 @@ pub fn Accounts.take_credit(edit self) -> Int {
 // One object, old or new, has left this many ephemerons waiting.
 pub fn Accounts.note_waiters(edit self, count: Int) { @run_length = max(@run_length, count) }
 
-// Returns the cost of waking one waiter.
-pub inline fn Accounts.charge_for_waking(edit self, involves_new: Bool) -> Size {
-  if not involves_new { return 1 }
+// Returns the cost of waking a waiter whose holder, key or value is new.
+pub inline fn Accounts.charge_to_run(edit self) -> Size {
   starts_run = @left_in_run == 0
   if starts_run { @left_in_run = @run_length }
   @left_in_run -= 1

@@ -14,9 +14,8 @@ test "an entry earns three, and an edit earns one for each waiter that it gains"
   expect accounts.take_credit() == 3 + 4
 }
 
-test "old waiters cost one each, and new ones share one among the most that an object has left" {
+test "new waiters share one unit among as many as any one object has left waiting" {
   var accounts = Accounts.new()
   for count in [3, 2] { accounts.note_waiters(count) }
-  expect List.filled_by(2, _ => accounts.charge_for_waking(involves_new: false)) == [1, 1]
-  expect List.filled_by(5, _ => accounts.charge_for_waking(involves_new: true)) == [1, 0, 0, 1, 0]
+  expect List.filled_by(5, _ => accounts.charge_to_run()) == [1, 0, 0, 1, 0]
 }

@@ -227,7 +227,7 @@ inline fn Stepper.wake_one(edit self, key: u32) -> Size {
   (holder, value) = @waiting.wake_one(key) else return 1
   @frontier.mark(value)
   involves_new = @new_objects.has(holder) or @new_objects.has(key) or @new_objects.has(value)
-  @accounts.charge_for_waking(involves_new)
+  if involves_new { @accounts.charge_to_run() } else { 1 }
 }
 
 // Traces up to this many objects, and returns how many.
