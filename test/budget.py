@@ -1,6 +1,7 @@
 #!/usr/bin/env python3
 # Checks that no step traces more objects than it may, by counting the calls of a caller's `trace`.
 import re
+import shutil
 import subprocess
 import sys
 import tempfile
@@ -10,13 +11,14 @@ from pathlib import Path
 
 def main():
     # A debug print is the only effect that `trace` can have, and a release would reject one.
-    source = Path("tests/support/counted.stet").read_text()
-    source = source.replace("// The script puts a debug print here.", "trace(0)")
+    nodes = Path("tests/support/nodes.stet").read_text()
+    nodes = nodes.replace("// test/budget.py puts a debug print here, in a copy of this file.", "trace(0)")
 
     Path("tmp").mkdir(exist_ok=True)
     with tempfile.TemporaryDirectory(dir="tmp") as folder:
         program = f"{folder}/counted"
-        Path(f"{program}.stet").write_text(source)
+        shutil.copy("tests/support/counted.stet", folder)
+        Path(f"{folder}/nodes.stet").write_text(nodes)
         subprocess.run(["stet", "build", f"{program}.stet", "-o", program], check=True)
         run = subprocess.run([program], stderr=subprocess.PIPE, text=True)
 

@@ -1,7 +1,8 @@
 // Collects heaps of a million objects in awkward shapes, checks the results and prints the times.
 // An argument sets another size.
 import ../tests/support/disposals { Disposal, dispose }
-import ../tests/support/shapes { Nodes, Shape, exercise }
+import ../tests/support/nodes { NodesOn }
+import ../tests/support/shapes { Shape, exercise }
 
 // This is five seconds for a million objects. It has to allow for a busy machine, so the tight
 // limits are in linear.py, which counts instructions.
@@ -12,7 +13,7 @@ fn measure<cores>(title: Str, size: Size, budget: Int? = none) -> Bool {
   print_row(title, ["all alive", "all dead", "afterward"])
   Shape.all.all(shape => {
     var times = List<Duration>(), start = Clock.monotonic()
-    exercise(Nodes<cores>.new(), shape, size, budget, phase => {
+    exercise(NodesOn<cores>.new(), shape, size, budget, phase => {
       if phase is not :built { times.push(Clock.monotonic() - start) }
       start = Clock.monotonic()
     })

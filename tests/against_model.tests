@@ -2,7 +2,7 @@
 import ephemeral { Collection, Handle, Table, Weak }
 import random
 import ./model { Model, Object }
-import ./nodes { Node, Nodes, add_ephemeron, node_to_edit }
+import ./support/nodes { Node, Nodes, add_ephemeron, node_to_edit }
 
 type Action =
   | allocate

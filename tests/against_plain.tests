@@ -1,7 +1,8 @@
 // Compares the heap with the untuned one, on heaps that are too large for the model.
 import ./subjects { PlainNodes, Untuned }
 import ./support/author { Author }
-import ./support/player { Nodes, Tuned }
+import ./support/nodes { Nodes, NodesOn }
+import ./support/player { Tuned }
 
 test "the heap agrees with the plain one on small heaps" (seed: u32, has_other_holders: Bool) {
   compare(seed, has_other_holders, rounds: 8, clump_size: 30)
@@ -53,8 +54,8 @@ fn compare(
 ) {
   var author = Author.new(seed, has_other_holders)
   var plain_heap = PlainNodes.new(), untuned = Untuned.new()
-  var heap = Nodes<1>.new(), tuned = Tuned.new()
-  var shared_heap = Nodes<4>.new(), shared_tuned = Tuned.new()
+  var heap = Nodes.new(), tuned = Tuned.new()
+  var shared_heap = NodesOn<4>.new(), shared_tuned = Tuned.new()
   for _ in 0..rounds {
     steps = author.round(clump_size) + author.disposals(disposals)
     var script = author.script(may_fail: not has_other_holders)

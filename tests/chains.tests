@@ -1,6 +1,6 @@
 // Chains that are long enough for marking to take shortcuts along them.
 import random
-import ./nodes { Nodes, add_ephemeron, add_nodes, collect, survivors }
+import ./support/nodes { Nodes, add_ephemeron, add_nodes, collect, survivors }
 
 // How the last link's attachment leads back into the chain, if it has one.
 type Ending = open | small_loop | ring

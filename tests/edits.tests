@@ -2,7 +2,7 @@
 import ephemeral { Collection, Handle, Table }
 import random
 import tasks
-import ./nodes { Node, Nodes, add_finalisable, add_nodes, node, node_to_edit }
+import ./support/nodes { Node, Nodes, add_finalisable, add_nodes, node, node_to_edit }
 import ./support/registry { Toolkit }
 
 test "touching a registry doesn't multiply the steps, when the last finaliser revives everything" {

@@ -1,4 +1,4 @@
-import ./nodes { Node, Nodes, add_ephemeron, add_nodes, collect, link, survivors }
+import ./support/nodes { Node, Nodes, add_ephemeron, add_nodes, collect, link, survivors }
 
 test "an ephemeron keeps its value only if its holder and its key are both reachable" {
   var heap = Nodes.new()

@@ -1,11 +1,11 @@
 import ephemeral { Collection, Handle }
 import sim
 import tasks
-import ./nodes {
+import ./support/collecting { collect_with }
+import ./support/nodes {
   Node, Nodes, add_finalisable, add_nodes, collect, finalised, link, node, step, step_to_end,
   survivors,
 }
-import ./support/collecting { collect_with }
 
 test "a finaliser runs once its object is dead, and the object goes in the same collection" {
   var heap = Nodes.new()

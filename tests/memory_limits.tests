@@ -1,7 +1,7 @@
 // A heap fits under a memory limit that's a small multiple of what it uses.
 import ephemeral { Collection }
 import tasks
-import ./nodes { Node, Nodes, add_nodes, step }
+import ./support/nodes { Node, Nodes, add_nodes, step }
 
 test "132,000 widgets and 30 tables fit in 96 MB" {
   tasks.isolated(limits: tasks.Limits { memory: 96 << 20 }, () => {

@@ -1,6 +1,8 @@
 // Objects that are allocated between steps.
 import ephemeral { Collection, Handle, Weak }
-import ./nodes { Node, Nodes, add_chain, add_finalisable, add_nodes, link, step, step_to_end }
+import ./support/nodes {
+  Node, Nodes, add_chain, add_finalisable, add_nodes, link, step, step_to_end,
+}
 
 // A widget that only a weak reference leads to, beside live objects that take 11 steps to mark.
 type Animation { heap: Nodes, widget: Handle, weak: Weak, events: List<Handle> = [] }

@@ -4,8 +4,8 @@ import ephemeral { Collection, Handle, Traced, TracedHeap, Tracer }
 import io
 import settings
 import tasks
-import ./nodes { Nodes }
 import ./support/collecting { collect_with }
+import ./support/nodes { Nodes }
 
 foreign type Window
 shared type Counter { count: Int = 0 }

@@ -1,5 +1,5 @@
 import ephemeral { Handle }
-import ./nodes { Node, Nodes, add_ephemeron, add_finalisable, finalised, link }
+import ./support/nodes { Node, Nodes, add_ephemeron, add_finalisable, finalised, link }
 
 // Finalises nodes that have these strong references, and these entries in a rooted table.
 fn order_of(count: Size, references: [(Int, Int)], attachments: [(Int, Int)]) -> List<Int> {

@@ -1,4 +1,4 @@
-import ./nodes { Node, Nodes, add_nodes, collect, link, survivors }
+import ./support/nodes { Node, Nodes, add_nodes, collect, link, survivors }
 
 test "what a root leads to survives, and a cycle that none leads to doesn't" {
   var heap = Nodes.new()

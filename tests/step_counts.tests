@@ -1,7 +1,7 @@
 // How many steps a collection takes depends on what was there at its start, and not on what's
 // added.
 import ephemeral { Handle }
-import ./nodes {
+import ./support/nodes {
   Node, Nodes, add_chain, add_ephemeron, add_finalisable, add_nodes, link, node, step,
 }
 

@@ -1,6 +1,6 @@
 // A step can stop partway through a table, which may then change in any way.
 import random
-import ./nodes { Nodes, add_nodes, collect, step, step_to_end }
+import ./support/nodes { Nodes, add_nodes, collect, step, step_to_end }
 
 test "steps miss no entry of a table that shrinks, grows and changes its form" (seed: u32) {
   var rng = random.new(seed), heap = Nodes.new(), ids = List<Int>()

@@ -3,7 +3,7 @@ import ephemeral { Collection }
 import runtime
 import sim
 import tasks
-import ./nodes {
+import ./support/nodes {
   Node, Nodes, add_chain, add_ephemeron, add_finalisable, add_nodes, collect, link, node_to_edit,
   step, step_to_end, survivors,
 }

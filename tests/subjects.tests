@@ -1,5 +1,5 @@
 // Takes a history's steps in the plain heap, as support/player.stet does in the real one. The plain
-// heap's types are all its own.
+// heap's types are all its own, so it can't share that player or the node in support/nodes.stet.
 import ./plain/heap as plain
 import ./support/player { Jammed, Script, Sight, Step }
 

@@ -1,6 +1,6 @@
 import ephemeral { Collection }
-import ./nodes { Nodes, add_nodes, collect, link, survivors }
 import ./support/collecting { collect_with }
+import ./support/nodes { Nodes, add_nodes, collect, link, survivors }
 
 test "a tooltip that points back lasts as long as its owner, and no longer" {
   var heap = Nodes.new()

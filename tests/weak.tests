@@ -1,4 +1,4 @@
-import ./nodes { Nodes, add_finalisable, add_nodes, collect, link }
+import ./support/nodes { Nodes, add_finalisable, add_nodes, collect, link }
 
 test "a weak reference clears when its target dies, and doesn't find the slot's next object" {
   var heap = Nodes.new()

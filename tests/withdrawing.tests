@@ -1,7 +1,9 @@
 // Withdrawing a finaliser. A test with a budget of none collects all at once.
 import ephemeral { Collection }
-import ./nodes { Nodes, add_finalisable, add_nodes, link, node, step, step_to_end, survivors }
 import ./support/collecting { collect_with }
+import ./support/nodes {
+  Nodes, add_finalisable, add_nodes, link, node, step, step_to_end, survivors,
+}
 
 // Collects, and checks the totals and the ids of the nodes that are finalised.
 fn expect_collection(edit heap: Nodes, budget: Int?, expected_ids: [Int], reclaimed: Size) {

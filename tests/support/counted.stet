@@ -1,38 +1,19 @@
 // Collects in steps, and logs how many objects each step was allowed to trace. test/budget.py
 // counts how many it did.
-import ephemeral { Collection, Handle, Traced, TracedHeap, Tracer }
+import ephemeral { Collection }
+import ./nodes { Node, Nodes, add_chain, add_finalisable, add_nodes, link }
 
-data Node { strong: List<Handle> = [], ephemerons: List<(Handle, Handle)> = [] }
-
-Node is Traced {
-  fn trace(self, edit tracer: Tracer) {
-    // The script puts a debug print here.
-    tracer.strong_all(@strong)
-    for (key, value) in @ephemerons { tracer.ephemeron(key, value) }
-  }
-}
-
-type Nodes = TracedHeap<Node>
-
-fn add_nodes(edit heap: Nodes, count: Size) -> List<Handle> {
-  List.filled_by(count, _ => heap.allocate(Node {}))
-}
-
-fn link(edit heap: Nodes, from: Handle, to: Handle) {
-  edit node = heap.get_to_edit(from) else panic("the node was reclaimed")
-  node.strong.push(to)
-}
-
-// Takes a step that may go over its budget by `extra`, and returns the totals if it's the last.
-fn step(edit heap: Nodes, title: Str, budget: Int, extra: Size = 0) -> Collection? {
+// Takes a step that may go over its budget by `extra`, logs that, and returns the totals if it's
+// the last.
+fn logged_step(edit heap: Nodes, title: Str, budget: Int, extra: Size = 0) -> Collection? {
   progress = heap.collect_step(budget, (edit _, _) => {})
   Log.line("{budget + extra} allowed in {title}")
   if progress is :done(collection) { collection } else { none }
 }
 
-fn step_to_end(edit heap: Nodes, title: Str, budget: Int, reclaimed: Size, extra: Size = 0) {
+fn log_to_end(edit heap: Nodes, title: Str, budget: Int, reclaimed: Size, extra: Size = 0) {
   loop {
-    collection = step(edit heap, title, budget, extra) else continue
+    collection = logged_step(edit heap, title, budget, extra) else continue
     if collection.reclaimed != reclaimed { panic("wrong survivors") }
     return
   }
@@ -45,10 +26,10 @@ fn chain_of_a_million_entries() {
   nodes = add_nodes(edit heap, 1_000_001)
   for at in reverse 1..nodes.size { heap.attach(table, nodes[at - 1], nodes[at]) }
   heap.root(nodes[0])
-  step_to_end(edit heap, "a live chain", 10_000, reclaimed: 0)
+  log_to_end(edit heap, "a live chain", 10_000, reclaimed: 0)
 
   heap.unroot(nodes[0])
-  step_to_end(edit heap, "a dead chain", 10_000, reclaimed: 1_000_001)
+  log_to_end(edit heap, "a dead chain", 10_000, reclaimed: 1_000_001)
 }
 
 fn wide_heap() {
@@ -58,7 +39,7 @@ fn wide_heap() {
     heap.root(heap.allocate(Node { strong: children }))
   }
 
-  step_to_end(edit heap, "a wide heap", 7, reclaimed: 0)
+  log_to_end(edit heap, "a wide heap", 7, reclaimed: 0)
 }
 
 // Each step may trace the one object that was edited, and the one that's new.
@@ -66,26 +47,21 @@ fn changing_heap() {
   var heap = Nodes.new()
   nodes = add_nodes(edit heap, 1000)
   for node in nodes { heap.root(node) }
-  while step(edit heap, "a changing heap", 5, extra: 2) is none {
+  while logged_step(edit heap, "a changing heap", 5, extra: 2) is none {
     added = heap.allocate(Node {})
-    for _ in 0..100 {
-      edit node = heap.get_to_edit(nodes[999]) else panic("it's a root")
-      node.strong.push(added)
-    }
+    for _ in 0..100 { link(edit heap, nodes[999], added) }
   }
 }
 
 // Marking only gets to these long after they were added, and mustn't then trace them all at once.
 fn growing_far_end() {
   var heap = Nodes.new()
-  chain = add_nodes(edit heap, 10_000)
-  for at in 1..chain.size { link(edit heap, chain[at - 1], chain[at]) }
-  heap.root(chain[0])
+  chain = add_chain(edit heap, 10_000)
   dead = add_nodes(edit heap, 2)
   var end = copy chain[chain.size - 1]
 
   // That's two for each new object, and one for the object that was edited.
-  while step(edit heap, "a growing far end", 10, extra: 2 * 20 + 1) is none {
+  while logged_step(edit heap, "a growing far end", 10, extra: 2 * 20 + 1) is none {
     for _ in 0..20 {
       added = heap.allocate(Node { ephemerons: List.filled(5, (dead[0], dead[1])) })
       link(edit heap, replace(edit end, added), added)
@@ -101,7 +77,7 @@ fn touched_registry() {
   ephemerons = dead.map(key => (key, dead[0])) + dead.map(key => (key, dead[1]))
   registry = heap.allocate(Node { ephemerons })
   heap.root(registry)
-  while step(edit heap, "a touched registry", 5, extra: 1) is none {
+  while logged_step(edit heap, "a touched registry", 5, extra: 1) is none {
     _ = heap.get_to_edit(registry)
   }
 }
@@ -111,23 +87,22 @@ fn revived_heap() {
   var heap = Nodes.new()
   children = add_nodes(edit heap, 1000)
   parent = heap.allocate(Node { strong: children })
-  for node in add_nodes(edit heap, 10) { heap.register_finaliser(node) }
-  _ = step(edit heap, "a revived heap", 5, extra: 20)
+  _ = add_finalisable(edit heap, 10)
+  _ = logged_step(edit heap, "a revived heap", 5, extra: 20)
 
   heap.root(parent)
-  step_to_end(edit heap, "a revived heap", 5, reclaimed: 10)
+  log_to_end(edit heap, "a revived heap", 5, reclaimed: 10)
 }
 
 // Ordering the finalisers needs the ephemerons whose keys have died, but not their live holders.
 fn holders_of_a_dead_key() {
   var heap = Nodes.new()
-  dead = add_nodes(edit heap, 2)
-  for node in dead { heap.register_finaliser(node) }
+  dead = add_finalisable(edit heap, 2)
   for _ in 0..1000 {
     heap.root(heap.allocate(Node { ephemerons: [(dead[0], dead[1])] }))
   }
 
-  step_to_end(edit heap, "holders of a dead key", 5, reclaimed: 2, extra: 4)
+  log_to_end(edit heap, "holders of a dead key", 5, reclaimed: 2, extra: 4)
 }
 
 fn main() {

@@ -2,14 +2,14 @@
 import ephemeral { Collection, Handle }
 import random
 import ./collecting { collect_with }
-import ./shapes { Node, Nodes }
+import ./nodes { Nodes, add_finalisable }
 
 pub type Disposal = every_second | pool_of_all | pool_of_one | while_due | in_small_collections
 
 // Does this in a heap of `size` unrelated objects, and checks the results. The collections are in
 // steps if there's a budget.
 pub fn dispose(disposal: Disposal, size: Size, budget: Int?) {
-  var heap = Nodes<1>.new(), rng = random.new(1)
+  var heap = Nodes.new(), rng = random.new(1)
   var nodes = add_finalisable(edit heap, size)
   match disposal {
     :every_second => {
@@ -43,23 +43,17 @@ pub fn dispose(disposal: Disposal, size: Size, budget: Int?) {
   }
 }
 
-fn add_finalisable(edit heap: Nodes<1>, count: Size) -> List<Handle> {
-  nodes = List.filled_by(count, _ => heap.allocate(Node<1> {}))
-  for node in nodes { heap.register_finaliser(node) }
-  nodes
-}
-
-fn withdraw(edit heap: Nodes<1>, node: Handle) {
+fn withdraw(edit heap: Nodes, node: Handle) {
   if not heap.withdraw_finaliser(node) { panic("a finaliser was lost") }
 }
 
-fn renew(edit heap: Nodes<1>, node: Handle) {
+fn renew(edit heap: Nodes, node: Handle) {
   withdraw(edit heap, node)
   heap.register_finaliser(node)
 }
 
 // Collects the whole heap. The first finaliser withdraws those of `withdrawn`.
-fn collect(edit heap: Nodes<1>, budget: Int?, finalised: [Handle], withdrawn: [Handle] = []) {
+fn collect(edit heap: Nodes, budget: Int?, finalised: [Handle], withdrawn: [Handle] = []) {
   expected = Collection { reclaimed: heap.size(), finalised: finalised.size }
   var order = List<Handle>()
   collection = collect_with(edit heap, budget, (edit inner, handle) => {

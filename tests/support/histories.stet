@@ -1,7 +1,8 @@
 // Plays large histories, whose finalisers revive objects, change the heap and fail, and prints all
 // that a caller would see. test/cores.sh runs it on real threads.
 import ./author { Author }
-import ./player { Nodes, Tuned }
+import ./nodes { Nodes, NodesOn }
+import ./player { Tuned }
 
 const seeds = 3
 const rounds = 4
@@ -10,7 +11,7 @@ const clump_size = 30_000
 // What has to happen somewhere in the histories, for them to be worth running.
 type Event = revival | failure | postponement
 
-fn play<cores>(take heap: Nodes<cores>, seed: Int, edit events: Set<Event>) {
+fn play<cores>(take heap: NodesOn<cores>, seed: Int, edit events: Set<Event>) {
   var author = Author.new(seed, has_other_holders: seed % 3 != 0), player = Tuned.new()
   for _ in 0..rounds {
     steps = author.round(clump_size)
@@ -31,8 +32,8 @@ fn play<cores>(take heap: Nodes<cores>, seed: Int, edit events: Set<Event>) {
 fn main() {
   var events = Set<Event>()
   for seed in 0..seeds {
-    play(Nodes<1>.new(), seed, edit events)
-    play(Nodes<4>.new(), seed, edit events)
+    play(Nodes.new(), seed, edit events)
+    play(NodesOn<4>.new(), seed, edit events)
   }
 
   for event in Event.all {

@@ -10,7 +10,7 @@ fn collect_registries(registry_count: Size, is_touched: Bool) {
   if totals != Collection { reclaimed: 300_001, finalised: 100_000 } { panic("wrong survivors") }
 }
 
-// It's small, so that the heap's own lists are much of the memory.
+// It's smaller than a Node, so that the heap's own lists are much of the memory.
 data Link { next: Handle? }
 
 Link is Traced {

@@ -1,11 +1,12 @@
 // Collects each shape at the size that it's given, and logs a line at the end of each phase.
 // test/linear.py counts the instructions between those lines.
 import ./disposals { Disposal, dispose }
-import ./shapes { Nodes, Shape, exercise }
+import ./nodes { NodesOn }
+import ./shapes { Shape, exercise }
 
 fn exercise_all<cores>(size: Size, budget: Int? = none) {
   for shape in Shape.all {
-    exercise(Nodes<cores>.new(), shape, size, budget, phase => Log.line("{shape} {phase}"))
+    exercise(NodesOn<cores>.new(), shape, size, budget, phase => Log.line("{shape} {phase}"))
   }
 }
 

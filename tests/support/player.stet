@@ -1,7 +1,8 @@
 // Takes a history's steps in the real heap, for a test or a script. Objects go by ids, which count
 // up from 0 in the order of allocation.
-import ephemeral { Handle, Table, Traced, TracedHeap, Tracer, Weak }
+import ephemeral { Handle, Table, Weak }
 import ./collecting { collect_with }
+import ./nodes { NodeOn, NodesOn }
 import ./rules { Snapshot, Verdict }
 
 pub type Step =
@@ -34,20 +35,6 @@ pub data Sight {
 
 pub data Jammed {}
 
-// It's traced on one core, or on any.
-pub data Node<cores> { strong: List<Handle> = [], ephemerons: List<(Handle, Handle)> = [] }
-
-pub Node<cores> is Traced {
-  can_trace_on_any_core = cores > 1
-
-  fn trace(self, edit tracer: Tracer) {
-    tracer.strong_all(@strong)
-    for (key, value) in @ephemerons { tracer.ephemeron(key, value) }
-  }
-}
-
-pub type Nodes<cores> = TracedHeap<Node<cores>>
-
 pub type Tuned {
   handles: List<Handle> = [],
   ids: Map<Handle, Int> = Map(),
@@ -67,7 +54,7 @@ pub fn Tuned.new() -> Tuned { Tuned {} }
 // are a whole collection's rules, so if there's a budget, the script may only change finalisers.
 pub fn Tuned.play<cores>(
   edit self,
-  edit heap: Nodes<cores>,
+  edit heap: NodesOn<cores>,
   steps: [Step],
   script: Script,
   budget: Int? = none,
@@ -113,7 +100,7 @@ pub fn Tuned.play<cores>(
 }
 
 // By id, whether each object is still in the heap.
-pub fn Tuned.present<cores>(self, heap: Nodes<cores>) -> List<Bool> {
+pub fn Tuned.present<cores>(self, heap: NodesOn<cores>) -> List<Bool> {
   @handles.map(handle => heap.has(handle))
 }
 
@@ -123,7 +110,7 @@ fn Tuned.clear_weak_targets(edit self, verdict: Verdict) {
   }
 }
 
-fn Tuned.snapshot<cores>(self, heap: Nodes<cores>) -> Snapshot {
+fn Tuned.snapshot<cores>(self, heap: NodesOn<cores>) -> Snapshot {
   var snapshot = Snapshot {
     count: @handles.size,
     roots: @root_counts.keys().filter(id => @root_counts[id] > 0),
@@ -153,15 +140,15 @@ fn Tuned.snapshot<cores>(self, heap: Nodes<cores>) -> Snapshot {
   snapshot
 }
 
-fn Tuned.apply_all<cores>(edit self, edit heap: Nodes<cores>, steps: [Step]) {
+fn Tuned.apply_all<cores>(edit self, edit heap: NodesOn<cores>, steps: [Step]) {
   for at, step in steps {
     @apply(edit heap, step) catch problem { @sight.refusals.push("{at}: {problem}") }
   }
 }
 
-fn Tuned.apply<cores>(edit self, edit heap: Nodes<cores>, step: Step) {
+fn Tuned.apply<cores>(edit self, edit heap: NodesOn<cores>, step: Step) {
   match step {
-    :allocate => @add(heap.allocate(Node<cores> {}))
+    :allocate => @add(heap.allocate(NodeOn<cores> {}))
     :allocate_table => {
       table = heap.allocate_table()
       @tables[@handles.size] = table
@@ -211,7 +198,7 @@ fn Tuned.add(edit self, handle: Handle) {
   @handles.push(handle)
 }
 
-fn Tuned.look<cores>(edit self, heap: Nodes<cores>) {
+fn Tuned.look<cores>(edit self, heap: NodesOn<cores>) {
   @sight.present.append(@present(heap))
   for at, weak in @weaks {
     target = heap.upgrade(weak)

@@ -1,17 +1,9 @@
 // A toolkit that keeps its tooltips and bindings in objects of its own, and edits those all the
 // time. Its widgets belong to a dialog that has been closed.
-import ephemeral { Collection, Handle, Traced, TracedHeap, Tracer }
+import ephemeral { Collection, Handle }
+import ./nodes { Node, Nodes, add_ephemeron, add_nodes, node_to_edit }
 
-data Part { touches: Int = 0, strong: List<Handle> = [], ephemerons: List<(Handle, Handle)> = [] }
-
-Part is Traced {
-  fn trace(self, edit tracer: Tracer) {
-    tracer.strong_all(@strong)
-    for (key, value) in @ephemerons { tracer.ephemeron(key, value) }
-  }
-}
-
-pub type Toolkit { heap: TracedHeap<Part>, registries: List<Handle>, dialog: Handle, size: Size }
+pub type Toolkit { heap: Nodes, registries: List<Handle>, dialog: Handle, size: Size }
 
 // What the widgets' finalisers root.
 pub type Revival = nothing | dialog_at_the_end | each_widget
@@ -20,21 +12,20 @@ pub data Outcome { totals: Collection, steps: Size }
 
 // With two registries, one has the tooltips and the other has the bindings.
 pub fn Toolkit.new(size: Size, registry_count: Size) -> Toolkit {
-  var heap = TracedHeap<Part>.new(), widgets = List<Handle>()
-  registries = List.filled_by(registry_count, _ => heap.allocate(Part {}))
+  var heap = Nodes.new(), widgets = List<Handle>()
+  registries = add_nodes(edit heap, registry_count)
   for registry in registries { heap.root(registry) }
   for _ in 0..size {
-    widget = heap.allocate(Part {})
+    widget = heap.allocate(Node {})
     heap.register_finaliser(widget)
     widgets.push(widget)
     for kind in 0..2 {
-      attachment = heap.allocate(Part { strong: [widget] })
-      edit registry = heap.get_to_edit(registries[kind % registry_count]) else panic("it's a root")
-      registry.ephemerons.push((widget, attachment))
+      attachment = heap.allocate(Node { strong: [widget] })
+      add_ephemeron(edit heap, registries[kind % registry_count], widget, attachment)
     }
   }
 
-  dialog = heap.allocate(Part { strong: widgets })
+  dialog = heap.allocate(Node { strong: widgets })
   Toolkit { heap, registries, dialog, size }
 }
 
@@ -65,8 +56,5 @@ pub fn Toolkit.collect(
 }
 
 fn Toolkit.touch(edit self) {
-  for handle in @registries {
-    edit registry = @heap.get_to_edit(handle) else panic("it's a root")
-    registry.touches += 1
-  }
+  for registry in @registries { node_to_edit(edit @heap, registry).id += 1 }
 }

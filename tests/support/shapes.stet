@@ -1,21 +1,8 @@
 // Heaps in awkward shapes, for the scripts that measure how a collection's work grows.
-import ephemeral { Collection, Handle, Table, Traced, TracedHeap, Tracer }
+import ephemeral { Collection, Handle, Table }
 import random
 import ./collecting { collect_with }
-
-// It's traced on one core, or on any.
-pub data Node<cores> { strong: List<Handle> = [], ephemeron: (Handle, Handle)? = none }
-
-pub Node<cores> is Traced {
-  can_trace_on_any_core = cores > 1
-
-  fn trace(self, edit tracer: Tracer) {
-    tracer.strong_all(@strong)
-    if @ephemeron is some((key, value)) { tracer.ephemeron(key, value) }
-  }
-}
-
-pub type Nodes<cores> = TracedHeap<Node<cores>>
+import ./nodes { NodeOn, NodesOn, add_ephemeron, link, link_in_turn }
 
 // In each shape, the first node keeps all the others alive, and finalisers have to run in the order
 // of the nodes.
@@ -35,36 +22,22 @@ pub table Shape             | has_finalisers: Bool {
   outgrown_tables           | true
 }
 
-fn node_to_edit<cores>(edit heap: Nodes<cores>, handle: Handle) -> edit Node<cores> {
-  heap.get_to_edit(handle) else panic("a reachable node was reclaimed")
-}
-
-fn link_in_turn<cores>(edit heap: Nodes<cores>, nodes: [Handle]) {
-  for at in 1..nodes.size {
-    node_to_edit(edit heap, nodes[at - 1]).strong.push(nodes[at])
-  }
-}
-
-fn rooted_table<cores>(edit heap: Nodes<cores>) -> Table {
+fn rooted_table<cores>(edit heap: NodesOn<cores>) -> Table {
   table = heap.allocate_table()
   heap.root(table.handle)
   table
 }
 
-fn connect<cores>(edit heap: Nodes<cores>, shape: Shape, nodes: [Handle], edit rng: random.Rng) {
+fn connect<cores>(edit heap: NodesOn<cores>, shape: Shape, nodes: [Handle], edit rng: random.Rng) {
   last = nodes[nodes.size - 1]
   match shape {
     :strong_chain | :finaliser_chain | :outgrown_tables => link_in_turn(edit heap, nodes)
     :finaliser_ring => link_in_turn(edit heap, nodes + [nodes[0]])
-    :wide_tree => for at in 1..nodes.size {
-      node_to_edit(edit heap, nodes[(at - 1) / 5]).strong.push(nodes[at])
-    }
+    :wide_tree => for at in 1..nodes.size { link(edit heap, nodes[(at - 1) / 5], nodes[at]) }
     :random_graph => {
       link_in_turn(edit heap, nodes)
       for from in nodes {
-        for _ in 0..3 {
-          node_to_edit(edit heap, from).strong.push(nodes[rng.below(nodes.size)])
-        }
+        for _ in 0..3 { link(edit heap, from, nodes[rng.below(nodes.size)]) }
       }
     }
     :backward_ephemeron_chain | :shuffled_ephemeron_chain | :finaliser_ephemeron_chain => {
@@ -86,15 +59,13 @@ fn connect<cores>(edit heap: Nodes<cores>, shape: Shape, nodes: [Handle], edit r
     :crowd_on_one_key => {
       half = nodes.size / 2
       link_in_turn(edit heap, nodes[..half] + [last])
-      for at in 0..half {
-        node_to_edit(edit heap, nodes[at]).ephemeron = (last, nodes[half + at])
-      }
+      for at in 0..half { add_ephemeron(edit heap, nodes[at], last, nodes[half + at]) }
     }
   }
 }
 
 // While the heap is small, even a few owners are enough to make a table a column.
-fn add_columns<cores>(edit heap: Nodes<cores>, owners: [Handle]) {
+fn add_columns<cores>(edit heap: NodesOn<cores>, owners: [Handle]) {
   for _ in 0..400 {
     table = rooted_table(edit heap)
     for owner in owners { heap.attach(table, owner, owner) }
@@ -102,10 +73,10 @@ fn add_columns<cores>(edit heap: Nodes<cores>, owners: [Handle]) {
 }
 
 // Returns the nodes, which are scattered over the heap so that the cache is of little help.
-fn build<cores>(edit heap: Nodes<cores>, shape: Shape, size: Size) -> List<Handle> {
+fn build<cores>(edit heap: NodesOn<cores>, shape: Shape, size: Size) -> List<Handle> {
   var rng = random.new(1), nodes = List<Handle>()
   for _ in 0..size {
-    nodes.push(heap.allocate(Node<cores> {}))
+    nodes.push(heap.allocate(NodeOn<cores> {}))
     if shape is :outgrown_tables and nodes.size == 32 { add_columns(edit heap, nodes) }
   }
 
@@ -121,7 +92,7 @@ fn build<cores>(edit heap: Nodes<cores>, shape: Shape, size: Size) -> List<Handl
   nodes
 }
 
-fn collect<cores>(edit heap: Nodes<cores>, budget: Int?, reclaimed: Size, finalised: [Handle]) {
+fn collect<cores>(edit heap: NodesOn<cores>, budget: Int?, reclaimed: Size, finalised: [Handle]) {
   var order = List<Handle>()
   collection = collect_with(edit heap, budget, (edit _, handle) => order.push(handle))
   if collection != Collection { reclaimed, finalised: finalised.size } { panic("wrong survivors") }
@@ -133,7 +104,7 @@ pub type Phase = built | all_alive | all_dead | afterward
 // Builds the shape in an empty heap and collects it, checking the results. It calls `finish` at the
 // end of each phase. The collections are in steps if there's a budget.
 pub fn exercise<cores>(
-  take heap: Nodes<cores>,
+  take heap: NodesOn<cores>,
   shape: Shape,
   size: Size,
   budget: Int?,
@@ -153,7 +124,7 @@ pub fn exercise<cores>(
   // A heap that has emptied mustn't go on paying for the size that it had, with garbage or without.
   for _ in 0..size / (heap.size() + 20) {
     collect(edit heap, budget, 0, [])
-    garbage = [heap.allocate(Node<cores> {}), heap.allocate(Node<cores> {})]
+    garbage = [heap.allocate(NodeOn<cores> {}), heap.allocate(NodeOn<cores> {})]
     for handle in garbage { heap.register_finaliser(handle) }
     collect(edit heap, budget, garbage.size, garbage)
   }

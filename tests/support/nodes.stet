@@ -1,21 +1,32 @@
-// The object that the tests fill their heaps with.
+// The object that the tests and scripts fill their heaps with, and helpers for those heaps.
 import ephemeral { Collection, Handle, Progress, Traced, TracedHeap, Tracer }
 
-pub data Node { id: Int, strong: List<Handle> = [], ephemerons: List<(Handle, Handle)> = [] }
+// It's traced on one core, or on any.
+pub data NodeOn<cores> {
+  id: Int = 0,
+  strong: List<Handle> = [],
+  ephemerons: List<(Handle, Handle)> = [],
+}
 
-pub Node is Traced {
+pub NodeOn<cores> is Traced {
+  can_trace_on_any_core = cores > 1
+
   fn trace(self, edit tracer: Tracer) {
+    // test/budget.py puts a debug print here, in a copy of this file.
     tracer.strong_all(@strong)
     for (key, value) in @ephemerons { tracer.ephemeron(key, value) }
   }
 }
 
-pub type Nodes = TracedHeap<Node>
+pub type NodesOn<cores> = TracedHeap<NodeOn<cores>>
+
+pub type Node = NodeOn<1>
+pub type Nodes = NodesOn<1>
 
 // Adds nodes whose ids are their positions in the result.
-pub fn add_nodes(edit heap: Nodes, count: Size) -> List<Handle> {
+pub fn add_nodes<cores>(edit heap: NodesOn<cores>, count: Size) -> List<Handle> {
   var handles = List<Handle>()
-  for id in 0..count { handles.push(heap.allocate(Node { id })) }
+  for id in 0..count { handles.push(heap.allocate(NodeOn<cores> { id })) }
   handles
 }
 
@@ -23,15 +34,20 @@ pub fn node(heap: Nodes, handle: Handle) -> read Node {
   heap.get(handle) else panic("the node was reclaimed")
 }
 
-pub fn node_to_edit(edit heap: Nodes, handle: Handle) -> edit Node {
+pub fn node_to_edit<cores>(edit heap: NodesOn<cores>, handle: Handle) -> edit NodeOn<cores> {
   heap.get_to_edit(handle) else panic("the node was reclaimed")
 }
 
-pub fn link(edit heap: Nodes, from: Handle, to: Handle) {
+pub fn link<cores>(edit heap: NodesOn<cores>, from: Handle, to: Handle) {
   node_to_edit(edit heap, from).strong.push(to)
 }
 
-pub fn add_ephemeron(edit heap: Nodes, holder: Handle, key: Handle, value: Handle) {
+// Links each node to the next.
+pub fn link_in_turn<cores>(edit heap: NodesOn<cores>, nodes: [Handle]) {
+  for at in 1..nodes.size { link(edit heap, nodes[at - 1], nodes[at]) }
+}
+
+pub fn add_ephemeron<cores>(edit heap: NodesOn<cores>, holder: Handle, key: Handle, value: Handle) {
   node_to_edit(edit heap, holder).ephemerons.push((key, value))
 }
 
@@ -62,7 +78,7 @@ pub fn add_finalisable(edit heap: Nodes, count: Size) -> List<Handle> {
 // Adds a chain of strong references, and roots its first node.
 pub fn add_chain(edit heap: Nodes, count: Size) -> List<Handle> {
   handles = add_nodes(edit heap, count)
-  for at in 1..count { link(edit heap, handles[at - 1], handles[at]) }
+  link_in_turn(edit heap, handles)
   heap.root(handles[0])
   handles
 }
