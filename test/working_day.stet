@@ -3,6 +3,7 @@
 // that part.
 import ephemeral { Collection, Handle, Progress, Table, Traced, TracedHeap, Tracer, Weak }
 import random
+import ../tests/support/nodes { add_rooted_table }
 
 const setting_count = 1000
 const dialog_count = 1000
@@ -71,12 +72,6 @@ fn part_to_edit(edit heap: Parts, handle: Handle) -> edit Part {
   heap.get_to_edit(handle) else panic("a reachable part was reclaimed")
 }
 
-fn rooted_table(edit heap: Parts) -> Table {
-  table = heap.allocate_table()
-  heap.root(table.handle)
-  table
-}
-
 fn collect(edit heap: Parts, edit digest: Digest, expected: Collection) {
   collection = heap.collect((edit intact, handle) => digest.add(part_at(intact, handle).id))
   if collection != expected { panic("wrong survivors") }
@@ -84,8 +79,8 @@ fn collect(edit heap: Parts, edit digest: Digest, expected: Collection) {
 
 fn Toolkit.new() -> Toolkit {
   var heap = Parts.new()
-  tooltips = rooted_table(edit heap)
-  bindings = rooted_table(edit heap)
+  tooltips = add_rooted_table(edit heap)
+  bindings = add_rooted_table(edit heap)
   var ui = Toolkit { heap, tooltips, bindings }
   for _ in 0..setting_count {
     setting = ui.add(:setting)
@@ -257,7 +252,7 @@ fn days_in_steps() {
 // Returns the head of a rooted chain, in which each link is the attachment of the one before.
 fn build_chain(edit heap: Parts, is_shuffled: Bool, has_finalisers: Bool) -> Handle {
   var rng = random.new(2), links = List<Handle>()
-  table = rooted_table(edit heap)
+  table = add_rooted_table(edit heap)
   for id in 0..=chain_length {
     link = heap.allocate(Part { id: u32(id), role: :link })
     if has_finalisers { heap.register_finaliser(link) }

@@ -2,6 +2,7 @@
 import ephemeral { Collection, Handle, Table, Weak }
 import random
 import ./model { Model, Object }
+import ./support/collecting { Jammed }
 import ./support/nodes { Node, Nodes, add_ephemeron, node_to_edit }
 
 type Action =
@@ -26,7 +27,6 @@ data Change { action: Action, first: u8, second: u8, third: u8 }
 
 // What one finaliser does.
 data Script { changes: List<Change>, should_fail: Bool }
-data Jammed {}
 
 // Each round ends with a collection, whose first few finalisers follow the scripts.
 data Round { changes: List<Change>, scripts: List<Script> }

@@ -1,6 +1,6 @@
 // Chains that are long enough for marking to take shortcuts along them.
 import random
-import ./support/nodes { Nodes, add_ephemeron, add_nodes, collect, survivors }
+import ./support/nodes { Nodes, add_ephemeron, add_nodes, add_rooted_table, collect, survivors }
 
 // How the last link's attachment leads back into the chain, if it has one.
 type Ending = open | small_loop | ring
@@ -12,8 +12,7 @@ test "just the part of a chain from its root on survives, however it's stored an
   if each(false, true) { rng.shuffle(edit ids) }
 
   // With 40 tables, none has enough of the entries to be a column.
-  var tables = List.filled_by(each(1, 2, 40), _ => heap.allocate_table())
-  for table in tables { heap.root(table.handle) }
+  var tables = List.filled_by(each(1, 2, 40), _ => add_rooted_table(edit heap))
   for at in reverse 1..ids.size {
     heap.attach(tables[at % tables.size], nodes[ids[at - 1]], nodes[ids[at]])
   }
@@ -34,9 +33,8 @@ test "just the part of a chain from its root on survives, however it's stored an
 test "marking doesn't leap over a link whose table is dead, or back up a chain that joins it" {
   var heap = Nodes.new()
   nodes = add_nodes(edit heap, 12_000)
-  live = heap.allocate_table()
+  live = add_rooted_table(edit heap)
   dead = heap.allocate_table()
-  heap.root(live.handle)
   for at in 1..10_000 {
     heap.attach(if at == 9000 { dead } else { live }, nodes[at - 1], nodes[at])
   }

@@ -2,7 +2,9 @@
 import ephemeral { Collection, Handle, Table }
 import random
 import tasks
-import ./support/nodes { Node, Nodes, add_finalisable, add_nodes, node, node_to_edit }
+import ./support/nodes {
+  Node, Nodes, add_finalisable, add_nodes, add_rooted_table, node, node_to_edit,
+}
 import ./support/registry { Toolkit }
 
 test "touching a registry doesn't multiply the steps, when the last finaliser revives everything" {
@@ -49,8 +51,8 @@ fn Scene.new(seed: u32, size: Size) -> Scene {
   for at in 0..2 {
     ephemerons = List.filled_by(size, _ => scene.draw())
     holder = scene.heap.allocate(Node { id: 0, ephemerons })
-    table = scene.heap.allocate_table()
-    for handle in [holder, table.handle] { scene.heap.root(handle) }
+    scene.heap.root(holder)
+    table = add_rooted_table(edit scene.heap)
     scene.holders.push(holder)
     scene.tables.push(table)
     scene.apply(:replace_entries, at)

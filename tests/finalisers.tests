@@ -1,10 +1,10 @@
 import ephemeral { Collection, Handle }
 import sim
 import tasks
-import ./support/collecting { collect_with }
+import ./support/collecting { Jammed, collect_with }
 import ./support/nodes {
-  Node, Nodes, add_finalisable, add_nodes, collect, finalised, link, node, step, step_to_end,
-  survivors,
+  Node, Nodes, add_finalisable, add_nodes, add_rooted_table, collect, finalised, link, node, step,
+  step_to_end, survivors,
 }
 
 test "a finaliser runs once its object is dead, and the object goes in the same collection" {
@@ -25,8 +25,7 @@ test "a finaliser runs once its object is dead, and the object goes in the same 
 test "a finaliser finds its object's attachments, and what they refer to" {
   var heap = Nodes.new()
   n = add_nodes(edit heap, 3)
-  table = heap.allocate_table()
-  heap.root(table.handle)
+  table = add_rooted_table(edit heap)
   heap.register_finaliser(n[0])
   heap.attach(table, n[0], n[1])
   link(edit heap, n[1], n[2])
@@ -41,8 +40,7 @@ test "a finaliser finds its object's attachments, and what they refer to" {
 test "a revived object keeps its references and attachments, and isn't finalised again" {
   var heap = Nodes.new()
   n = add_nodes(edit heap, 4)
-  table = heap.allocate_table()
-  heap.root(table.handle)
+  table = add_rooted_table(edit heap)
   heap.register_finaliser(n[0])
   link(edit heap, n[0], n[1])
   heap.attach(table, n[0], n[2])
@@ -80,8 +78,6 @@ test "finalisers that make more finalisers can't keep a collection going" {
   collection = heap.collect((edit inner, _) => { _ = add_finalisable(edit inner, 2) })
   expect collection == Collection { reclaimed: 1, finalised: 1, postponed: 2 }
 }
-
-data Jammed { id: Int }
 
 test "a finaliser that fails isn't run again, and the later ones aren't lost" {
   var heap = Nodes.new()

@@ -1,7 +1,7 @@
 // A heap fits under a memory limit that's a small multiple of what it uses.
 import ephemeral { Collection }
 import tasks
-import ./support/nodes { Node, Nodes, add_nodes, step }
+import ./support/nodes { Node, Nodes, add_nodes, add_rooted_table, step }
 
 test "132,000 widgets and 30 tables fit in 96 MB" {
   tasks.isolated(limits: tasks.Limits { memory: 96 << 20 }, () => {
@@ -10,8 +10,7 @@ test "132,000 widgets and 30 tables fit in 96 MB" {
     parent = heap.allocate(Node { id: 0, strong: widgets })
     heap.root(parent)
     for _ in 0..30 {
-      table = heap.allocate_table()
-      heap.root(table.handle)
+      table = add_rooted_table(edit heap)
       for at in 0..widgets.size by 10 { heap.attach(table, widgets[at], parent) }
     }
 
@@ -26,9 +25,8 @@ test "small tables stay small, when they get a distant owner while steps are goi
   tasks.isolated(limits: tasks.Limits { memory: 48 << 20 }, () => {
     var heap = Nodes.new(), ids = List<Int>()
     owners = add_nodes(edit heap, 40)
-    tables = List.filled_by(120, _ => heap.allocate_table())
+    tables = List.filled_by(120, _ => add_rooted_table(edit heap))
     for table in tables {
-      heap.root(table.handle)
       for owner in owners { heap.attach(table, owner, owner) }
     }
 

@@ -1,12 +1,13 @@
 import ephemeral { Handle }
-import ./support/nodes { Node, Nodes, add_ephemeron, add_finalisable, finalised, link }
+import ./support/nodes {
+  Node, Nodes, add_ephemeron, add_finalisable, add_rooted_table, finalised, link,
+}
 
 // Finalises nodes that have these strong references, and these entries in a rooted table.
 fn order_of(count: Size, references: [(Int, Int)], attachments: [(Int, Int)]) -> List<Int> {
   var heap = Nodes.new()
   n = add_finalisable(edit heap, count)
-  table = heap.allocate_table()
-  heap.root(table.handle)
+  table = add_rooted_table(edit heap)
   for (from, to) in references { link(edit heap, n[from], n[to]) }
   for (owner, attachment) in attachments { heap.attach(table, n[owner], n[attachment]) }
   finalised(edit heap)

@@ -3,7 +3,7 @@ import random
 import runtime
 import sim
 import tasks
-import ./support/collecting { collect_with }
+import ./support/collecting { Jammed, collect_with }
 import ./support/nodes { Nodes, add_finalisable, collect, node, node_to_edit }
 
 test "a finaliser that swaps in another heap can't have a rooted object finalised" {
@@ -24,8 +24,6 @@ test "a finaliser that swaps in another heap can't have a rooted object finalise
     finalised
   }) fails tasks.StopReport { .. }
 }
-
-data Jammed {}
 
 // Returns a heap of nodes with finalisers, some of them rooted, and the ids of the dead ones. The
 // first node is always dead.

@@ -2,7 +2,8 @@
 // added.
 import ephemeral { Handle }
 import ./support/nodes {
-  Node, Nodes, add_chain, add_ephemeron, add_finalisable, add_nodes, link, node, step,
+  Node, Nodes, add_chain, add_ephemeron, add_finalisable, add_nodes, add_rooted_table, link, node,
+  step,
 }
 
 const budget = 10
@@ -25,8 +26,7 @@ fn count_steps<E>(edit heap: Nodes, change: fn(edit Nodes) fails E) -> Size fail
 test "each object and each entry costs one" {
   var heap = Nodes.new()
   chain = add_chain(edit heap, 999)
-  table = heap.allocate_table()
-  heap.root(table.handle)
+  table = add_rooted_table(edit heap)
 
   // The smaller table is a map, and the larger is a column.
   entry_count = each(0, 50, 900)

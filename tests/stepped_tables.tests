@@ -1,11 +1,10 @@
 // A step can stop partway through a table, which may then change in any way.
 import random
-import ./support/nodes { Nodes, add_nodes, collect, step, step_to_end }
+import ./support/nodes { Nodes, add_nodes, add_rooted_table, collect, step, step_to_end }
 
 test "steps miss no entry of a table that shrinks, grows and changes its form" (seed: u32) {
   var rng = random.new(seed), heap = Nodes.new(), ids = List<Int>()
-  table = heap.allocate_table()
-  heap.root(table.handle)
+  table = add_rooted_table(edit heap)
   var owners = add_nodes(edit heap, rng.between(10, 80))
   _ = add_nodes(edit heap, rng.below(300))
   owners.append(add_nodes(edit heap, rng.between(10, 40)))
@@ -38,9 +37,8 @@ test "steps miss no entry of a table that shrinks, grows and changes its form" (
 test "steps that were interrupted in a table leave nothing for the next collection to follow" {
   var heap = Nodes.new(), ids = List<Int>()
   n = add_nodes(edit heap, 6)
-  tables = [heap.allocate_table(), heap.allocate_table()]
+  tables = [add_rooted_table(edit heap), add_rooted_table(edit heap)]
   for table in tables {
-    heap.root(table.handle)
     for at in 0..3 { heap.attach(table, n[at], n[at + 3]) }
   }
 

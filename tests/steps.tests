@@ -3,17 +3,15 @@ import ephemeral { Collection }
 import runtime
 import sim
 import tasks
+import ./support/collecting { Jammed }
 import ./support/nodes {
-  Node, Nodes, add_chain, add_ephemeron, add_finalisable, add_nodes, collect, link, node_to_edit,
-  step, step_to_end, survivors,
+  Node, Nodes, add_chain, add_ephemeron, add_finalisable, add_nodes, add_rooted_table, collect,
+  link, node_to_edit, step, step_to_end, survivors,
 }
-
-data Jammed {}
 
 test "a tooltip and then its button are finalised, and both can be read until the last step" {
   var heap = Nodes.new(), ids = List<Int>()
-  table = heap.allocate_table()
-  heap.root(table.handle)
+  table = add_rooted_table(edit heap)
   n = add_finalisable(edit heap, 2)
   heap.attach(table, n[0], n[1])
   link(edit heap, n[1], n[0])
@@ -50,8 +48,7 @@ test "a reference that moves from one root to another between steps keeps its ta
 test "an object that's rooted through its weak reference keeps all that it leads to" {
   var heap = Nodes.new(), ids = List<Int>()
   _ = add_chain(edit heap, 100)
-  table = heap.allocate_table()
-  heap.root(table.handle)
+  table = add_rooted_table(edit heap)
   n = add_nodes(edit heap, 3)
   heap.register_finaliser(n[0])
   weak = heap.weak(n[0])
@@ -93,8 +90,7 @@ test "an ephemeron that's removed between steps doesn't order the finalisers, an
 
 test "an entry that's detached or replaced between steps doesn't order the finalisers" {
   var heap = Nodes.new(), ids = List<Int>()
-  table = heap.allocate_table()
-  heap.root(table.handle)
+  table = add_rooted_table(edit heap)
   n = add_finalisable(edit heap, 2)
   heap.attach(table, n[1], n[0])
 
@@ -148,8 +144,7 @@ test "a finaliser that's registered on a dead object between steps is postponed"
 test "reading or changing a dead object between steps doesn't keep it" {
   var heap = Nodes.new(), ids = List<Int>()
   chain = add_chain(edit heap, 10)
-  table = heap.allocate_table()
-  heap.root(table.handle)
+  table = add_rooted_table(edit heap)
   n = add_nodes(edit heap, 2)
   weak = heap.weak(n[0])
   while step(edit heap, edit ids) is :more {
@@ -184,7 +179,7 @@ test "a failing finaliser ends a collection in steps" {
   expect step(edit heap, edit ids) is :more and ids == [0]
   expect heap.collect_step(1, (edit _, handle) => {
     if handle == n[1] { fail Jammed {} }
-  }) fails Jammed {}
+  }) fails Jammed { .. }
 
   expect survivors(heap, n) == [0, 1, 2] and not heap.is_collecting()
   expect step_to_end(edit heap, edit ids) == Collection { reclaimed: 3, finalised: 1 }
@@ -209,8 +204,7 @@ test "a finaliser can't take a step" {
 
 test "a tooltip that's attached between steps survives, even with the greatest budget" {
   var heap = Nodes.new(), ids = List<Int>()
-  table = heap.allocate_table()
-  heap.root(table.handle)
+  table = add_rooted_table(edit heap)
   [widget, timer] = add_nodes(edit heap, 2) else panic("there are two")
   heap.root(widget)
   heap.register_finaliser(timer)

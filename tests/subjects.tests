@@ -1,7 +1,8 @@
 // Takes a history's steps in the plain heap, as support/player.stet does in the real one. The plain
 // heap's types are all its own, so it can't share that player or the node in support/nodes.stet.
 import ./plain/heap as plain
-import ./support/player { Jammed, Script, Sight, Step }
+import ./support/collecting { Jammed }
+import ./support/player { Script, Sight, Step }
 
 pub data PlainNode {
   strong: List<plain.Handle> = [],

@@ -1,12 +1,11 @@
 import ephemeral { Collection }
 import ./support/collecting { collect_with }
-import ./support/nodes { Nodes, add_nodes, collect, link, survivors }
+import ./support/nodes { Nodes, add_nodes, add_rooted_table, collect, link, survivors }
 
 test "a tooltip that points back lasts as long as its owner, and no longer" {
   var heap = Nodes.new()
   [owner, tooltip] = add_nodes(edit heap, 2) else panic("there are two")
-  tooltips = heap.allocate_table()
-  heap.root(tooltips.handle)
+  tooltips = add_rooted_table(edit heap)
   heap.root(owner)
   heap.attach(tooltips, owner, tooltip)
   link(edit heap, tooltip, owner)
@@ -55,8 +54,7 @@ test "a table that dies takes its attachments with it, and can't be used again" 
 
 test "an old handle doesn't find the attachment of the object that took its slot" {
   var heap = Nodes.new()
-  table = heap.allocate_table()
-  heap.root(table.handle)
+  table = add_rooted_table(edit heap)
   gone = add_nodes(edit heap, each(1, 100))
   _ = collect(edit heap)
 
@@ -71,8 +69,7 @@ test "a table that's an attachment goes with its owner, and takes its own attach
   var heap = Nodes.new()
   budget = each<Int?>(none, 1)
   [widget, tooltip] = add_nodes(edit heap, 2) else panic("there are two")
-  first = heap.allocate_table()
-  heap.root(first.handle)
+  first = add_rooted_table(edit heap)
   second = heap.allocate_table()
   heap.root(widget)
   heap.attach(first, widget, second.handle)

@@ -1,7 +1,7 @@
 // Collects in steps, and logs how many objects each step was allowed to trace. test/budget.py
 // counts how many it did.
 import ephemeral { Collection }
-import ./nodes { Node, Nodes, add_chain, add_finalisable, add_nodes, link }
+import ./nodes { Node, Nodes, add_chain, add_finalisable, add_nodes, add_rooted_table, link }
 
 // Takes a step that may go over its budget by `extra`, logs that, and returns the totals if it's
 // the last.
@@ -21,8 +21,7 @@ fn log_to_end(edit heap: Nodes, title: Str, budget: Int, reclaimed: Size, extra:
 
 fn chain_of_a_million_entries() {
   var heap = Nodes.new()
-  table = heap.allocate_table()
-  heap.root(table.handle)
+  table = add_rooted_table(edit heap)
   nodes = add_nodes(edit heap, 1_000_001)
   for at in reverse 1..nodes.size { heap.attach(table, nodes[at - 1], nodes[at]) }
   heap.root(nodes[0])

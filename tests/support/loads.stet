@@ -2,6 +2,7 @@
 import ephemeral { Collection, Handle, Traced, TracedHeap, Tracer }
 import tasks
 import ./collecting { collect_with }
+import ./nodes { add_rooted_table }
 import ./registry { Toolkit }
 
 fn collect_registries(registry_count: Size, is_touched: Bool) {
@@ -23,8 +24,7 @@ Link is Traced {
 // in steps if the size is odd.
 fn exercised_heap(size: Size, table_count: Size) -> TracedHeap<Link> {
   var heap = TracedHeap<Link>.new(), next: Handle? = none
-  tables = List.filled_by(table_count, _ => heap.allocate_table())
-  for table in tables { heap.root(table.handle) }
+  tables = List.filled_by(table_count, _ => add_rooted_table(edit heap))
   for at in 0..size {
     link = heap.allocate(Link { next })
     next = link

@@ -1,5 +1,5 @@
 // The object that the tests and scripts fill their heaps with, and helpers for those heaps.
-import ephemeral { Collection, Handle, Progress, Traced, TracedHeap, Tracer }
+import ephemeral { Collection, Handle, Progress, Table, Traced, TracedHeap, Tracer }
 
 // It's traced on one core, or on any.
 pub data NodeOn<cores> {
@@ -49,6 +49,12 @@ pub fn link_in_turn<cores>(edit heap: NodesOn<cores>, nodes: [Handle]) {
 
 pub fn add_ephemeron<cores>(edit heap: NodesOn<cores>, holder: Handle, key: Handle, value: Handle) {
   node_to_edit(edit heap, holder).ephemerons.push((key, value))
+}
+
+pub fn add_rooted_table<T: Traced>(edit heap: TracedHeap<T>) -> Table {
+  table = heap.allocate_table()
+  heap.root(table.handle)
+  table
 }
 
 // The ids of those that are still in the heap.

@@ -1,7 +1,7 @@
 // Takes a history's steps in the real heap, for a test or a script. Objects go by ids, which count
 // up from 0 in the order of allocation.
 import ephemeral { Handle, Table, Weak }
-import ./collecting { collect_with }
+import ./collecting { Jammed, collect_with }
 import ./nodes { NodeOn, NodesOn }
 import ./rules { Snapshot, Verdict }
 
@@ -32,8 +32,6 @@ pub data Sight {
   weak_references: List<Bool> = [],
   entries: List<(Int, Int, Int)> = [],
 }
-
-pub data Jammed {}
 
 pub type Tuned {
   handles: List<Handle> = [],

@@ -1,8 +1,8 @@
 // Heaps in awkward shapes, for the scripts that measure how a collection's work grows.
-import ephemeral { Collection, Handle, Table }
+import ephemeral { Collection, Handle }
 import random
 import ./collecting { collect_with }
-import ./nodes { NodeOn, NodesOn, add_ephemeron, link, link_in_turn }
+import ./nodes { NodeOn, NodesOn, add_ephemeron, add_rooted_table, link, link_in_turn }
 
 // In each shape, the first node keeps all the others alive, and finalisers have to run in the order
 // of the nodes.
@@ -22,12 +22,6 @@ pub table Shape             | has_finalisers: Bool {
   outgrown_tables           | true
 }
 
-fn rooted_table<cores>(edit heap: NodesOn<cores>) -> Table {
-  table = heap.allocate_table()
-  heap.root(table.handle)
-  table
-}
-
 fn connect<cores>(edit heap: NodesOn<cores>, shape: Shape, nodes: [Handle], edit rng: random.Rng) {
   last = nodes[nodes.size - 1]
   match shape {
@@ -41,19 +35,19 @@ fn connect<cores>(edit heap: NodesOn<cores>, shape: Shape, nodes: [Handle], edit
       }
     }
     :backward_ephemeron_chain | :shuffled_ephemeron_chain | :finaliser_ephemeron_chain => {
-      table = rooted_table(edit heap)
+      table = add_rooted_table(edit heap)
       var links = List.filled_by(nodes.size - 1, at => nodes.size - 1 - at)
       if shape is :shuffled_ephemeron_chain { rng.shuffle(edit links) }
       for at in links { heap.attach(table, nodes[at - 1], nodes[at]) }
     }
     :chain_of_tables => for at in reverse 1..nodes.size {
-      table = rooted_table(edit heap)
+      table = add_rooted_table(edit heap)
       heap.attach(table, nodes[at - 1], nodes[at])
     }
     :chain_over_large_tables | :chain_over_small_tables => {
       // With 15 tables, each has just enough of the entries to be a column.
       count = if shape is :chain_over_large_tables { 15 } else { 20 }
-      tables = List.filled_by(count, _ => rooted_table(edit heap))
+      tables = List.filled_by(count, _ => add_rooted_table(edit heap))
       for at in reverse 1..nodes.size { heap.attach(tables[at % count], nodes[at - 1], nodes[at]) }
     }
     :crowd_on_one_key => {
@@ -67,7 +61,7 @@ fn connect<cores>(edit heap: NodesOn<cores>, shape: Shape, nodes: [Handle], edit
 // While the heap is small, even a few owners are enough to make a table a column.
 fn add_columns<cores>(edit heap: NodesOn<cores>, owners: [Handle]) {
   for _ in 0..400 {
-    table = rooted_table(edit heap)
+    table = add_rooted_table(edit heap)
     for owner in owners { heap.attach(table, owner, owner) }
   }
 }
