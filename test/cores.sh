@@ -5,7 +5,7 @@ set -euo pipefail
 folder=$(mktemp -d)
 trap 'rm -rf "$folder"' EXIT
 
-stet build tests/support/histories.stet -o "$folder/histories"
+stet build tests/support/print_histories.stet -o "$folder/histories"
 expected=$(STET_CORES=1 "$folder/histories" | cksum)
 for cores in 2 8; do
   seen=$(STET_CORES=$cores "$folder/histories" | cksum)

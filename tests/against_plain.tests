@@ -1,8 +1,8 @@
-// Compares the heap with the untuned one, on heaps that are too large for the model.
-import ./subjects { PlainNodes, Untuned }
+// Compares the heap with the plain one in plain/, on heaps that are too large for the model.
+import ./plain/player { PlainNodes, PlainPlayer }
 import ./support/author { Author }
 import ./support/nodes { Nodes, NodesOn }
-import ./support/player { Tuned }
+import ./support/real_player { RealPlayer }
 
 test "the heap agrees with the plain one on small heaps" (seed: u32, has_other_holders: Bool) {
   compare(seed, has_other_holders, rounds: 8, clump_size: 30)
@@ -53,18 +53,18 @@ fn compare(
   disposals: Size = 0,
 ) {
   var author = Author.new(seed, has_other_holders)
-  var plain_heap = PlainNodes.new(), untuned = Untuned.new()
-  var heap = Nodes.new(), tuned = Tuned.new()
-  var shared_heap = NodesOn<4>.new(), shared_tuned = Tuned.new()
+  var plain_heap = PlainNodes.new(), plain_player = PlainPlayer.new()
+  var heap = Nodes.new(), player = RealPlayer.new()
+  var shared_heap = NodesOn<4>.new(), shared_player = RealPlayer.new()
   for _ in 0..rounds {
-    steps = author.round(clump_size) + author.disposals(disposals)
+    changes = author.round(clump_size) + author.disposals(disposals)
     var script = author.script(may_fail: not has_other_holders)
-    if budget is not none { script.steps.clear() }
-    script.steps.append(author.disposals(disposals))
-    var expected = untuned.play(edit plain_heap, steps, script)
+    if budget is not none { script.changes.clear() }
+    script.changes.append(author.disposals(disposals))
+    var expected = plain_player.play(edit plain_heap, changes, script)
     var sights = [
-      tuned.play(edit heap, steps, script, budget),
-      shared_tuned.play(edit shared_heap, steps, script, budget),
+      player.play(edit heap, changes, script, budget),
+      shared_player.play(edit shared_heap, changes, script, budget),
     ]
 
     // `play` has already checked the real heaps' orders against the rules.

@@ -1,39 +1,11 @@
-// Takes a history's steps in the real heap, for a test or a script. Objects go by ids, which count
-// up from 0 in the order of allocation.
+// Plays a history in the real heap, for a test or a script, and checks it against the rules.
 import ephemeral { Handle, Table, Weak }
 import ./collecting { Jammed, collect_with }
+import ./history { Change, Script, Sight }
 import ./nodes { NodeOn, NodesOn }
 import ./rules { Snapshot, Verdict }
 
-pub type Step =
-  | allocate
-  | allocate_table
-  | root(Int)
-  | unroot(Int)
-  | link(Int, Int)
-  | unlink(Int)
-  | add_ephemeron(Int, Int, Int)
-  | attach(Int, Int, Int)
-  | detach(Int, Int)
-  | register_finaliser(Int)
-  | withdraw_finaliser(Int)
-  | make_weak(Int)
-
-// The first finaliser takes the steps. If there's a limit, the last that it allows fails.
-pub data Script { steps: List<Step> = [], limit: Size? = none }
-
-// All that a caller can see. `counts` has the numbers reclaimed and postponed, unless it failed.
-pub data Sight {
-  finalised: List<Int> = [],
-  counts: (Size, Size)? = none,
-  refusals: List<Text> = [],
-  withdrawals: List<Bool> = [],
-  present: List<Bool> = [],
-  weak_references: List<Bool> = [],
-  entries: List<(Int, Int, Int)> = [],
-}
-
-pub type Tuned {
+pub type RealPlayer {
   handles: List<Handle> = [],
   ids: Map<Handle, Int> = Map(),
   tables: Map<Int, Table> = Map(),
@@ -46,18 +18,18 @@ pub type Tuned {
   sight: Sight = Sight {},
 }
 
-pub fn Tuned.new() -> Tuned { Tuned {} }
+pub fn RealPlayer.new() -> RealPlayer { RealPlayer {} }
 
-// Takes the steps, and then collects. It panics if the collection breaks one of the rules. These
+// Makes the changes, and then collects. It panics if the collection breaks one of the rules. These
 // are a whole collection's rules, so if there's a budget, the script may only change finalisers.
-pub fn Tuned.play<cores>(
+pub fn RealPlayer.play<cores>(
   edit self,
   edit heap: NodesOn<cores>,
-  steps: [Step],
+  changes: [Change],
   script: Script,
   budget: Int? = none,
 ) -> Sight {
-  @apply_all(edit heap, steps)
+  @apply_all(edit heap, changes)
   before = @snapshot(heap)
   var verdict = before.verdict()
   @withdrawn.clear()
@@ -69,7 +41,7 @@ pub fn Tuned.play<cores>(
       @sight.finalised.push(@ids[handle])
       if @sight.finalised.size == 1 {
         if @present(inner) != present { panic("a finaliser found an object missing") }
-        @apply_all(edit inner, script.steps)
+        @apply_all(edit inner, script.changes)
         verdict.due.retain(id => not @withdrawn.has(id))
         @look(inner)
         latest = @snapshot(inner)
@@ -98,17 +70,17 @@ pub fn Tuned.play<cores>(
 }
 
 // By id, whether each object is still in the heap.
-pub fn Tuned.present<cores>(self, heap: NodesOn<cores>) -> List<Bool> {
+pub fn RealPlayer.present<cores>(self, heap: NodesOn<cores>) -> List<Bool> {
   @handles.map(handle => heap.has(handle))
 }
 
-fn Tuned.clear_weak_targets(edit self, verdict: Verdict) {
+fn RealPlayer.clear_weak_targets(edit self, verdict: Verdict) {
   for edit target in @weak_targets {
     if target is some(id) and not verdict.is_alive[id] { target = none }
   }
 }
 
-fn Tuned.snapshot<cores>(self, heap: NodesOn<cores>) -> Snapshot {
+fn RealPlayer.snapshot<cores>(self, heap: NodesOn<cores>) -> Snapshot {
   var snapshot = Snapshot {
     count: @handles.size,
     roots: @root_counts.keys().filter(id => @root_counts[id] > 0),
@@ -138,14 +110,14 @@ fn Tuned.snapshot<cores>(self, heap: NodesOn<cores>) -> Snapshot {
   snapshot
 }
 
-fn Tuned.apply_all<cores>(edit self, edit heap: NodesOn<cores>, steps: [Step]) {
-  for at, step in steps {
-    @apply(edit heap, step) catch problem { @sight.refusals.push("{at}: {problem}") }
+fn RealPlayer.apply_all<cores>(edit self, edit heap: NodesOn<cores>, changes: [Change]) {
+  for at, change in changes {
+    @apply(edit heap, change) catch problem { @sight.refusals.push("{at}: {problem}") }
   }
 }
 
-fn Tuned.apply<cores>(edit self, edit heap: NodesOn<cores>, step: Step) {
-  match step {
+fn RealPlayer.apply<cores>(edit self, edit heap: NodesOn<cores>, change: Change) {
+  match change {
     :allocate => @add(heap.allocate(NodeOn<cores> {}))
     :allocate_table => {
       table = heap.allocate_table()
@@ -191,12 +163,12 @@ fn Tuned.apply<cores>(edit self, edit heap: NodesOn<cores>, step: Step) {
   }
 }
 
-fn Tuned.add(edit self, handle: Handle) {
+fn RealPlayer.add(edit self, handle: Handle) {
   @ids[handle] = @handles.size
   @handles.push(handle)
 }
 
-fn Tuned.look<cores>(edit self, heap: NodesOn<cores>) {
+fn RealPlayer.look<cores>(edit self, heap: NodesOn<cores>) {
   @sight.present.append(@present(heap))
   for at, weak in @weaks {
     target = heap.upgrade(weak)

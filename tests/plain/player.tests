@@ -1,8 +1,9 @@
-// Takes a history's steps in the plain heap, as support/player.stet does in the real one. The plain
-// heap's types are all its own, so it can't share that player or the node in support/nodes.stet.
-import ./plain/heap as plain
-import ./support/collecting { Jammed }
-import ./support/player { Script, Sight, Step }
+// Plays a history in the plain heap, as ../support/real_player.stet does in the real one. It's a
+// near copy of that, and has its own node, because the plain heap's types are all its own, and a
+// mistake that the two shared would pass the comparison.
+import ../support/collecting { Jammed }
+import ../support/history { Change, Script, Sight }
+import ./heap as plain
 
 pub data PlainNode {
   strong: List<plain.Handle> = [],
@@ -18,7 +19,7 @@ pub PlainNode is plain.Traced {
 
 pub type PlainNodes = plain.TracedHeap<PlainNode>
 
-pub type Untuned {
+pub type PlainPlayer {
   handles: List<plain.Handle> = [],
   ids: Map<plain.Handle, Int> = Map(),
   tables: Map<Int, plain.Table> = Map(),
@@ -26,16 +27,21 @@ pub type Untuned {
   sight: Sight = Sight {},
 }
 
-pub fn Untuned.new() -> Untuned { Untuned {} }
+pub fn PlainPlayer.new() -> PlainPlayer { PlainPlayer {} }
 
-// Takes the steps, and then collects.
-pub fn Untuned.play(edit self, edit heap: PlainNodes, steps: [Step], script: Script) -> Sight {
-  @apply_all(edit heap, steps)
+// Makes the changes, and then collects.
+pub fn PlainPlayer.play(
+  edit self,
+  edit heap: PlainNodes,
+  changes: [Change],
+  script: Script,
+) -> Sight {
+  @apply_all(edit heap, changes)
   {
     collection = heap.collect((edit inner, handle) => {
       @sight.finalised.push(@ids[handle])
       if @sight.finalised.size == 1 {
-        @apply_all(edit inner, script.steps)
+        @apply_all(edit inner, script.changes)
         @look(inner)
       }
 
@@ -49,14 +55,14 @@ pub fn Untuned.play(edit self, edit heap: PlainNodes, steps: [Step], script: Scr
   replace(edit @sight, Sight {})
 }
 
-fn Untuned.apply_all(edit self, edit heap: PlainNodes, steps: [Step]) {
-  for at, step in steps {
-    @apply(edit heap, step) catch problem { @sight.refusals.push("{at}: {problem}") }
+fn PlainPlayer.apply_all(edit self, edit heap: PlainNodes, changes: [Change]) {
+  for at, change in changes {
+    @apply(edit heap, change) catch problem { @sight.refusals.push("{at}: {problem}") }
   }
 }
 
-fn Untuned.apply(edit self, edit heap: PlainNodes, step: Step) {
-  match step {
+fn PlainPlayer.apply(edit self, edit heap: PlainNodes, change: Change) {
+  match change {
     :allocate => @add(heap.allocate(PlainNode {}))
     :allocate_table => {
       table = heap.allocate_table()
@@ -82,12 +88,12 @@ fn Untuned.apply(edit self, edit heap: PlainNodes, step: Step) {
   }
 }
 
-fn Untuned.add(edit self, handle: plain.Handle) {
+fn PlainPlayer.add(edit self, handle: plain.Handle) {
   @ids[handle] = @handles.size
   @handles.push(handle)
 }
 
-fn Untuned.look(edit self, heap: PlainNodes) {
+fn PlainPlayer.look(edit self, heap: PlainNodes) {
   for handle in @handles { @sight.present.push(heap.has(handle)) }
   for weak in @weaks { @sight.weak_references.push(heap.upgrade(weak) is not none) }
   for id, table in @tables {

@@ -2,7 +2,7 @@
 // that a caller would see. test/cores.sh runs it on real threads.
 import ./author { Author }
 import ./nodes { Nodes, NodesOn }
-import ./player { Tuned }
+import ./real_player { RealPlayer }
 
 const seeds = 3
 const rounds = 4
@@ -12,10 +12,10 @@ const clump_size = 30_000
 type Event = revival | failure | postponement
 
 fn play<cores>(take heap: NodesOn<cores>, seed: Int, edit events: Set<Event>) {
-  var author = Author.new(seed, has_other_holders: seed % 3 != 0), player = Tuned.new()
+  var author = Author.new(seed, has_other_holders: seed % 3 != 0), player = RealPlayer.new()
   for _ in 0..rounds {
-    steps = author.round(clump_size)
-    sight = player.play(edit heap, steps, author.busy_script())
+    changes = author.round(clump_size)
+    sight = player.play(edit heap, changes, author.busy_script())
     Console.print("{sight}")
 
     (_, postponed) = sight.counts else {
