@@ -1,6 +1,8 @@
-import ephemeral { Handle }
-import ./support/nodes {
-  Node, Nodes, add_ephemeron, add_finalisable, add_rooted_table, finalised, link,
+// An object is finalised ahead of those it leads to, unless they lead back to it.
+import ephemeral { Collection, Handle }
+import ../support/nodes {
+  Node, Nodes, add_chain, add_ephemeron, add_finalisable, add_rooted_table, finalised, link,
+  node_to_edit, step, step_to_end,
 }
 
 // Finalises nodes that have these strong references, and these entries in a rooted table.
@@ -69,4 +71,31 @@ test "a large table that's dying goes ahead of its attachments, as do their owne
     earlier = order[..try order.find(n[at])]
     expect earlier.has(table.handle) and (earlier.has(n[100 + at]) or heap.has(n[100 + at]))
   }
+}
+
+test "an ephemeron that's removed between steps doesn't order the finalisers, and its twin does" {
+  var heap = Nodes.new(), ids = List<Int>()
+  chain = add_chain(edit heap, 10)
+  n = add_finalisable(edit heap, 2)
+  for holder in chain[..2] { add_ephemeron(edit heap, holder, n[1], n[0]) }
+  for _ in 0..5 { expect step(edit heap, edit ids) is :more }
+
+  (first, last) = each((0, 1), (0, 0), (1, 1))
+  for holder in chain[first..=last] { node_to_edit(edit heap, holder).ephemerons.clear() }
+  expect step_to_end(edit heap, edit ids) == Collection { reclaimed: 2, finalised: 2 }
+  expect ids == if first != last { [0, 1] } else { [1, 0] }
+}
+
+test "an entry that's detached or replaced between steps doesn't order the finalisers" {
+  var heap = Nodes.new(), ids = List<Int>()
+  table = add_rooted_table(edit heap)
+  n = add_finalisable(edit heap, 2)
+  heap.attach(table, n[1], n[0])
+
+  // The first step traces the table, and the second leaves the entry waiting.
+  for _ in 0..each(1, 2) { expect step(edit heap, edit ids) is :more }
+
+  if each(false, true) { heap.attach(table, n[1], n[1]) } else { _ = heap.detach(table, n[1]) }
+  expect step_to_end(edit heap, edit ids) == Collection { reclaimed: 2, finalised: 2 }
+  expect ids == [0, 1]
 }

@@ -3,8 +3,8 @@ import random
 import runtime
 import sim
 import tasks
-import ./support/collecting { Jammed, collect_with }
-import ./support/nodes { Nodes, add_finalisable, collect, node, node_to_edit }
+import ../support/collecting { Jammed, collect_with }
+import ../support/nodes { Nodes, add_finalisable, collect, node, node_to_edit }
 
 test "a finaliser that swaps in another heap can't have a rooted object finalised" {
   sim.allow_panics(1)

@@ -1,7 +1,7 @@
 // Withdrawing a finaliser. A test with a budget of none collects all at once.
 import ephemeral { Collection }
-import ./support/collecting { collect_with }
-import ./support/nodes {
+import ../support/collecting { collect_with }
+import ../support/nodes {
   Nodes, add_finalisable, add_nodes, link, node, step, step_to_end, survivors,
 }
 
