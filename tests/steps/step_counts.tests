@@ -1,7 +1,7 @@
 // How many steps a collection takes depends on what was there at its start, and not on what's
 // added.
-import ephemeral { Handle }
-import ./support/nodes {
+import ephemeral { Collection, Handle }
+import ../support/nodes {
   Node, Nodes, add_chain, add_ephemeron, add_finalisable, add_nodes, add_rooted_table, link, node,
   step,
 }
@@ -32,6 +32,40 @@ test "each object and each entry costs one" {
   entry_count = each(0, 50, 900)
   for owner in chain[..entry_count] { heap.attach(table, owner, owner) }
   expect count_steps(edit heap, (edit _) => {}) == (1000 + entry_count) / budget + 1
+}
+
+test "a collection ends though a chain grows faster than the budget" {
+  var heap = Nodes.new(), ids = List<Int>()
+  var end = add_chain(edit heap, 1000)[999], steps = 1
+  _ = add_nodes(edit heap, 50)
+  loop {
+    if step(edit heap, edit ids, 10) is :done(collection) {
+      expect collection == Collection { reclaimed: 50 }
+      break
+    }
+
+    steps += 1
+    expect steps <= 101
+    for added in add_nodes(edit heap, 100) { link(edit heap, replace(edit end, added), added) }
+  }
+}
+
+test "a collection ends though a chain grows by objects whose ephemerons have to wait" {
+  var heap = Nodes.new(), ids = List<Int>()
+  var end = add_chain(edit heap, 1000)[999]
+  dead = add_nodes(edit heap, 2)
+  for steps in 1..=1000 {
+    if step(edit heap, edit ids, 10) is :done(collection) {
+      expect collection == Collection { reclaimed: 2 }
+      return
+    }
+
+    expect steps < 1000
+    for id in 0..100 {
+      added = heap.allocate(Node { id, ephemerons: List.filled(5, (dead[0], dead[1])) })
+      link(edit heap, replace(edit end, added), added)
+    }
+  }
 }
 
 type Growth = roots | entries | tables | ephemerons

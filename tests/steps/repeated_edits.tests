@@ -2,10 +2,10 @@
 import ephemeral { Collection, Handle, Table }
 import random
 import tasks
-import ./support/nodes {
+import ../support/nodes {
   Node, Nodes, add_finalisable, add_nodes, add_rooted_table, node, node_to_edit,
 }
-import ./support/registry { Toolkit }
+import ../support/registry { Toolkit }
 
 test "touching a registry doesn't multiply the steps, when the last finaliser revives everything" {
   var ui = Toolkit.new(16_000, registry_count: each(1, 2))
