@@ -85,9 +85,12 @@ pub unique type TracedHeap<T: Traced> {
   // but `phase` and `is_finalising`, and make their other changes through other methods.
   claim every method except [get_to_edit, collect, collect_step, run_finalisers] {
     @expired_handles_stay_so(old self)
-      and @weak_references_work_until_cleared(old self)
       and @cleared_references_stay_so(old self)
       and @started_finalisers_stay_so(old self)
+  }
+  // This one is apart from those only because the prover is slow to prove them together.
+  claim every method except [get_to_edit, collect, collect_step, run_finalisers] {
+    @weak_references_work_until_cleared(old self)
   }
   // Only registering makes a finaliser wait to run, so one that's withdrawn stays so until then.
   claim every method except [
@@ -104,7 +107,6 @@ pub unique type TracedHeap<T: Traced> {
     collect_step,
     run_finalisers,
     finish_collection,
-    reclaim,
     sweep,
   ] { @has_kept_every_object(old self) }
 
@@ -348,7 +350,7 @@ pub fn TracedHeap.collect<T: Traced, E>(
 
   if @is_collecting() { @abandon_collection() }
   @phase = :whole
-  if @mark() == 0 { return Collection { reclaimed: @reclaim() } }
+  if @mark() == 0 { return Collection { reclaimed: @sweep() } }
 
   @queue_finalisers(@due_in_order())
   _ = @run_finalisers(Int.max_value(), finalise)
@@ -377,7 +379,7 @@ pub fn TracedHeap.collect_step<T: Traced, E>(
   if @phase is :finding_the_dead {
     @mark_some(edit left)
     if left == 0 { return :more }
-    if @adopt_marks() == 0 { return :done(Collection { reclaimed: @reclaim() }) }
+    if @adopt_marks() == 0 { return :done(Collection { reclaimed: @sweep() }) }
     @start_finalising_in_steps()
   }
 
@@ -518,7 +520,7 @@ fn TracedHeap.finish_collection(edit self, postponed: Size) -> Collection {
     @deaths.settle(@marker.marks(), @objects.slots)
   }
 
-  Collection { reclaimed: @reclaim(), finalised, postponed }
+  Collection { reclaimed: @sweep(), finalised, postponed }
 }
 
 fn TracedHeap.forget_queue(edit self) {
@@ -526,23 +528,13 @@ fn TracedHeap.forget_queue(edit self) {
   @queue.fill([])
 }
 
-// Every collection that isn't abandoned ends here. Returns how many objects were reclaimed.
-fn TracedHeap.reclaim(edit self) -> Size {
-  was_in_steps = @phase.is_in_steps()
-  @become_idle()
-  reclaimed = @sweep()
-
-  // A whole collection does this as it starts, which a first step can't afford.
-  if was_in_steps and reclaimed > 0 { @objects.refit_tables() }
-  reclaimed
-}
-
 fn TracedHeap.become_idle(edit self) {
   if @phase.is_in_steps() { @stepper.clear(@objects.slots) }
   @phase = :idle
 }
 
-// Reclaims the unmarked objects and their entries in tables, and returns how many objects that was.
+// Every collection that isn't abandoned ends here. It reclaims the unmarked objects and their
+// entries in tables, and returns how many objects that was.
 fn TracedHeap.sweep(edit self) -> Size {
   // Just the marked objects survive, and their handles lead where they did.
   claim every handle: Handle {
@@ -557,8 +549,12 @@ fn TracedHeap.sweep(edit self) -> Size {
     }
   }
 
+  was_in_steps = @phase.is_in_steps()
+  @become_idle()
   size_before = @size()
   for group in @objects.retain(@marker.marks()) { @finalisers.reset(group) }
 
+  // A whole collection does this as it starts, which a first step can't afford.
+  if was_in_steps and @size() < size_before { @objects.refit_tables() }
   size_before - @size()
 }
